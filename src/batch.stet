@@ -1,0 +1,46 @@
+// A batch of payouts, and the control totals that everything else has to agree with.
+
+pub type Money = Decimal(2)
+pub type Amount = Money where it > 0, "must be above zero"
+pub type Id = Text
+
+pub data Item { id: Id, payee: Text, amount: Amount }
+pub data Totals { count: Int = 0, amount: Money = 0 }
+
+pub type Refusal = repeated_id | total_too_large
+
+pub type Batch {
+  pub readonly items: List<Item> = [],
+  pub readonly control: Totals = Totals {},
+  ids: Set<Id> = Set(),
+}
+  claim @control.count == @items.size
+  claim @control.amount.units == @items.sum(item => item.amount.units)
+  // An acknowledgment names an item by its id, so no two items may share one.
+  claim every i in 0..@items.size {
+    every j in 0..i { @items[i].id != @items[j].id }
+  }
+  claim every id: Id { @ids.has(id) == @items.any(item => item.id == id) }
+
+pub fn Batch.new() -> Batch {
+  claim result.items.is_empty()
+
+  Batch {}
+}
+
+pub fn Batch.add(edit self, item: Item) {
+  claim @items == if succeeds { old @items + [item] } else { old @items }
+  claim fails
+    == ((old @items).any(other => other.id == item.id)
+      or (old @control).amount.units + item.amount.units > Int.max_value())
+
+  if @ids.has(item.id) { fail Refusal.repeated_id }
+  amount = @control.amount.checked_add(item.amount) else fail Refusal.total_too_large
+  @ids.add(item.id)
+  @items.push(item)
+  @control = Totals { count: @items.size, amount }
+}
+
+pub Totals is Shown {
+  fn text(self) -> Text { "{@count.with_noun("item", "items")} totaling {@amount}" }
+}

@@ -1,0 +1,42 @@
+import ./batch { Totals }
+
+test parse_amount {
+  "12"                   => 12.00
+  "0.01"                 => 0.01
+  "1250.5"               => 1250.50
+  "92233720368547758.07" => 92233720368547758.07
+  "92233720368547758.08" => none
+  "0.00"                 => none
+  "-5"                   => none
+  "1.500"                => none
+  "1.23E+11"             => none
+  "1,250.50"             => none
+  "1.2.3"                => none
+  "."                    => none
+  ""                     => none
+}
+
+test "a spreadsheet's export is read, with its control totals" {
+  batch = parse("\u{feff}Amount, ID,Note,Payee\r\n10.50, a ,x,\"Lee, Ann\"\r\n,,,\r\n2,b,,Bo\r\n")
+  expect batch.items == [
+    Item { id: "a", payee: "Lee, Ann", amount: 10.50 },
+    Item { id: "b", payee: "Bo", amount: 2 },
+  ]
+  expect batch.control == Totals { count: 2, amount: 12.50 }
+}
+
+test "a bad row fails the batch, and is named by its line" {
+  start = "id,payee,amount\na,Ann,1\n"
+  expect parse("{start} ,Bo,1") fails BadRow { line: 3, problem: :no_id }
+  expect parse("{start}b,,1") fails BadRow { line: 3, problem: :no_payee }
+  expect parse("{start}b,Bo,0") fails BadRow { line: 3, problem: :bad_amount }
+  expect parse("{start}a ,Bo,1") fails BadRow { line: 3, problem: :repeated_id }
+  expect parse("{start}b,Bo,92233720368547758") fails BadRow { line: 3, problem: :total_too_large }
+  expect parse("{start}b,Bo,1,250.00") fails csv.ParseError { line: 3, kind: :wrong_cell_count }
+}
+
+test "a header alone is an empty batch" { expect parse("id,payee,amount\n").items.is_empty() }
+
+test "a file without the header isn't taken for an empty batch" {
+  expect parse(each("", "a,Ann,1\n", "id,payee\n")) fails MissingColumn { .. }
+}

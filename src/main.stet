@@ -1,0 +1,51 @@
+// The command line: reads the batch, and prints its control totals.
+import cli
+import io
+import system
+import ./batch { Batch, Money }
+import ./batch_csv
+
+const nothing_sent: u8 = 2
+const report_lost: u8 = 3
+
+// Sends a batch of payouts to a fake bank, and prints where each one stands.
+data Options {
+  batch: cli.File,        // a CSV file with the columns id, payee and amount
+  control_count: Int?,    // send nothing unless the batch has this many items
+  control_total: Money?,  // send nothing unless its amounts add up to this
+}
+
+Options is cli.Cli {
+  batch as "BATCH", control_count as "--control-count N", control_total as "--control-total AMOUNT"
+}
+
+// Why a batch can't be sent.
+type BadBatch { message: Text }
+
+fn read_batch(options: Options) -> Batch {
+  text = io.read_text(options.batch.path()) catch e { fail BadBatch { message: "{e}" } }
+  batch = batch_csv.parse(text) catch e { fail BadBatch { message: "{e}" } }
+  if options.control_count is some(count) and count != batch.control.count {
+    fail BadBatch { message: "the batch has {batch.control}, but --control-count is {count}" }
+  }
+
+  if options.control_total is some(total) and total != batch.control.amount {
+    fail BadBatch { message: "the batch has {batch.control}, but --control-total is {total}" }
+  }
+
+  batch
+}
+
+fn report_error(exit_code: u8, message: Str) -> u8 {
+  io.report(exit_code, "reconcile: {system.unquoted_line(message)}")
+}
+
+fn main() -> u8 {
+  options = cli.read<Options>("reconcile") catch e { return cli.report(e) }
+  batch = read_batch(options) catch e { return report_error(nothing_sent, e.message) }
+  io.write_stdout("{batch.control}\n") catch e {
+    return report_error(report_lost, "the report is incomplete: {e}")
+  }
+
+  0
+}

@@ -1,0 +1,7 @@
+#!/bin/sh
+# Runs the built program, $PROGRAM, on a small batch.
+set -e
+
+printf 'id,payee,amount\np1,Ann,40\np2,Bo,60\np3,Cy,0.01\n' > batch.csv
+"$PROGRAM" batch.csv > out
+grep -qF '3 items totaling 100.01' out
