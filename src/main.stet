@@ -1,22 +1,29 @@
-// The command line: reads the batch, and prints its control totals.
+// The command line: reads the batch, and splits it into files.
 import cli
 import io
 import system
-import ./batch { Batch, Money }
+import ./batch { Amount, Batch, Money }
 import ./batch_csv
+import ./split
 
 const nothing_sent: u8 = 2
 const report_lost: u8 = 3
 
 // Sends a batch of payouts to a fake bank, and prints where each one stands.
 data Options {
-  batch: cli.File,        // a CSV file with the columns id, payee and amount
-  control_count: Int?,    // send nothing unless the batch has this many items
-  control_total: Money?,  // send nothing unless its amounts add up to this
+  batch: cli.File,         // a CSV file with the columns id, payee and amount
+  max_count: split.Count,  // the most items that a file may hold
+  max_amount: Amount,      // the most that a file's amounts may add up to
+  control_count: Int?,     // send nothing unless the batch has this many items
+  control_total: Money?,   // send nothing unless its amounts add up to this
 }
 
 Options is cli.Cli {
-  batch as "BATCH", control_count as "--control-count N", control_total as "--control-total AMOUNT"
+  batch as "BATCH",
+  max_count as "--max-count N",
+  max_amount as "--max-amount AMOUNT",
+  control_count as "--control-count N",
+  control_total as "--control-total AMOUNT"
 }
 
 // Why a batch can't be sent.
@@ -36,6 +43,15 @@ fn read_batch(options: Options) -> Batch {
   batch
 }
 
+fn split_batch(batch: Batch, options: Options) -> List<split.File> {
+  limits = split.Limits { max_count: options.max_count, max_amount: options.max_amount }
+  split.into_files(batch.items, limits) catch e {
+    fail BadBatch {
+      message: "item {e.item.id} is for {e.item.amount}, but a file may hold {limits.max_amount}",
+    }
+  }
+}
+
 fn report_error(exit_code: u8, message: Str) -> u8 {
   io.report(exit_code, "reconcile: {system.unquoted_line(message)}")
 }
@@ -43,7 +59,8 @@ fn report_error(exit_code: u8, message: Str) -> u8 {
 fn main() -> u8 {
   options = cli.read<Options>("reconcile") catch e { return cli.report(e) }
   batch = read_batch(options) catch e { return report_error(nothing_sent, e.message) }
-  io.write_stdout("{batch.control}\n") catch e {
+  files = split_batch(batch, options) catch e { return report_error(nothing_sent, e.message) }
+  io.write_stdout("{batch.control}, in {files.size.with_noun("file", "files")}\n") catch e {
     return report_error(report_lost, "the report is incomplete: {e}")
   }
 
