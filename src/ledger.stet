@@ -1,0 +1,111 @@
+// Where every item of a batch stands. Nothing here waits or uses a port.
+import maps
+import ./batch { Amount, Batch, Id, Money, Totals }
+
+pub type State = unsent | sent | accepted | rejected
+
+pub data Entry { amount: Amount, state: State }
+
+pub type Ledger {
+  pub readonly entries: Map<Id, Entry>,
+  pub readonly control: Totals,
+  pub readonly waiting: Int,  // how many items are sent, and have no answer yet
+}
+  claim adds_up(@entries, @control)
+  claim @waiting == count_in(@entries, :sent)
+  // No item is ever added, dropped or given another amount.
+  claim every method {
+    @control == old @control
+      and every id: Id { @entries.get(id)?.amount == (old @entries).get(id)?.amount }
+  }
+
+fn count_in(entries: Map<Id, Entry>, state: State) -> i128 {
+  maps.count(entries, entry => entry.state == state)
+}
+
+fn cents_in(entries: Map<Id, Entry>, state: State) -> i128 {
+  maps.sum(entries, entry => if entry.state == state { entry.amount.units } else { 0 })
+}
+
+// Whether the four states' counts and amounts add up to the control totals.
+pub fn adds_up(entries: Map<Id, Entry>, control: Totals) -> Bool {
+  count = count_in(entries, :unsent)
+    + count_in(entries, :sent)
+    + count_in(entries, :accepted)
+    + count_in(entries, :rejected)
+  cents = cents_in(entries, :unsent)
+    + cents_in(entries, :sent)
+    + cents_in(entries, :accepted)
+    + cents_in(entries, :rejected)
+  count == control.count and cents == control.amount.units
+}
+
+pub fn Ledger.new(batch: Batch) -> Ledger {
+  claim result.control == batch.control and result.entries.size == batch.items.size
+  claim every item in batch.items {
+    result.entries.get(item.id) == Entry { amount: item.amount, state: :unsent }
+  }
+
+  var entries = Map<Id, Entry>()
+  for done, item in batch.items {
+    invariant entries.size == done
+    invariant every id, _ in entries { batch.items[..done].any(added => added.id == id) }
+    invariant every added in batch.items[..done] {
+      entries.get(added.id) == Entry { amount: added.amount, state: :unsent }
+    }
+
+    invariant count_in(entries, :unsent) == done
+    invariant cents_in(entries, :unsent) == batch.items[..done].sum(added => added.amount.units)
+    invariant count_in(entries, :sent) == 0 and cents_in(entries, :sent) == 0
+    invariant count_in(entries, :accepted) == 0 and cents_in(entries, :accepted) == 0
+    invariant count_in(entries, :rejected) == 0 and cents_in(entries, :rejected) == 0
+
+    entries[item.id] = Entry { amount: item.amount, state: :unsent }
+  }
+
+  Ledger { entries, control: batch.control, waiting: 0 }
+}
+
+// Returns none if the batch has no such item.
+pub fn Ledger.state_of(self, id: Id) -> State? { @entries.get(id)?.state }
+
+pub fn Ledger.totals(self, state: State) -> Totals {
+  claim result.count == count_in(@entries, state)
+  claim result.amount.units == cents_in(@entries, state)
+
+  Totals {
+    count: Int(count_in(@entries, state)),
+    amount: Money.units(Int(cents_in(@entries, state))),
+  }
+}
+
+// Call this before the items leave, so that the bank never has one that's shown as unsent.
+pub fn Ledger.mark_sent(edit self, ids: [Id]) {
+  claim every id: Id {
+    was = (old self).state_of(id)
+    @state_of(id) == if ids.has(id) and was == :unsent { :sent } else { was }
+  }
+
+  for id in ids {
+    if @state_of(id) == :unsent { @move(id, :sent) }
+  }
+}
+
+// Takes back `mark_sent`, for a file that the bank has said it didn't take.
+pub fn Ledger.mark_refused(edit self, ids: [Id]) {
+  claim every id: Id {
+    was = (old self).state_of(id)
+    @state_of(id) == if ids.has(id) and was == :sent { :unsent } else { was }
+  }
+
+  for id in ids {
+    if @state_of(id) == :sent { @move(id, :unsent) }
+  }
+}
+
+fn Ledger.move(edit self, id: Id, state: State) {
+  edit entry = @entries.get(id) else panic("the caller has looked the item up")
+  if entry.state == :sent { @waiting -= 1 }
+  if state == :sent { @waiting += 1 }
+  entry.state = state
+}
