@@ -1,15 +1,26 @@
 // Where every item of a batch stands. Nothing here waits or uses a port.
 import maps
+import ./bank { Ack, Answer, Verdict }
 import ./batch { Amount, Batch, Id, Money, Totals }
 
 pub type State = unsent | sent | accepted | rejected
 
 pub data Entry { amount: Amount, state: State }
 
+// Ways in which the bank's answers can disagree with what was sent, or with each other.
+pub table Oddity | message: Str {
+  unknown_id     | "was answered, but isn't in the batch"
+  not_sent       | "was answered while it was unsent"
+  contradicted   | "was both accepted and rejected, and counts as accepted"
+}
+
+pub data Discrepancy { id: Id, oddity: Oddity }
+
 pub type Ledger {
   pub readonly entries: Map<Id, Entry>,
   pub readonly control: Totals,
   pub readonly waiting: Int,  // how many items are sent, and have no answer yet
+  pub readonly discrepancies: Set<Discrepancy> = Set(),
 }
   claim adds_up(@entries, @control)
   claim @waiting == count_in(@entries, :sent)
@@ -17,6 +28,12 @@ pub type Ledger {
   claim every method {
     @control == old @control
       and every id: Id { @entries.get(id)?.amount == (old @entries).get(id)?.amount }
+  }
+  // Nothing undoes an acknowledgment, so its repeat moves nothing however late it comes.
+  claim every method {
+    every ack: Ack {
+      if (old self).reflects(ack) { @reflects(ack) }
+    }
   }
 
 fn count_in(entries: Map<Id, Entry>, state: State) -> i128 {
@@ -103,7 +120,83 @@ pub fn Ledger.mark_refused(edit self, ids: [Id]) {
   }
 }
 
+// Acceptance outranks rejection, so that the order of arrival never decides an item's state.
+table after_verdict(state: State, verdict: Verdict) -> State {
+  _         | :accept => :accepted
+  :accepted | :reject => :accepted
+  _         | :reject => :rejected
+}
+
+table oddity_of(state: State, verdict: Verdict) -> Oddity? {
+  :unsent   | _       => :not_sent
+  :accepted | :reject => :contradicted
+  :rejected | :accept => :contradicted
+  _         | _       => none
+}
+
+spec fn says(answers: [Answer], id: Id, verdict: Verdict) -> Bool {
+  answers.any(answer => answer.id == id and answer.verdict == verdict)
+}
+
+// Where an item should stand after these answers. It's none if the batch has no such item.
+spec fn after_answers(was: State?, id: Id, answers: [Answer]) -> State? {
+  if was is none or was == :accepted { return was }
+  if says(answers, id, :accept) { return :accepted }
+  if says(answers, id, :reject) { :rejected } else { was }
+}
+
+// Whether the states already show all that the acknowledgment says.
+spec fn Ledger.reflects(self, ack: Ack) -> Bool {
+  every answer in ack.answers {
+    state = @state_of(answer.id)
+    state is none or state == :accepted or (state == :rejected and answer.verdict == :reject)
+  }
+}
+
+pub fn Ledger.apply(edit self, ack: Ack) {
+  claim every id: Id {
+    @state_of(id) == after_answers((old self).state_of(id), id, ack.answers)
+  }
+
+  claim @reflects(ack)
+  claim if (old self).reflects(ack) {
+    every id: Id { @state_of(id) == (old self).state_of(id) }
+  }
+
+  for done, answer in ack.answers {
+    invariant every id: Id {
+      @state_of(id) == after_answers((old self).state_of(id), id, ack.answers[..done])
+    }
+
+    id = answer.id
+    if @state_of(id) is some(state) {
+      if oddity_of(state, answer.verdict) is some(oddity) {
+        @discrepancies.add(Discrepancy { id, oddity })
+      }
+
+      @move(id, after_verdict(state, answer.verdict))
+    } else {
+      @discrepancies.add(Discrepancy { id, oddity: :unknown_id })
+    }
+  }
+}
+
+// Two acknowledgments leave every item in the same state, whichever comes first.
+pub fn order_is_ignored(ledger: Ledger, first: Ack, second: Ack, id: Id) -> Bool {
+  claim result
+
+  var in_order = copy ledger, swapped = copy ledger
+  in_order.apply(first)
+  in_order.apply(second)
+  swapped.apply(second)
+  swapped.apply(first)
+  in_order.state_of(id) == swapped.state_of(id)
+}
+
 fn Ledger.move(edit self, id: Id, state: State) {
+  proved require if @state_of(id) == :accepted { state == :accepted }
+  proved require if @state_of(id) == :rejected { state is :accepted | :rejected }
+
   edit entry = @entries.get(id) else panic("the caller has looked the item up")
   if entry.state == :sent { @waiting -= 1 }
   if state == :sent { @waiting += 1 }

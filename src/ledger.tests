@@ -1,4 +1,4 @@
-import ./samples { batch_of }
+import ./samples { ack_of, batch_of }
 
 fn Ledger.states(self) -> List<State> { @entries.map((_, entry) => entry.state) }
 
@@ -28,4 +28,73 @@ test "totals that are off by a cent or an item don't add up" {
 test "the largest control total is added up exactly" {
   ledger = Ledger(batch_of([92233720368547758.06, 0.01]))
   expect ledger.totals(:unsent) == Totals { count: 2, amount: 92233720368547758.07 }
+}
+
+fn three_sent() -> Ledger {
+  var ledger = Ledger(batch_of([1, 2, 4]))
+  ledger.mark_sent(["p1", "p2", "p3"])
+  ledger
+}
+
+test "an acknowledgment moves just the items that it names" {
+  var ledger = three_sent()
+  ledger.apply(ack_of(accepts: ["p3"], rejects: ["p1"]))
+  expect ledger.states() == [:rejected, :sent, :accepted] and ledger.waiting == 1
+  expect ledger.totals(:accepted) == Totals { count: 1, amount: 4 }
+  expect ledger.totals(:rejected) == Totals { count: 1, amount: 1 }
+  expect ledger.discrepancies.is_empty()
+}
+
+test "an item that's accepted and rejected counts as accepted, and is noted" {
+  var ledger = three_sent()
+  ledger.apply(ack_of(accepts: ["p1"], rejects: ["p2"]))
+  ledger.apply(ack_of(accepts: ["p2"], rejects: ["p1"]))
+  expect ledger.states() == [:accepted, :accepted, :sent]
+  expect ledger.discrepancies == Set.of([
+    Discrepancy { id: "p1", oddity: :contradicted },
+    Discrepancy { id: "p2", oddity: :contradicted },
+  ])
+}
+
+test "an unknown id is noted, and the rest of its acknowledgment is applied" {
+  var ledger = three_sent()
+  ledger.apply(ack_of(accepts: ["p9", "p2"]))
+  expect ledger.states() == [:sent, :accepted, :sent]
+  expect ledger.discrepancies.keys() == [Discrepancy { id: "p9", oddity: :unknown_id }]
+}
+
+test "an answer stands even if the bank said that it refused the file" {
+  var ledger = three_sent()
+  ledger.apply(ack_of(accepts: ["p1"]))
+  ledger.mark_refused(["p1", "p2", "p3"])
+  ledger.apply(ack_of(accepts: ["p2"]))
+  expect ledger.states() == [:accepted, :accepted, :unsent]
+  expect ledger.discrepancies.keys() == [Discrepancy { id: "p2", oddity: :not_sent }]
+}
+
+// There are few names, so that steps often meet. The batch has no p4.
+type Name = p1 | p2 | p3 | p4
+type Step = send(Name) | refuse(Name) | answer(List<(Name, Verdict)>)
+
+test "after any history, its acknowledgments change nothing when they come again" (
+  steps: List<Step>,
+) {
+  var ledger = Ledger(batch_of([1, 2, 4])), acks = List<Ack>()
+  for step in steps {
+    match step {
+      :send(name) => ledger.mark_sent([name.name])
+      :refuse(name) => ledger.mark_refused([name.name])
+      :answer(lines) => {
+        answers = lines.map(((name, verdict)) => Answer { id: name.name, verdict })
+        acks.push(Ack { reference: "generated", answers })
+        ledger.apply(acks[acks.size - 1])
+      }
+    }
+  }
+
+  before = copy ledger
+  for _, ack in reverse acks {
+    ledger.apply(ack)
+    expect ledger == before
+  }
 }

@@ -1,5 +1,6 @@
 // Sample data that several modules' tests share.
-import ./batch { Amount, Batch, Item }
+import ./bank { Ack, Answer }
+import ./batch { Amount, Batch, Id, Item }
 
 // A batch whose items are called p1, p2 and so on.
 pub fn batch_of(amounts: [Amount]) -> Batch {
@@ -11,4 +12,10 @@ pub fn batch_of(amounts: [Amount]) -> Batch {
   }
 
   batch
+}
+
+pub fn ack_of(accepts: [Id] = [], rejects: [Id] = []) -> Ack {
+  answers = accepts.map(id => Answer { id, verdict: :accept })
+    + rejects.map(id => Answer { id, verdict: :reject })
+  Ack { reference: "sample", answers }
 }
