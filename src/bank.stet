@@ -1,8 +1,18 @@
-// What the bank says about the files that it's sent.
+// The bank's endpoint, and what it says about the files that it's sent.
 import ./batch { Id }
+import ./split { File }
 
 pub type Verdict = accept | reject
 pub data Answer { id: Id, verdict: Verdict }
 
 // An acknowledgment answers some of the items that were sent. It may come late, twice or never.
 pub data Ack { reference: Text, answers: List<Answer> }
+
+pub port Bank {
+  // Only `:refused` means that the bank doesn't have the file. A call that timed out may arrive.
+  submit(file: File) within 5s -> received | refused
+
+  // Returns the acknowledgments that the bank has given out, without the first `skip` of them.
+  // Fetching doesn't remove them, so a lost reply loses none.
+  fetch_acks(skip: Size) within 5s -> List<Ack>
+}
