@@ -1,0 +1,110 @@
+// Sends the files and applies the acknowledgments, at the same time. One task owns the ledger, and
+// the senders and the receiver only send it requests.
+import tasks
+import server/mailbox
+import ./bank { Ack, Bank }
+import ./batch { Batch }
+import ./ledger { Ledger }
+import ./split { File }
+
+const max_senders = 4
+const poll_interval = 20ms
+
+pub type Event = sending(File) | refused(File) | acknowledged(Ack)
+
+pub port Progress {
+  // The owner calls this with each event, once it's in the ledger.
+  recorded(event: Event, ledger: Ledger)
+}
+
+type Request = record(Event) | count_waiting
+
+// The reply to every request is how many items are waiting for an answer.
+shared port Owner = mailbox.Mailbox<Request, Int>
+
+pub type Ending = nothing_waiting | wait_expired | interrupted
+pub data Outcome { ledger: Ledger, ending: Ending }
+
+// `wait` starts when the last file has been sent, so that every file gets at least that long.
+pub fn run(batch: Batch, files: [File], wait: Duration) -> Outcome {
+  var ledger = Ledger(batch)
+  with Owner = mailbox.new() {
+    (_, ending) = tasks.all(
+      // The owner outlasts a cancel, so that what the other tasks have learned is still recorded.
+      () => tasks.uncanceled(
+        forever,
+        () => mailbox.serve(Owner, request => handle(edit ledger, request)),
+      ),
+      () => {
+        ending = exchange(files, wait)
+        Owner.close()
+        ending
+      },
+    )
+    Outcome { ledger, ending }
+  }
+}
+
+fn handle(edit ledger: Ledger, request: Request) -> Int {
+  if request is :record(event) {
+    match event {
+      :sending(file) => ledger.mark_sent(file.items.map(item => item.id))
+      :refused(file) => ledger.mark_refused(file.items.map(item => item.id))
+      :acknowledged(ack) => ledger.apply(ack)
+    }
+
+    Progress.recorded(event, ledger)
+  }
+
+  ledger.waiting
+}
+
+fn ask_owner(request: Request) -> Int {
+  tasks.uncanceled(forever, () => mailbox.call(Owner, request)) catch _ {
+    panic("the owner serves until the other tasks have ended")
+  }
+}
+
+fn record(take event: Event) { _ = ask_owner(:record(event)) }
+
+fn exchange(files: [File], wait: Duration) -> Ending {
+  var receiver = Receiver {}
+  tasks.cancel_when(
+    () => while tasks.sleep(poll_interval) is :woke { receiver.collect() },
+    () => _ = tasks.map(files, max_tasks: max_senders, file => send(file)),
+  )
+  receiver.wait_for_answers(Clock.monotonic() + wait)
+}
+
+// A call that got no reply isn't repeated, since the bank may have the file and could pay it twice.
+fn send(file: File) {
+  claim Bank.submit.calls.size <= 1
+
+  if tasks.is_canceled() { return }
+  record(:sending(file))
+  match Bank.submit(file) {
+    :refused => record(:refused(file))
+    :received | :timed_out | :canceled | :malformed | :cut_short(_) => {}
+  }
+}
+
+type Receiver { fetched: Size = 0 }
+
+// If the bank doesn't reply, the next call asks for the same acknowledgments again.
+fn Receiver.collect(edit self) {
+  :ok(acks) = Bank.fetch_acks(@fetched) else return
+  for ack in acks { record(:acknowledged(ack)) }
+  @fetched += acks.size
+}
+
+fn Receiver.wait_for_answers(edit self, deadline: MonotonicTime) -> Ending {
+  loop {
+    // The time is read first, so the last fetch starts after the deadline and misses nothing.
+    now = Clock.monotonic()
+    @collect()
+    if tasks.is_canceled() { return :interrupted }
+    if ask_owner(:count_waiting) == 0 { return :nothing_waiting }
+    if now >= deadline { return :wait_expired }
+    _ = tasks.sleep(min(poll_interval, deadline - now))
+  }
+}
