@@ -2,7 +2,7 @@ import sim
 import ./batch { Id, Totals }
 import ./fake_bank { FakeBank, Habits }
 import ./ledger { State, adds_up }
-import ./samples { batch_of }
+import ./samples { ack_of, batch_of }
 import ./split
 
 fn payouts() -> Batch { batch_of([1, 2, 4, 8, 16, 32, 64, 0.01, 0.02, 0.04, 0.08]) }
@@ -27,7 +27,7 @@ Spy is Progress {
   }
 }
 
-with Progress = Spy {}
+with Progress = Spy {}, Bank = StrictBank {}
 
 test "the run ends as soon as every item is answered"
     with Bank = FakeBank(Habits { delay: 1s, repeat: 50 }) {
@@ -62,4 +62,74 @@ test "a file whose reply is lost stays sent, and isn't sent again" with Bank = F
   outcome = run_payouts(100ms)
   expect outcome.ledger.totals(:sent).count == 2 and outcome.ledger.totals(:accepted).count == 9
   expect Bank.submit.calls.size == 6
+}
+
+// A bank that remembers what it was sent. It rejects amounts under 1, and answers a file's items
+// last first, then all again. Its answers can be fetched before `submit` has returned.
+shared type StrictBank { holds: Set<Id> = Set(), paid: Set<Id> = Set(), acks: List<Ack> = [] }
+
+StrictBank is Bank {
+  fn submit(edit self, file: File) -> Bank.submit {
+    if sim.should_fail("submit") { return :refused }
+    for item in file.items {
+      expect not @holds.has(item.id)  // Nobody is paid twice.
+      @holds.add(item.id)
+      if item.amount >= 1 { @paid.add(item.id) }
+    }
+
+    pieces = file.items.map(item => {
+      if @paid.has(item.id) { ack_of(accepts: [item.id]) } else { ack_of(rejects: [item.id]) }
+    })
+
+    @acks.append(pieces.reversed() + pieces)
+    Sim.delay(30)
+    :received
+  }
+
+  fn fetch_acks(self, skip: Size) -> Bank.fetch_acks { :ok(copy @acks[skip..]) }
+}
+
+// Adds up the totals as they'd be printed, and compares them with a sum that was done by hand.
+fn totals_match(ledger: Ledger) -> Bool {
+  totals = State.all.map(state => ledger.totals(state))
+  adds_up(ledger.entries, ledger.control)
+    and totals.sum(total => total.count) == 11
+    and totals.sum(total => total.amount) == 127.15
+}
+
+fn is_truthful(ledger: Ledger) -> Bool {
+  ledger.entries.all((id, entry) => match entry.state {
+    :unsent => not Bank.holds.has(id)
+    :sent => true
+    :accepted => Bank.paid.has(id)
+    :rejected => Bank.holds.has(id) and not Bank.paid.has(id)
+  })
+}
+
+test "whatever fails, the totals match and the states are true at every step" {
+  outcome = sim.always(
+    () => totals_match(Progress.ledger) and is_truthful(Progress.ledger),
+    () => simulate(() => run_payouts(100ms)),
+  )
+  expect outcome.ledger == Progress.ledger and outcome.ledger.discrepancies.is_empty()
+  expect (outcome.ending == :wait_expired) == (outcome.ledger.waiting > 0)
+}
+
+test "in any order of the tasks, every item ends as the bank decided" {
+  outcome = simulate(only: [], () => run_payouts(1s))
+  expect outcome.ledger.totals(:accepted) == Totals { count: 7, amount: 127 }
+  expect outcome.ledger.totals(:rejected) == Totals { count: 4, amount: 0.15 }
+}
+
+test "a fetch that fails loses no acknowledgment" {
+  outcome = simulate(replay: "lost_reply(Bank.fetch_acks, 1)", () => run_payouts(1m))
+  expect outcome.ending == :nothing_waiting and outcome.ledger.totals(:accepted).count == 7
+}
+
+test "a cancel at any moment leaves the totals matching and the states true" {
+  outcome = sim.always(
+    () => totals_match(Progress.ledger) and is_truthful(Progress.ledger),
+    () => simulate(only: [], () => tasks.limit_waits(1ms * Sim.below(150), () => run_payouts(1h))),
+  )
+  expect outcome.ledger == Progress.ledger and outcome.ending != :wait_expired
 }
