@@ -96,6 +96,11 @@ pub fn Ledger.totals(self, state: State) -> Totals {
   }
 }
 
+// Whether every item has an answer, and there's nothing to check with the bank.
+pub fn Ledger.is_reconciled(self) -> Bool {
+  @discrepancies.is_empty() and @entries.all((_, entry) => entry.state is :accepted | :rejected)
+}
+
 // Call this before the items leave, so that the bank never has one that's shown as unsent.
 pub fn Ledger.mark_sent(edit self, ids: [Id]) {
   claim every id: Id {

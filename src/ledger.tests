@@ -72,6 +72,16 @@ test "an answer stands even if the bank said that it refused the file" {
   expect ledger.discrepancies.keys() == [Discrepancy { id: "p2", oddity: :not_sent }]
 }
 
+test "a batch is reconciled only when every item is answered, with no discrepancy" {
+  var ledger = three_sent()
+  ledger.apply(ack_of(accepts: ["p1"], rejects: ["p2"]))
+  expect not ledger.is_reconciled()
+  ledger.apply(ack_of(accepts: ["p3"]))
+  expect ledger.is_reconciled()
+  ledger.apply(ack_of(rejects: ["p3"]))
+  expect not ledger.is_reconciled()
+}
+
 // There are few names, so that steps often meet. The batch has no p4.
 type Name = p1 | p2 | p3 | p4
 type Step = send(Name) | refuse(Name) | answer(List<(Name, Verdict)>)

@@ -1,21 +1,35 @@
-// The command line: reads the batch, and splits it into files.
+// The command line: reads the batch, runs it against the fake bank, and prints the report.
 import cli
 import io
 import system
+import ./bank { Bank }
 import ./batch { Amount, Batch, Money }
 import ./batch_csv
+import ./fake_bank { FakeBank, Habits, Percent }
+import ./ledger { Ledger }
+import ./reconcile { Event, Outcome, Progress }
+import ./report
 import ./split
 
+const needs_attention: u8 = 1
 const nothing_sent: u8 = 2
 const report_lost: u8 = 3
 
 // Sends a batch of payouts to a fake bank, and prints where each one stands.
 data Options {
-  batch: cli.File,         // a CSV file with the columns id, payee and amount
-  max_count: split.Count,  // the most items that a file may hold
-  max_amount: Amount,      // the most that a file's amounts may add up to
-  control_count: Int?,     // send nothing unless the batch has this many items
-  control_total: Money?,   // send nothing unless its amounts add up to this
+  batch: cli.File,          // a CSV file with the columns id, payee and amount
+  max_count: split.Count,   // the most items that a file may hold
+  max_amount: Amount,       // the most that a file's amounts may add up to
+  control_count: Int?,      // send nothing unless the batch has this many items
+  control_total: Money?,    // send nothing unless its amounts add up to this
+  wait: Duration = 2s,      // how long to wait for answers after the last file is sent
+  verbose: Bool,            // print each file and acknowledgment on standard error
+  seed: Int = 1,            // fake bank: the seed for its choices
+  delay: Duration = 500ms,  // fake bank: the longest that an acknowledgment takes
+  refuse: Percent = 0,      // fake bank: the chance that it refuses a file
+  reject: Percent = 10,     // fake bank: the chance that it rejects an item
+  repeat: Percent = 20,     // fake bank: the chance that an acknowledgment comes twice
+  lose: Percent = 0,        // fake bank: the chance that an acknowledgment never comes
 }
 
 Options is cli.Cli {
@@ -23,7 +37,12 @@ Options is cli.Cli {
   max_count as "--max-count N",
   max_amount as "--max-amount AMOUNT",
   control_count as "--control-count N",
-  control_total as "--control-total AMOUNT"
+  control_total as "--control-total AMOUNT",
+  verbose as "-v --verbose",
+  refuse as "--refuse PERCENT",
+  reject as "--reject PERCENT",
+  repeat as "--repeat PERCENT",
+  lose as "--lose PERCENT"
 }
 
 // Why a batch can't be sent.
@@ -52,6 +71,29 @@ fn split_batch(batch: Batch, options: Options) -> List<split.File> {
   }
 }
 
+type ProgressPrinter { is_on: Bool }
+
+ProgressPrinter is Progress {
+  fn recorded(self, event: Event, ledger: Ledger) {
+    if @is_on { io.print_error(report.progress_line(event, ledger)) }
+  }
+}
+
+fn run_with_fake_bank(batch: Batch, files: [split.File], options: Options) -> Outcome {
+  habits = Habits {
+    seed: options.seed,
+    delay: options.delay,
+    refuse: options.refuse,
+    reject: options.reject,
+    repeat: options.repeat,
+    lose: options.lose,
+  }
+
+  with Bank = FakeBank(habits), Progress = ProgressPrinter { is_on: options.verbose } {
+    reconcile.run(batch, files, options.wait)
+  }
+}
+
 fn report_error(exit_code: u8, message: Str) -> u8 {
   io.report(exit_code, "reconcile: {system.unquoted_line(message)}")
 }
@@ -60,9 +102,10 @@ fn main() -> u8 {
   options = cli.read<Options>("reconcile") catch e { return cli.report(e) }
   batch = read_batch(options) catch e { return report_error(nothing_sent, e.message) }
   files = split_batch(batch, options) catch e { return report_error(nothing_sent, e.message) }
-  io.write_stdout("{batch.control}, in {files.size.with_noun("file", "files")}\n") catch e {
+  outcome = run_with_fake_bank(batch, files, options)
+  io.write_stdout(report.text(files, outcome)) catch e {
     return report_error(report_lost, "the report is incomplete: {e}")
   }
 
-  0
+  if outcome.ledger.is_reconciled() { 0 } else { needs_attention }
 }

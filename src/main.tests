@@ -51,3 +51,62 @@ test "a batch that can't be split is refused" with scenarios {
     expect run_command("batch.csv --max-count 2 --max-amount 0").exit_code == 2
   })
 }
+
+test "a batch is split, sent and reconciled" with scenarios {
+  with_tool(() => {
+    expect reconcile("--reject 0 --repeat 100") == CommandResult {
+      stdout: """
+        file  item  state     amount  payee
+           1  p1    accepted   40.00  Ann
+           1  p2    accepted   60.00  Bo
+           2  p3    accepted    0.01  Cy
+           2  p4    accepted   25.50  Di
+           3  p5    accepted  100.00  Ed
+
+        state     count  amount
+        unsent        0    0.00
+        sent          0    0.00
+        accepted      5  225.51
+        rejected      0    0.00
+        all           5  225.51
+        control       5  225.51
+
+        """,
+    }
+  })
+}
+
+test "the exit code is 1 if an item has no answer" with scenarios {
+  with_tool(() => {
+    expect reconcile("--reject 100").exit_code == 0
+    expect reconcile("--lose 100").exit_code == 1
+    expect reconcile("--refuse 100").exit_code == 1
+    expect reconcile("--delay 1000h --wait 0s").exit_code == 1
+  })
+}
+
+test "an empty batch is reconciled" with scenarios {
+  with_tool(() => {
+    write_file("batch.csv", "id,payee,amount\n")
+    result = reconcile("")
+    expect result.exit_code == 0 and result.stdout.ends_with("control       0    0.00\n")
+  })
+}
+
+test "--verbose shows each step" with scenarios {
+  with_tool(() => {
+    write_file("batch.csv", "id,payee,amount\np1,Ann,1\n")
+    sending = "sending file 1, with 1 item; 1 waiting\n"
+    expect reconcile("-v --repeat 0").stderr == "{sending}ack 1-1 answers 1 item; 0 waiting\n"
+    expect reconcile("-v --refuse 100").stderr == "{sending}the bank refused file 1; 0 waiting\n"
+  })
+}
+
+test "how late and how often acknowledgments come doesn't change the report" (seed: u16)
+    with scenarios {
+  with_tool(() => {
+    habits = "--seed {seed} --reject 50"
+    expect reconcile("{habits} --delay 1s --repeat 100")
+      == reconcile("{habits} --delay 0s --repeat 0")
+  })
+}

@@ -1,0 +1,69 @@
+// The text that the clerk reads.
+import printf
+import unicode
+import ./batch { Item, Totals }
+import ./ledger { Ledger, State }
+import ./reconcile { Event, Outcome }
+import ./split { File }
+
+pub fn text(files: [File], outcome: Outcome) -> Text {
+  ledger = outcome.ledger
+  var sections: List<Text> = [items_table(files, ledger), totals_table(ledger)]
+  if not ledger.discrepancies.is_empty() { sections.push(discrepancy_list(ledger)) }
+  sections.join("\n")
+}
+
+pub fn progress_line(event: Event, ledger: Ledger) -> Text {
+  what = match event {
+    :sending(file) =>
+      "sending file {file.number}, with {file.items.size.with_noun("item", "items")}"
+    :refused(file) => "the bank refused file {file.number}"
+    :acknowledged(ack) =>
+      "ack {ack.reference} answers {ack.answers.size.with_noun("item", "items")}"
+  }
+
+  "{what}; {ledger.waiting} waiting"
+}
+
+fn state_of(item: Item, ledger: Ledger) -> State {
+  ledger.state_of(item.id) else panic("the files and the ledger come from one batch")
+}
+
+fn items_table(files: [File], ledger: Ledger) -> Text {
+  var rows: List<List<Text>> = [["file", "item", "state", "amount", "payee"]]
+  for file in files {
+    for item in file.items {
+      state = state_of(item, ledger)
+      rows.push(["{file.number}", item.id, state.name, item.amount.text(), item.payee])
+    }
+  }
+
+  unicode.format_table(rows, [:right, :left, :left, :right])
+}
+
+fn totals_table(ledger: Ledger) -> Text {
+  var rows: List<List<Text>> = [["state", "count", "amount"]], all = Totals {}
+  for state in State.all {
+    totals = ledger.totals(state)
+    rows.push(totals_row(state.name, totals))
+    all.count += totals.count
+    all.amount += totals.amount
+  }
+
+  rows.push(totals_row("all", all))
+  rows.push(totals_row("control", ledger.control))
+  unicode.format_table(rows, [:left, :right, :right])
+}
+
+fn totals_row(name: Str, totals: Totals) -> List<Text> {
+  [name, "{totals.count}", totals.amount.text()]
+}
+
+fn discrepancy_list(ledger: Ledger) -> Text {
+  var list = "Check with the bank:\n"
+  for found in ledger.discrepancies {
+    list.add("{printf.replace_control_chars(found.id)} {found.oddity.message}\n")
+  }
+
+  list
+}

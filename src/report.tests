@@ -1,0 +1,43 @@
+import ./reconcile { Ending }
+import ./samples { ack_of, batch_of }
+
+// A report on four items: one accepted, one rejected, one sent and one unsent.
+fn report_of(ending: Ending, also_accepted: [Text] = []) -> Text {
+  batch = batch_of([1, 20, 300, 0.04])
+  var ledger = Ledger(batch)
+  ledger.mark_sent(["p1", "p2", "p3"])
+  ledger.apply(ack_of(accepts: ["p1"], rejects: ["p2"]))
+  ledger.apply(ack_of(accepts: also_accepted))
+  files = [File { number: 1, items: batch.items[..3] }, File { number: 2, items: batch.items[3..] }]
+  text(files, Outcome { ledger, ending })
+}
+
+const tables = """
+  file  item  state     amount  payee
+     1  p1    accepted    1.00  Payee 1
+     1  p2    rejected   20.00  Payee 2
+     1  p3    sent      300.00  Payee 3
+     2  p4    unsent      0.04  Payee 4
+
+  state     count  amount
+  unsent        1    0.04
+  sent          1  300.00
+  accepted      1    1.00
+  rejected      1   20.00
+  all           4  321.04
+  control       4  321.04
+
+  """
+
+test "the report has every item, and each state's totals" {
+  expect report_of(:wait_expired).starts_with(tables)
+}
+
+test "the report names what the bank got wrong, with no control characters" {
+  expect report_of(:wait_expired, also_accepted: ["p2", "x\u{1b}"]).ends_with("""
+    Check with the bank:
+    p2 was both accepted and rejected, and counts as accepted
+    x\u{fffd} was answered, but isn't in the batch
+
+    """)
+}
