@@ -110,3 +110,27 @@ test "how late and how often acknowledgments come doesn't change the report" (se
       == reconcile("{habits} --delay 0s --repeat 0")
   })
 }
+
+// The ids in the rows of a table whose column `word_at` has one of these words.
+fn ids_where(rows: Str, id_at: Size, word_at: Size, wanted: [Str]) -> List<Text> {
+  rows.lines().filter_map(line => {
+    words = line.words().list()
+    if wanted.has(try words.get(word_at)) { copy words[id_at] } else { none }
+  })
+}
+
+test "the items to resend are exactly those with no answer" (seed: u16) with scenarios {
+  with_tool(() => {
+    result = reconcile("--seed {seed} --refuse 20 --reject 40 --lose 20 --delay 1s --wait 700ms")
+    (standings, resend) = result.stdout.cut_text("Resend ")
+    expect ids_where(resend else "", 0, 3, ["no"]) == ids_where(standings, 1, 2, ["sent"])
+    expect ids_where(resend else "", 0, 3, ["the"]) == ids_where(standings, 1, 2, ["unsent"])
+    expect result.exit_code == if resend is none { 0 } else { 1 }
+  })
+}
+
+test "a refused file is listed to resend without a wait" with scenarios {
+  with_tool(() => {
+    expect reconcile("--refuse 100 --wait 1000h").stdout.contains("Resend 5 items totaling 225.51:")
+  })
+}

@@ -4,11 +4,14 @@ import unicode
 import ./batch { Item, Totals }
 import ./ledger { Ledger, State }
 import ./reconcile { Event, Outcome }
+import ./resend
 import ./split { File }
 
 pub fn text(files: [File], outcome: Outcome) -> Text {
   ledger = outcome.ledger
   var sections: List<Text> = [items_table(files, ledger), totals_table(ledger)]
+  to_resend = resend.items_to_resend(files.flat_map(file => file.items), ledger, outcome.ending)
+  if not to_resend.is_empty() { sections.push(resend_table(to_resend, ledger)) }
   if not ledger.discrepancies.is_empty() { sections.push(discrepancy_list(ledger)) }
   sections.join("\n")
 }
@@ -57,6 +60,24 @@ fn totals_table(ledger: Ledger) -> Text {
 
 fn totals_row(name: Str, totals: Totals) -> List<Text> {
   [name, "{totals.count}", totals.amount.text()]
+}
+
+fn resend_table(items: [Item], ledger: Ledger) -> Text {
+  var rows: List<List<Text>> = [["item", "amount", "payee", "why"]], totals = Totals {}
+  for item in items {
+    is_unsent = state_of(item, ledger) == :unsent
+    why = if is_unsent {
+      "the bank refused its file"
+    } else {
+      "no answer, so it may have been paid"
+    }
+
+    rows.push([item.id, item.amount.text(), item.payee, why])
+    totals.count += 1
+    totals.amount += item.amount
+  }
+
+  "Resend {totals}:\n{unicode.format_table(rows, [:left, :right])}"
 }
 
 fn discrepancy_list(ledger: Ledger) -> Text {

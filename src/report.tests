@@ -29,8 +29,15 @@ const tables = """
 
   """
 
-test "the report has every item, and each state's totals" {
-  expect report_of(:wait_expired).starts_with(tables)
+test "the report has every item, each state's totals, and the unanswered items to resend" {
+  expect report_of(:wait_expired) == tables + """
+
+    Resend 2 items totaling 300.04:
+    item  amount  payee    why
+    p3    300.00  Payee 3  no answer, so it may have been paid
+    p4      0.04  Payee 4  the bank refused its file
+
+    """
 }
 
 test "the report names what the bank got wrong, with no control characters" {
