@@ -1,6 +1,7 @@
 // The command line: reads the batch, runs it against the fake bank, and prints the report.
 import cli
 import io
+import sockets
 import system
 import ./bank { Bank }
 import ./batch { Amount, Batch, Money }
@@ -102,10 +103,14 @@ fn main() -> u8 {
   options = cli.read<Options>("reconcile") catch e { return cli.report(e) }
   batch = read_batch(options) catch e { return report_error(nothing_sent, e.message) }
   files = split_batch(batch, options) catch e { return report_error(nothing_sent, e.message) }
-  outcome = run_with_fake_bank(batch, files, options)
+
+  // Files may have left by the time a signal comes, so the report is printed even then.
+  (outcome, received) =
+    sockets.until_signal([:int, :term, :hup], 1m, () => run_with_fake_bank(batch, files, options))
   io.write_stdout(report.text(files, outcome)) catch e {
     return report_error(report_lost, "the report is incomplete: {e}")
   }
 
+  if received is some(signal) { Signals.exit_with_signal(signal) }
   if outcome.ledger.is_reconciled() { 0 } else { needs_attention }
 }

@@ -7,11 +7,14 @@ import ./reconcile { Event, Outcome }
 import ./resend
 import ./split { File }
 
+const interruption_notice = "Stopped before the wait expired, so nothing is listed to resend.\n"
+
 pub fn text(files: [File], outcome: Outcome) -> Text {
   ledger = outcome.ledger
   var sections: List<Text> = [items_table(files, ledger), totals_table(ledger)]
   to_resend = resend.items_to_resend(files.flat_map(file => file.items), ledger, outcome.ending)
   if not to_resend.is_empty() { sections.push(resend_table(to_resend, ledger)) }
+  if outcome.ending == :interrupted { sections.push(interruption_notice) }
   if not ledger.discrepancies.is_empty() { sections.push(discrepancy_list(ledger)) }
   sections.join("\n")
 }

@@ -40,6 +40,11 @@ test "the report has every item, each state's totals, and the unanswered items t
     """
 }
 
+test "an interrupted run says so, and lists nothing to resend" {
+  expect report_of(:interrupted)
+    == "{tables}\nStopped before the wait expired, so nothing is listed to resend.\n"
+}
+
 test "the report names what the bank got wrong, with no control characters" {
   expect report_of(:wait_expired, also_accepted: ["p2", "x\u{1b}"]).ends_with("""
     Check with the bank:
