@@ -83,8 +83,12 @@ pub fn Ledger.new(batch: Batch) -> Ledger {
   Ledger { entries, control: batch.control, waiting: 0 }
 }
 
-// Returns none if the batch has no such item.
-pub fn Ledger.state_of(self, id: Id) -> State? { @entries.get(id)?.state }
+pub fn Ledger.state_of(self, id: Id) -> State? {
+  // The other claims are worded with this function, so it has to be right itself.
+  claim if @entries.has(id) { result == @entries[id].state } else { result is none }
+
+  @entries.get(id)?.state
+}
 
 pub fn Ledger.totals(self, state: State) -> Totals {
   claim result.count == count_in(@entries, state)
