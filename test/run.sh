@@ -11,3 +11,9 @@ code=0
 "$PROGRAM" batch.csv --max-count 2 --max-amount 100 --lose 100 --wait 200ms > out || code=$?
 [ "$code" = 1 ]
 grep -qx 'Resend 3 items totaling 100.01:' out
+
+# Files have left by now, so a lost report mustn't look like a refused batch, which exits with 2.
+code=0
+"$PROGRAM" batch.csv --max-count 2 --max-amount 100 > /dev/full 2> err || code=$?
+[ "$code" = 3 ]
+grep -q 'the report is incomplete' err
