@@ -11,5 +11,15 @@
 3. The states' amounts add up to the batch's control total, and their counts to its control count.
 4. An acknowledgment that comes again moves nothing.
 5. The order in which the bank's acknowledgments are applied doesn't change where a sent payout ends up.
-6. Nobody is paid twice on our word: no file is sent twice, a payout that the bank may have is never shown as unsent, and one that it has answered is never listed to resend.
+6. Nobody is paid twice on our word: no file is sent twice, a payout that the bank may have is never shown as unsent, and one whose answer has arrived is never listed to resend.
 7. No payout is forgotten: once the wait has expired, each one has an answer or is listed to resend.
+
+## Other rules
+- A batch with any bad row is refused whole. A row needs an id that no other has, a payee, and an amount above zero, in plain digits with at most two decimals.
+- Ids are compared exactly, apart from the spaces around them. Column names may be in any case and order, and other columns and blank rows are ignored.
+- An empty batch makes no files, and counts as reconciled.
+- Files keep the batch's order, and a new one starts when the next item doesn't fit. They aren't packed to be as few as possible.
+- An item is sent from just before its file leaves. It's unsent again only if the bank says that it refused the file. If the call gets no reply, it stays sent, and the call isn't repeated.
+- The run ends before the wait expires if no item is waiting for an answer. A refused file's items are then listed to resend at once, and acknowledgments that are still to come aren't read.
+- An answer for an unsent item is applied, and one for an unknown id is skipped. The report lists both, to check with the bank.
+- SIGINT, SIGTERM or SIGHUP stops the sending and the wait. The report is still printed, with nothing listed to resend, and the program then ends by that signal.
