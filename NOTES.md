@@ -3,6 +3,7 @@
 ## Open questions
 - **What if the bank both accepts and rejects an item?** The spec doesn't say, and the order of arrival means nothing. The item counts as accepted, whichever came first, because calling a paid item rejected invites a second payment. The report names it for the clerk to check.
 - **Which items are to be resent?** Those that have no answer: the ones that were sent, and the ones whose file the bank refused. A rejected item isn't, since it needs mending first. A sent item may have been paid with its acknowledgment lost, so the list says which kind each is.
+- **What if the bank can't be reached when the wait runs out?** It may have answers that we haven't read, so the wait only expires once a fetch that began after the deadline has worked. The fetch is tried again for a minute, a limit that the spec doesn't give. The run then gives up: it lists only the refused files' items to resend, tells the clerk to ask the bank about the sent ones, and exits with 1.
 - **What if one item is above the amount limit for a file?** It can't be in any file, so the whole batch is refused before anything is sent.
 
 ## Rules that must always hold

@@ -9,6 +9,7 @@ import ./split { File }
 
 const max_senders = 4
 const poll_interval = 20ms
+const max_overtime = 1m  // How long after the deadline a failed fetch is still tried again.
 
 pub type Event = sending(File) | refused(File) | acknowledged(Ack)
 
@@ -22,7 +23,12 @@ type Request = record(Event) | count_waiting
 // The reply to every request is how many items are waiting for an answer.
 shared port Owner = mailbox.Mailbox<Request, Int>
 
-pub type Ending = nothing_waiting | wait_expired | interrupted
+pub type Ending =
+  | nothing_waiting
+  | wait_expired      // All that the bank had given out by the deadline was applied.
+  | bank_unreachable  // No fetch worked after the deadline, so the bank may have unread answers.
+  | interrupted
+
 pub data Outcome { ledger: Ledger, ending: Ending }
 
 // `wait` starts when the last file has been sent, so that every file gets at least that long.
@@ -70,7 +76,7 @@ fn record(take event: Event) { _ = ask_owner(:record(event)) }
 fn exchange(files: [File], wait: Duration) -> Ending {
   var receiver = Receiver {}
   tasks.cancel_when(
-    () => while tasks.sleep(poll_interval) is :woke { receiver.collect() },
+    () => while tasks.sleep(poll_interval) is :woke { _ = receiver.collect() },
     () => _ = tasks.map(files, max_tasks: max_senders, file => send(file)),
   )
   receiver.wait_for_answers(Clock.monotonic() + wait)
@@ -90,21 +96,23 @@ fn send(file: File) {
 
 type Receiver { fetched: Size = 0 }
 
-// If the bank doesn't reply, the next call asks for the same acknowledgments again.
-fn Receiver.collect(edit self) {
-  :ok(acks) = Bank.fetch_acks(@fetched) else return
+// Returns whether the bank replied. If not, the next call asks for the same acknowledgments again.
+fn Receiver.collect(edit self) -> Bool {
+  :ok(acks) = Bank.fetch_acks(@fetched) else return false
   for ack in acks { record(:acknowledged(ack)) }
   @fetched += acks.size
+  true
 }
 
 fn Receiver.wait_for_answers(edit self, deadline: MonotonicTime) -> Ending {
   loop {
     // The time is read first, so the last fetch starts after the deadline and misses nothing.
     now = Clock.monotonic()
-    @collect()
+    is_up_to_date = @collect()
     if tasks.is_canceled() { return :interrupted }
     if ask_owner(:count_waiting) == 0 { return :nothing_waiting }
-    if now >= deadline { return :wait_expired }
-    _ = tasks.sleep(min(poll_interval, deadline - now))
+    if now >= deadline and is_up_to_date { return :wait_expired }
+    if now >= deadline + max_overtime { return :bank_unreachable }
+    _ = tasks.sleep(if now < deadline { min(poll_interval, deadline - now) } else { poll_interval })
   }
 }

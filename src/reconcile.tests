@@ -2,6 +2,7 @@ import sim
 import ./batch { Id, Totals }
 import ./fake_bank { FakeBank, Habits }
 import ./ledger { State, adds_up }
+import ./resend { items_to_resend }
 import ./samples { ack_of, batch_of }
 import ./split
 
@@ -112,7 +113,9 @@ test "whatever fails, the totals match and the states are true at every step" {
     () => simulate(() => run_payouts(100ms)),
   )
   expect outcome.ledger == Progress.ledger and outcome.ledger.discrepancies.is_empty()
-  expect (outcome.ending == :wait_expired) == (outcome.ledger.waiting > 0)
+  expect (outcome.ending is :wait_expired | :bank_unreachable) == (outcome.ledger.waiting > 0)
+  expect (outcome.ending == :bank_unreachable)
+    == (outcome.ledger.waiting > 0 and not (last Bank.fetch_acks returned :ok(_)))
 }
 
 test "in any order of the tasks, every item ends as the bank decided" {
@@ -124,6 +127,51 @@ test "in any order of the tasks, every item ends as the bank decided" {
 test "a fetch that fails loses no acknowledgment" {
   outcome = simulate(replay: "lost_reply(Bank.fetch_acks, 1)", () => run_payouts(1m))
   expect outcome.ending == :nothing_waiting and outcome.ledger.totals(:accepted).count == 7
+}
+
+// Every answer is out by the deadline, and most come out after the first fetch. The second fetch is
+// the one at the deadline.
+test "a fetch that fails at the deadline is tried again"
+    with Bank = FakeBank(Habits { delay: 5ms }) {
+  sim.set_max_delay(0ms)
+  fault = each(
+    "lost_request(Bank.fetch_acks, 2)",
+    "lost_reply(Bank.fetch_acks, 2)",
+    "outage(Bank.fetch_acks, 2, 50s)",
+  )
+  outcome = simulate(replay: fault, () => run_payouts(5ms))
+  expect outcome.ending == :nothing_waiting and outcome.ledger.totals(:accepted).count == 11
+}
+
+test "the wait expires with the first fetch that works after the deadline"
+    with Bank = FakeBank(Habits { lose: 100 }) {
+  for _ in 0..3 { Bank.fetch_acks.answer_next(:malformed) }
+  expect run_payouts(0s).ending == :wait_expired and Bank.fetch_acks.calls.size == 4
+}
+
+test "if the bank stays out of reach, the run gives up a minute after the deadline"
+    with Bank = FakeBank(Habits { delay: 5ms }) {
+  sim.set_max_delay(0ms)
+  start = Clock.monotonic()
+  ending = simulate(replay: "outage(Bank.fetch_acks, 2, 600s)", () => {
+    outcome = run_payouts(5ms)
+    expect 1m <= Clock.monotonic() - start <= 1m + 11s  // A fetch takes up to 5s to fail.
+    outcome.ending
+  })
+
+  expect ending == :bank_unreachable
+}
+
+// This bank answers every file that it receives within the wait.
+test "whatever fails, an item that the bank answered in time isn't listed to resend"
+    with Bank = FakeBank(Habits { delay: 15ms }) {
+  outcome = simulate(() => run_payouts(15ms))
+  to_resend = items_to_resend(payouts().items, outcome.ledger, outcome.ending)
+  for call in Bank.submit.calls {
+    if call.result is some(:received) {
+      expect not call.args.file.items.any(item => to_resend.has(item))
+    }
+  }
 }
 
 test "a cancel at any moment leaves the totals matching and the states true" {

@@ -15,6 +15,7 @@ pub fn text(files: [File], outcome: Outcome) -> Text {
   to_resend = resend.items_to_resend(files.flat_map(file => file.items), ledger, outcome.ending)
   if not to_resend.is_empty() { sections.push(resend_table(to_resend, ledger)) }
   if outcome.ending == :interrupted { sections.push(interruption_notice) }
+  if outcome.ending == :bank_unreachable { sections.push(unreachable_notice(ledger)) }
   if not ledger.discrepancies.is_empty() { sections.push(discrepancy_list(ledger)) }
   sections.join("\n")
 }
@@ -81,6 +82,14 @@ fn resend_table(items: [Item], ledger: Ledger) -> Text {
   }
 
   "Resend {totals}:\n{unicode.format_table(rows, [:left, :right])}"
+}
+
+fn unreachable_notice(ledger: Ledger) -> Text {
+  """
+    The bank couldn't be reached after the wait, so it may have answers that weren't read.
+    No sent item is listed to resend. Ask the bank about {ledger.totals(:sent)}.
+
+    """
 }
 
 fn discrepancy_list(ledger: Ledger) -> Text {

@@ -45,6 +45,19 @@ test "an interrupted run says so, and lists nothing to resend" {
     == "{tables}\nStopped before the wait expired, so nothing is listed to resend.\n"
 }
 
+test "if the bank was out of reach, only the refused items are listed to resend" {
+  expect report_of(:bank_unreachable) == tables + """
+
+    Resend 1 item totaling 0.04:
+    item  amount  payee    why
+    p4      0.04  Payee 4  the bank refused its file
+
+    The bank couldn't be reached after the wait, so it may have answers that weren't read.
+    No sent item is listed to resend. Ask the bank about 1 item totaling 300.00.
+
+    """
+}
+
 test "the report names what the bank got wrong, with no control characters" {
   expect report_of(:wait_expired, also_accepted: ["p2", "x\u{1b}"]).ends_with("""
     Check with the bank:

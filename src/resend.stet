@@ -4,9 +4,9 @@ import ./ledger { Ledger, State }
 import ./reconcile { Ending }
 
 table needs_resend(state: State?, ending: Ending) -> Bool {
-  some(:unsent) | :nothing_waiting or :wait_expired => true
-  some(:sent)   | :wait_expired                     => true
-  _             | _                                 => false
+  some(:unsent) | :nothing_waiting or :wait_expired or :bank_unreachable => true
+  some(:sent)   | :wait_expired => true
+  _             | _             => false
 }
 
 pub fn items_to_resend(items: [Item], ledger: Ledger, ending: Ending) -> List<Item> {
