@@ -107,7 +107,7 @@ fn main() -> u8 {
   // Files may have left by the time a signal comes, so the report is printed even then.
   (outcome, received) =
     sockets.until_signal([:int, :term, :hup], 1m, () => run_with_fake_bank(batch, files, options))
-  io.write_stdout(report.text(files, outcome)) catch e {
+  io.write_stdout(report.text(batch, files, outcome)) catch e {
     return report_error(report_lost, "the report is incomplete: {e}")
   }
 

@@ -166,7 +166,7 @@ test "if the bank stays out of reach, the run gives up a minute after the deadli
 test "whatever fails, an item that the bank answered in time isn't listed to resend"
     with Bank = FakeBank(Habits { delay: 15ms }) {
   outcome = simulate(() => run_payouts(15ms))
-  to_resend = items_to_resend(payouts().items, outcome.ledger, outcome.ending)
+  to_resend = items_to_resend(payouts(), outcome.ledger, outcome.ending)
   for call in Bank.submit.calls {
     if call.result is some(:received) {
       expect not call.args.file.items.any(item => to_resend.has(item))

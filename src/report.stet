@@ -1,7 +1,7 @@
 // The text that the clerk reads.
 import printf
 import unicode
-import ./batch { Item, Totals }
+import ./batch { Batch, Item, Totals }
 import ./ledger { Ledger, State }
 import ./reconcile { Event, Outcome }
 import ./resend
@@ -9,10 +9,10 @@ import ./split { File }
 
 const interruption_notice = "Stopped before the wait expired, so nothing is listed to resend.\n"
 
-pub fn text(files: [File], outcome: Outcome) -> Text {
+pub fn text(batch: Batch, files: [File], outcome: Outcome) -> Text {
   ledger = outcome.ledger
   var sections: List<Text> = [items_table(files, ledger), totals_table(ledger)]
-  to_resend = resend.items_to_resend(files.flat_map(file => file.items), ledger, outcome.ending)
+  to_resend = resend.items_to_resend(batch, ledger, outcome.ending)
   if not to_resend.is_empty() { sections.push(resend_table(to_resend, ledger)) }
   if outcome.ending == :interrupted { sections.push(interruption_notice) }
   if outcome.ending == :bank_unreachable { sections.push(unreachable_notice(ledger)) }

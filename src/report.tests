@@ -9,7 +9,7 @@ fn report_of(ending: Ending, also_accepted: [Text] = []) -> Text {
   ledger.apply(ack_of(accepts: ["p1"], rejects: ["p2"]))
   ledger.apply(ack_of(accepts: also_accepted))
   files = [File { number: 1, items: batch.items[..3] }, File { number: 2, items: batch.items[3..] }]
-  text(files, Outcome { ledger, ending })
+  text(batch, files, Outcome { ledger, ending })
 }
 
 const tables = """

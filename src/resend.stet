@@ -1,5 +1,5 @@
 // Decides which items the clerk should send again.
-import ./batch { Item }
+import ./batch { Batch, Item }
 import ./ledger { Ledger, State }
 import ./reconcile { Ending }
 
@@ -9,20 +9,32 @@ table needs_resend(state: State?, ending: Ending) -> Bool {
   _             | _             => false
 }
 
-pub fn items_to_resend(items: [Item], ledger: Ledger, ending: Ending) -> List<Item> {
+pub fn items_to_resend(batch: Batch, ledger: Ledger, ending: Ending) -> List<Item> {
   // Nobody is paid twice: an item is listed only if the bank never took it, or had the whole wait
   // to answer and didn't.
   claim every item in result {
     state = ledger.state_of(item.id)
-    items.has(item) and (state == :unsent or (state == :sent and ending == :wait_expired))
+    batch.items.has(item) and (state == :unsent or (state == :sent and ending == :wait_expired))
   }
 
-  // Nobody is forgotten.
-  claim if ending == :wait_expired {
-    every item in items {
+  // Nor is anybody listed twice.
+  claim result.all_distinct(item => item.id)
+
+  // Nobody is forgotten, whether the wait expired or the run ended early with nothing waiting.
+  claim if ending == :wait_expired or (ending == :nothing_waiting and ledger.waiting == 0) {
+    every item in batch.items {
       if ledger.state_of(item.id) is some(:unsent | :sent) { result.has(item) }
     }
   }
 
-  items.filter(item => needs_resend(ledger.state_of(item.id), ending))
+  // A refused file's items don't depend on the bank's answers, so only a signal keeps them off.
+  claim if ending == :interrupted {
+    result.is_empty()
+  } else {
+    every item in batch.items {
+      if ledger.state_of(item.id) == :unsent { result.has(item) }
+    }
+  }
+
+  batch.items.filter(item => needs_resend(ledger.state_of(item.id), ending))
 }
