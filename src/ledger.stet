@@ -35,6 +35,10 @@ pub type Ledger {
       if (old self).reflects(ack) { @reflects(ack) }
     }
   }
+  // Nothing that the clerk should check with the bank is ever taken off the list.
+  claim every method {
+    every found in old @discrepancies { @discrepancies.has(found) }
+  }
 
 fn count_in(entries: Map<Id, Entry>, state: State) -> i128 {
   maps.count(entries, entry => entry.state == state)
@@ -59,6 +63,7 @@ pub fn adds_up(entries: Map<Id, Entry>, control: Totals) -> Bool {
 
 pub fn Ledger.new(batch: Batch) -> Ledger {
   claim result.control == batch.control and result.entries.size == batch.items.size
+  claim result.discrepancies.is_empty()
   claim every item in batch.items {
     result.entries.get(item.id) == Entry { amount: item.amount, state: :unsent }
   }
@@ -102,6 +107,13 @@ pub fn Ledger.totals(self, state: State) -> Totals {
 
 // Whether every item has an answer, and there's nothing to check with the bank.
 pub fn Ledger.is_reconciled(self) -> Bool {
+  claim result == (@discrepancies.is_empty() and count_in(@entries, :unsent) == 0 and @waiting == 0)
+
+  // Not a cent of a reconciled batch is unaccounted for.
+  claim if result {
+    cents_in(@entries, :accepted) + cents_in(@entries, :rejected) == @control.amount.units
+  }
+
   @discrepancies.is_empty() and @entries.all((_, entry) => entry.state is :accepted | :rejected)
 }
 
@@ -111,6 +123,8 @@ pub fn Ledger.mark_sent(edit self, ids: [Id]) {
     was = (old self).state_of(id)
     @state_of(id) == if ids.has(id) and was == :unsent { :sent } else { was }
   }
+
+  claim identical(@discrepancies, old @discrepancies)
 
   for id in ids {
     if @state_of(id) == :unsent { @move(id, :sent) }
@@ -123,6 +137,8 @@ pub fn Ledger.mark_refused(edit self, ids: [Id]) {
     was = (old self).state_of(id)
     @state_of(id) == if ids.has(id) and was == :sent { :unsent } else { was }
   }
+
+  claim identical(@discrepancies, old @discrepancies)
 
   for id in ids {
     if @state_of(id) == :sent { @move(id, :unsent) }
@@ -154,6 +170,18 @@ spec fn after_answers(was: State?, id: Id, answers: [Answer]) -> State? {
   if says(answers, id, :reject) { :rejected } else { was }
 }
 
+// Whether these answers give cause to check with the bank, about an item whose state was `was`.
+spec fn reveals(answers: [Answer], found: Discrepancy, was: State?) -> Bool {
+  accepts = says(answers, found.id, :accept)
+  rejects = says(answers, found.id, :reject)
+  match found.oddity {
+    :unknown_id => was is none and (accepts or rejects)
+    :not_sent => was == :unsent and (accepts or rejects)
+    :contradicted =>
+      was is not none and (accepts or was == :accepted) and (rejects or was == :rejected)
+  }
+}
+
 // Whether the states already show all that the acknowledgment says.
 spec fn Ledger.reflects(self, ack: Ack) -> Bool {
   every answer in ack.answers {
@@ -167,6 +195,19 @@ pub fn Ledger.apply(edit self, ack: Ack) {
     @state_of(id) == after_answers((old self).state_of(id), id, ack.answers)
   }
 
+  claim every found: Discrepancy {
+    @discrepancies.has(found)
+      == ((old @discrepancies).has(found)
+        or reveals(ack.answers, found, (old self).state_of(found.id)))
+  }
+
+  // No answer is dropped in silence: its item shows it, or is listed to check with the bank.
+  claim every answer in ack.answers {
+    @state_of(answer.id) == if answer.verdict == :accept { :accepted } else { :rejected }
+      or @discrepancies.has(Discrepancy { id: answer.id, oddity: :unknown_id })
+      or @discrepancies.has(Discrepancy { id: answer.id, oddity: :contradicted })
+  }
+
   claim @reflects(ack)
   claim if (old self).reflects(ack) {
     every id: Id { @state_of(id) == (old self).state_of(id) }
@@ -175,6 +216,12 @@ pub fn Ledger.apply(edit self, ack: Ack) {
   for done, answer in ack.answers {
     invariant every id: Id {
       @state_of(id) == after_answers((old self).state_of(id), id, ack.answers[..done])
+    }
+
+    invariant every found: Discrepancy {
+      @discrepancies.has(found)
+        == ((old @discrepancies).has(found)
+          or reveals(ack.answers[..done], found, (old self).state_of(found.id)))
     }
 
     id = answer.id
