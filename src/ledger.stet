@@ -164,14 +164,14 @@ spec fn says(answers: [Answer], id: Id, verdict: Verdict) -> Bool {
 }
 
 // Where an item should stand after these answers. It's none if the batch has no such item.
-spec fn after_answers(was: State?, id: Id, answers: [Answer]) -> State? {
+pub spec fn after_answers(was: State?, id: Id, answers: [Answer]) -> State? {
   if was is none or was == :accepted { return was }
   if says(answers, id, :accept) { return :accepted }
   if says(answers, id, :reject) { :rejected } else { was }
 }
 
 // Whether these answers give cause to check with the bank, about an item whose state was `was`.
-spec fn reveals(answers: [Answer], found: Discrepancy, was: State?) -> Bool {
+pub spec fn reveals(answers: [Answer], found: Discrepancy, was: State?) -> Bool {
   accepts = says(answers, found.id, :accept)
   rejects = says(answers, found.id, :reject)
   match found.oddity {

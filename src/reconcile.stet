@@ -3,8 +3,8 @@
 import tasks
 import server/mailbox
 import ./bank { Ack, Bank }
-import ./batch { Batch }
-import ./ledger { Ledger }
+import ./batch { Batch, Id }
+import ./ledger { Discrepancy, Ledger, State, after_answers, reveals }
 import ./split { File }
 
 const max_senders = 4
@@ -33,6 +33,13 @@ pub data Outcome { ledger: Ledger, ending: Ending }
 
 // `wait` starts when the last file has been sent, so that every file gets at least that long.
 pub fn run(batch: Batch, files: [File], wait: Duration) -> Outcome {
+  // The ledger that's returned is this batch's, and only the owner's requests have moved its items.
+  claim result.ledger.control == batch.control
+  claim every item in batch.items { result.ledger.entries.get(item.id)?.amount == item.amount }
+  claim never uses Ledger.mark_sent except [handle]
+  claim never uses Ledger.mark_refused except [handle]
+  claim never uses Ledger.apply except [handle]
+
   var ledger = Ledger(batch)
   with Owner = mailbox.new() {
     (_, ending) = tasks.all(
@@ -51,7 +58,37 @@ pub fn run(batch: Batch, files: [File], wait: Duration) -> Outcome {
   }
 }
 
+spec fn holds(file: File, id: Id) -> Bool { file.items.any(item => item.id == id) }
+
+// Where an item should stand after a request. It's none if the batch has no such item.
+spec fn after_request(was: State?, id: Id, request: Request) -> State? {
+  match request {
+    :record(:sending(file)) => if holds(file, id) and was == :unsent { :sent } else { was }
+    :record(:refused(file)) => if holds(file, id) and was == :sent { :unsent } else { was }
+    :record(:acknowledged(ack)) => after_answers(was, id, ack.answers)
+    :count_waiting => was
+  }
+}
+
 fn handle(edit ledger: Ledger, request: Request) -> Int {
+  claim every id: Id {
+    ledger.state_of(id) == after_request((old ledger).state_of(id), id, request)
+  }
+
+  claim every found: Discrepancy {
+    ledger.discrepancies.has(found)
+      == ((old ledger).discrepancies.has(found)
+        or (request is :record(:acknowledged(ack))
+          and reveals(ack.answers, found, (old ledger).state_of(found.id))))
+  }
+
+  claim result == ledger.waiting
+
+  // None of a file's items is shown as unsent once the owner has been told that it's leaving.
+  claim if request is :record(:sending(file)) {
+    every item in file.items { ledger.state_of(item.id) != :unsent }
+  }
+
   if request is :record(event) {
     match event {
       :sending(file) => ledger.mark_sent(file.items.map(item => item.id))
