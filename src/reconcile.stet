@@ -40,6 +40,18 @@ pub fn run(batch: Batch, files: [File], wait: Duration) -> Outcome {
   claim never uses Ledger.mark_refused except [handle]
   claim never uses Ledger.apply except [handle]
 
+  // Only these files reach the bank, and each gets one call of `send`.
+  claim never uses Bank.submit except [send]
+  claim before send(file) { files.has(file) }
+  claim if succeeds { send.calls.size == files.size }
+  claim if succeeds {
+    every file in files { send(file) called }
+  }
+
+  // The owner's events and the ending come only from the functions that have claims about them.
+  claim never uses record except [send, Receiver.collect]
+  claim Receiver.wait_for_answers returned result.ending
+
   var ledger = Ledger(batch)
   with Owner = mailbox.new() {
     (_, ending) = tasks.all(
@@ -103,12 +115,20 @@ fn handle(edit ledger: Ledger, request: Request) -> Int {
 }
 
 fn ask_owner(request: Request) -> Int {
+  claim any mailbox.call<Request, Int>(_, asked, _) returned reply {
+    asked == request and reply == result
+  }
+
   tasks.uncanceled(forever, () => mailbox.call(Owner, request)) catch _ {
     panic("the owner serves until the other tasks have ended")
   }
 }
 
-fn record(take event: Event) { _ = ask_owner(:record(event)) }
+fn record(take event: Event) {
+  claim ask_owner(:record(event)) returned _
+
+  _ = ask_owner(:record(event))
+}
 
 fn exchange(files: [File], wait: Duration) -> Ending {
   var receiver = Receiver {}
@@ -122,6 +142,15 @@ fn exchange(files: [File], wait: Duration) -> Ending {
 // A call that got no reply isn't repeated, since the bank may have the file and could pay it twice.
 fn send(file: File) {
   claim Bank.submit.calls.size <= 1
+  claim Bank.submit called or record never called
+
+  // The owner knows of a file before it leaves, and takes it back just when the bank refuses it.
+  claim before Bank.submit(leaving) { leaving == file and record(:sending(file)) returned _ }
+  claim before record(event) {
+    event == :sending(file) or (event == :refused(file) and Bank.submit returned :refused)
+  }
+
+  claim after Bank.submit(_) returned :refused { record(:refused(file)) returned _ }
 
   if tasks.is_canceled() { return }
   record(:sending(file))
@@ -135,6 +164,21 @@ type Receiver { fetched: Size = 0 }
 
 // Returns whether the bank replied. If not, the next call asks for the same acknowledgments again.
 fn Receiver.collect(edit self) -> Bool {
+  claim result == (Bank.fetch_acks returned :ok(_))
+
+  // No acknowledgment is skipped: the count moves past only those that the owner has been given.
+  claim before Bank.fetch_acks(skip) { skip == old @fetched }
+  claim result or @fetched == old @fetched
+  claim after Bank.fetch_acks(_) returned :ok(acks) {
+    @fetched == old @fetched + acks.size
+      and every ack in acks { record(:acknowledged(ack)) returned _ }
+  }
+
+  // Nor is one made up.
+  claim before record(event) {
+    any Bank.fetch_acks(_) returned :ok(acks) { event is :acknowledged(ack) and acks.has(ack) }
+  }
+
   :ok(acks) = Bank.fetch_acks(@fetched) else return false
   for ack in acks { record(:acknowledged(ack)) }
   @fetched += acks.size
@@ -142,14 +186,31 @@ fn Receiver.collect(edit self) -> Bool {
 }
 
 fn Receiver.wait_for_answers(edit self, deadline: MonotonicTime) -> Ending {
+  // The wait expires only after a fetch that began at the deadline or later, and that worked.
+  claim if result == :wait_expired { last time_until(deadline) returned left and left <= 0s }
+  claim if result == :wait_expired {
+    after time_until(_) returned _ { Receiver.collect returned true }
+  }
+
+  claim if result == :nothing_waiting { last ask_owner returned 0 }
+  claim if result == :bank_unreachable {
+    last Receiver.collect returned false and last time_until(deadline) returned left and left <= -1m
+  }
+
   loop {
     // The time is read first, so the last fetch starts after the deadline and misses nothing.
-    now = Clock.monotonic()
+    time_left = time_until(deadline)
     is_up_to_date = @collect()
     if tasks.is_canceled() { return :interrupted }
     if ask_owner(:count_waiting) == 0 { return :nothing_waiting }
-    if now >= deadline and is_up_to_date { return :wait_expired }
-    if now >= deadline + max_overtime { return :bank_unreachable }
-    _ = tasks.sleep(if now < deadline { min(poll_interval, deadline - now) } else { poll_interval })
+    if time_left <= 0s and is_up_to_date { return :wait_expired }
+    if time_left <= -max_overtime { return :bank_unreachable }
+    _ = tasks.sleep(if time_left > 0s { min(poll_interval, time_left) } else { poll_interval })
   }
+}
+
+fn time_until(deadline: MonotonicTime) -> Duration {
+  claim any Clock.monotonic() returned now { result == deadline - now }
+
+  deadline - Clock.monotonic()
 }
