@@ -8,7 +8,7 @@ import ./batch { Amount, Batch, Money }
 import ./batch_csv
 import ./fake_bank { FakeBank, Habits, Percent }
 import ./ledger { Ledger }
-import ./reconcile { Event, Outcome, Progress }
+import ./reconcile { Event, Progress }
 import ./report
 import ./split
 
@@ -80,7 +80,30 @@ ProgressPrinter is Progress {
   }
 }
 
-fn run_with_fake_bank(batch: Batch, files: [split.File], options: Options) -> Outcome {
+fn report_error(exit_code: u8, message: Str) -> u8 {
+  io.report(exit_code, "reconcile: {system.unquoted_line(message)}")
+}
+
+// All that the command does with its options, for whichever bank the caller provides.
+fn reconcile_batch(options: Options) -> u8 {
+  batch = read_batch(options) catch e { return report_error(nothing_sent, e.message) }
+  files = split_batch(batch, options) catch e { return report_error(nothing_sent, e.message) }
+
+  // Files may have left by the time a signal comes, so the report is printed even then.
+  (outcome, received) = with Progress = ProgressPrinter { is_on: options.verbose } {
+    sockets.until_signal([:int, :term, :hup], 1m, () => reconcile.run(batch, files, options.wait))
+  }
+
+  io.write_stdout(report.text(batch, files, outcome)) catch e {
+    return report_error(report_lost, "the report is incomplete: {e}")
+  }
+
+  if received is some(signal) { Signals.exit_with_signal(signal) }
+  if outcome.ledger.is_reconciled() { 0 } else { needs_attention }
+}
+
+fn main() -> u8 {
+  options = cli.read<Options>("reconcile") catch e { return cli.report(e) }
   habits = Habits {
     seed: options.seed,
     delay: options.delay,
@@ -90,27 +113,5 @@ fn run_with_fake_bank(batch: Batch, files: [split.File], options: Options) -> Ou
     lose: options.lose,
   }
 
-  with Bank = FakeBank(habits), Progress = ProgressPrinter { is_on: options.verbose } {
-    reconcile.run(batch, files, options.wait)
-  }
-}
-
-fn report_error(exit_code: u8, message: Str) -> u8 {
-  io.report(exit_code, "reconcile: {system.unquoted_line(message)}")
-}
-
-fn main() -> u8 {
-  options = cli.read<Options>("reconcile") catch e { return cli.report(e) }
-  batch = read_batch(options) catch e { return report_error(nothing_sent, e.message) }
-  files = split_batch(batch, options) catch e { return report_error(nothing_sent, e.message) }
-
-  // Files may have left by the time a signal comes, so the report is printed even then.
-  (outcome, received) =
-    sockets.until_signal([:int, :term, :hup], 1m, () => run_with_fake_bank(batch, files, options))
-  io.write_stdout(report.text(batch, files, outcome)) catch e {
-    return report_error(report_lost, "the report is incomplete: {e}")
-  }
-
-  if received is some(signal) { Signals.exit_with_signal(signal) }
-  if outcome.ledger.is_reconciled() { 0 } else { needs_attention }
+  with Bank = FakeBank(habits) { reconcile_batch(options) }
 }

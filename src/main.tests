@@ -1,5 +1,8 @@
 // These tests run the real main on a simulated machine.
 import server/scenarios { CommandResult, run_command, write_file }
+import ./bank { Ack }
+import ./samples { ack_of }
+import ./split { File }
 
 const payouts = """
   id,payee,amount
@@ -52,27 +55,27 @@ test "a batch that can't be split is refused" with scenarios {
   })
 }
 
+const all_accepted = """
+  file  item  state     amount  payee
+     1  p1    accepted   40.00  Ann
+     1  p2    accepted   60.00  Bo
+     2  p3    accepted    0.01  Cy
+     2  p4    accepted   25.50  Di
+     3  p5    accepted  100.00  Ed
+
+  state     count  amount
+  unsent        0    0.00
+  sent          0    0.00
+  accepted      5  225.51
+  rejected      0    0.00
+  all           5  225.51
+  control       5  225.51
+
+  """
+
 test "a batch is split, sent and reconciled" with scenarios {
   with_tool(() => {
-    expect reconcile("--reject 0 --repeat 100") == CommandResult {
-      stdout: """
-        file  item  state     amount  payee
-           1  p1    accepted   40.00  Ann
-           1  p2    accepted   60.00  Bo
-           2  p3    accepted    0.01  Cy
-           2  p4    accepted   25.50  Di
-           3  p5    accepted  100.00  Ed
-
-        state     count  amount
-        unsent        0    0.00
-        sent          0    0.00
-        accepted      5  225.51
-        rejected      0    0.00
-        all           5  225.51
-        control       5  225.51
-
-        """,
-    }
+    expect reconcile("--reject 0 --repeat 100") == CommandResult { stdout: all_accepted }
   })
 }
 
@@ -133,4 +136,87 @@ test "a refused file is listed to resend without a wait" with scenarios {
   with_tool(() => {
     expect reconcile("--refuse 100 --wait 1000h").stdout.contains("Resend 5 items totaling 225.51:")
   })
+}
+
+// The program's own fake bank never contradicts itself, so this one says whatever a test wants. It
+// gives out all its acknowledgments once it has been offered the batch's three files.
+shared type ScriptedBank {
+  acks: List<Ack> = [],
+  refuses: List<Int> = [],  // file numbers
+  is_down: Bool = false,    // whether every fetch fails
+  offered: Int = 0,
+}
+
+ScriptedBank is Bank {
+  fn submit(edit self, file: File) -> Bank.submit {
+    @offered += 1
+    if @refuses.has(file.number) { :refused } else { :received }
+  }
+
+  fn fetch_acks(self, skip: Size) -> Bank.fetch_acks {
+    if @is_down { return :malformed }
+    :ok(if @offered == 3 { copy @acks[skip..] } else { [] })
+  }
+}
+
+// Runs the command with the test's bank in place of the program's own.
+fn reconcile_with_test_bank() -> CommandResult {
+  var result = CommandResult {}
+  scenarios.run(
+    () => reconcile_batch(cli.read<Options>("reconcile") catch e { return cli.report(e) }),
+    autostart: false,
+    files: [("batch.csv", payouts)],
+    () => result = reconcile(""),
+  )
+  result
+}
+
+const all_ids: List<Text> = ["p1", "p2", "p3", "p4", "p5"]
+
+test "a contradiction is reported, and the exit code is 1 though every item has an answer"
+    with scenarios,
+      Bank = ScriptedBank { acks: [ack_of(accepts: all_ids), ack_of(rejects: ["p2"])] } {
+  expect reconcile_with_test_bank() == CommandResult {
+    exit_code: 1,
+    stdout: """
+      {all_accepted}
+      Check with the bank:
+      p2 was both accepted and rejected, and counts as accepted
+
+      """,
+  }
+}
+
+test "an unknown id is reported once, and the exit code is 1 though every item has an answer"
+    with scenarios,
+      Bank = ScriptedBank { acks: [ack_of(accepts: ["P1"] + all_ids), ack_of(rejects: ["P1"])] } {
+  expect reconcile_with_test_bank() == CommandResult {
+    exit_code: 1,
+    stdout: """
+      {all_accepted}
+      Check with the bank:
+      P1 was answered, but isn't in the batch
+
+      """,
+  }
+}
+
+test "an item that's answered though its file was refused is reported, and isn't listed to resend"
+    with scenarios, Bank = ScriptedBank { acks: [ack_of(accepts: all_ids)], refuses: [3] } {
+  expect reconcile_with_test_bank() == CommandResult {
+    exit_code: 1,
+    stdout: """
+      {all_accepted}
+      Check with the bank:
+      p5 was answered while it was unsent
+
+      """,
+  }
+}
+
+test "if the bank's answers can't be fetched, no sent item is listed to resend"
+    with scenarios, Bank = ScriptedBank { acks: [ack_of(accepts: all_ids)], is_down: true } {
+  result = reconcile_with_test_bank()
+  expect result.exit_code == 1 and not result.stdout.contains("Resend")
+  expect result.stdout.ends_with("Ask the bank about 5 items totaling 225.51.\n")
 }
