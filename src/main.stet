@@ -86,6 +86,31 @@ fn report_error(exit_code: u8, message: Str) -> u8 {
 
 // All that the command does with its options, for whichever bank the caller provides.
 fn reconcile_batch(options: Options) -> u8 {
+  // A script may run the batch again after a 2, so that code must mean that nothing has left.
+  claim (result == 2) == (reconcile.run never called)
+  claim reconcile.run.calls.size <= 1
+
+  // Once the report is written, the code says whether the run's ledger is reconciled.
+  claim (result == 3) == (io.write_stdout failed _)
+  claim every reconcile.run(_, _, _) returned outcome {
+    result == 3 or result == if outcome.ledger.is_reconciled() { 0 } else { 1 }
+  }
+
+  // The files that are sent are the batch's items, within the limits that the clerk gave.
+  claim before reconcile.run(batch, files, wait) {
+    files.flat_map(file => file.items) == batch.items
+      and wait == options.wait
+      and every file in files {
+        file.items.size <= options.max_count
+          and file.items.sum(item => item.amount.units) <= options.max_amount.units
+      }
+  }
+
+  claim before reconcile.run(batch, _, _) {
+    (options.control_count is none or options.control_count == batch.control.count)
+      and (options.control_total is none or options.control_total == batch.control.amount)
+  }
+
   batch = read_batch(options) catch e { return report_error(nothing_sent, e.message) }
   files = split_batch(batch, options) catch e { return report_error(nothing_sent, e.message) }
 
@@ -103,6 +128,10 @@ fn reconcile_batch(options: Options) -> u8 {
 }
 
 fn main() -> u8 {
+  claim never uses Bank.submit except [reconcile.run]
+  claim reconcile.run.calls.size <= 1
+  claim every reconcile_batch(_) returned code { result == code }
+
   options = cli.read<Options>("reconcile") catch e { return cli.report(e) }
   habits = Habits {
     seed: options.seed,
