@@ -1,6 +1,6 @@
 // These tests run the real main on a simulated machine.
 import server/scenarios { CommandResult, run_command, write_file }
-import ./bank { Ack }
+import ./bank { Ack, Answer, Verdict }
 import ./samples { ack_of }
 import ./split { File }
 
@@ -219,4 +219,87 @@ test "if the bank's answers can't be fetched, no sent item is listed to resend"
   result = reconcile_with_test_bank()
   expect result.exit_code == 1 and not result.stdout.contains("Resend")
   expect result.stdout.ends_with("Ask the bank about 5 items totaling 225.51.\n")
+}
+
+// There are few names, so that answers often meet. The batch has no p6.
+type Name = p1 | p2 | p3 | p4 | p5 | p6
+type FileNumber = Int where 1 <= it <= 3
+
+table file_of(name: Name) -> Int? {
+  :p1 or :p2 => 1
+  :p3 or :p4 => 2
+  :p5        => 3
+  :p6        => none
+}
+
+// What the report should say, worked out from the rules in NOTES.md.
+data Expected { states: List<Text> = [], to_resend: List<Text> = [], to_check: List<Text> = [] }
+
+fn expected_report(answers: [(Name, Verdict)], refuses: [FileNumber]) -> Expected {
+  var expected = Expected {}
+  for name in Name.all {
+    is_accepted = answers.has((name, :accept))
+    is_rejected = answers.has((name, :reject))
+    is_answered = is_accepted or is_rejected
+    file = file_of(name) else {
+      if is_answered {
+        expected.to_check.push("{name} was answered, but isn't in the batch")
+      }
+
+      continue
+    }
+
+    is_refused = refuses.any(number => number == file)
+    state = if is_accepted {
+      "accepted"
+    } else if is_rejected {
+      "rejected"
+    } else if is_refused {
+      "unsent"
+    } else {
+      "sent"
+    }
+
+    expected.states.push(state)
+    if not is_answered { expected.to_resend.push(name.name) }
+    if is_answered and is_refused {
+      expected.to_check.push("{name} was answered while it was unsent")
+    }
+
+    if is_accepted and is_rejected {
+      expected.to_check.push("{name} was both accepted and rejected, and counts as accepted")
+    }
+  }
+
+  expected
+}
+
+// The lines of the report's section that starts with `heading`, without the heading's line.
+fn section(report: Str, heading: Str) -> List<Text> {
+  text = report.split_text("\n\n").first_where(part => part.starts_with(heading)) else return []
+  text.lines()[1..].map(line => copy line)
+}
+
+fn column(rows: [Text], at: Size) -> List<Text> { rows.map(row => copy row.words().list()[at]) }
+
+test "whatever the bank says, the report and the exit code agree with a plain model" (
+  pieces: List<List<(Name, Verdict)>>,
+  refuses: List<FileNumber>,
+)
+    with scenarios,
+      Bank = ScriptedBank {
+        acks: pieces.map(piece => Ack {
+          reference: "generated",
+          answers: piece.map(((name, verdict)) => Answer { id: name.name, verdict }),
+        }),
+        refuses: refuses.map(number => Int(number)),
+      } {
+  result = reconcile_with_test_bank()
+  expected = expected_report(pieces.flat_map(piece => piece), refuses)
+  expect column(section(result.stdout, "file"), 2) == expected.states
+  expect column(section(result.stdout, "Resend"), 0).filter(id => id != "item")
+    == expected.to_resend
+  expect section(result.stdout, "Check with the bank").sorted() == expected.to_check.sorted()
+  expect result.exit_code
+    == if expected.to_resend.is_empty() and expected.to_check.is_empty() { 0 } else { 1 }
 }
