@@ -1,5 +1,6 @@
 // These tests run the real main on a simulated machine.
-import server/scenarios { CommandResult, run_command, write_file }
+import unix { SignalKind }
+import server/scenarios { CommandResult, run_command, start_command, wait, write_file }
 import ./bank { Ack, Answer, Verdict }
 import ./samples { ack_of }
 import ./split { File }
@@ -135,6 +136,19 @@ test "the items to resend are exactly those with no answer" (seed: u16) with sce
 test "a refused file is listed to resend without a wait" with scenarios {
   with_tool(() => {
     expect reconcile("--refuse 100 --wait 1000h").stdout.contains("Resend 5 items totaling 225.51:")
+  })
+}
+
+test "a signal gets a report with nothing to resend, and then ends the program" with scenarios {
+  with_tool(() => {
+    (signal, exit_code) = each((SignalKind.hup, 129), (:int, 130), (:term, 143))
+    process = start_command("batch.csv --max-count 2 --max-amount 100 --lose 100 --wait 1h")
+    wait(1s)
+    process.signal(signal)
+    expect process.wait_for_exit(1s) == exit_code
+    expect column(section(process.stdout(), "file"), 2).count(state => state == "sent") == 5
+    expect process.stdout()
+      .ends_with("225.51\n\nStopped before the wait expired, so nothing is listed to resend.\n")
   })
 }
 

@@ -46,6 +46,15 @@ test "unanswered items stay sent, and get the whole wait"
   expect outcome.ledger.totals(:sent) == Totals { count: 11, amount: 127.15 }
 }
 
+// The first file reaches the bank three seconds after the others.
+test "the wait starts only when the last file has been sent"
+    with Bank = FakeBank(Habits { lose: 100 }) {
+  sim.set_max_delay(0ms)
+  start = Clock.monotonic()
+  outcome = simulate(replay: "slow(Bank.submit, 1, 3s)", () => run_payouts(2s))
+  expect outcome.ending == :wait_expired and Clock.monotonic() - start == 5s
+}
+
 test "an acknowledgment that's out by the deadline is applied"
     with Bank = FakeBank(Habits { delay: 5ms }) {
   sim.set_max_delay(0ms)
@@ -180,4 +189,13 @@ test "a cancel at any moment leaves the totals matching and the states true" {
     () => simulate(only: [], () => tasks.limit_waits(1ms * Sim.below(150), () => run_payouts(1h))),
   )
   expect outcome.ledger == Progress.ledger and outcome.ending != :wait_expired
+}
+
+// The cancel comes while the bank has the first four files, and hasn't replied.
+test "no file leaves after a cancel, and those that have left stay sent" {
+  sim.set_max_delay(0ms)
+  outcome = tasks.limit_waits(10ms, () => run_payouts(1h))
+  expect outcome.ending == :interrupted and Bank.submit.calls.size == 4
+  expect outcome.ledger.totals(:unsent) == Totals { count: 3, amount: 0.14 }
+  expect outcome.ledger.entries.all((id, entry) => (entry.state != :unsent) == Bank.holds.has(id))
 }
