@@ -27,6 +27,7 @@ Splits a batch of payouts into files within a bank's limits, sends them to a fak
     p2    600.00  Bo Chen  no answer, so it may have been paid
 
 - `--wait 2s` is how long to wait for answers after the last file is sent, and `-v` shows each file and acknowledgment as it's recorded.
+- If the bank can't be reached at the end of the wait, it's tried for another minute. After that, the report tells you to ask the bank about the sent items, and doesn't list them to resend.
 - The control totals are worked out from the batch. With `--control-count` or `--control-total`, nothing is sent unless they match yours.
 - The fake bank is inside the program. `--seed`, `--delay`, `--refuse`, `--reject`, `--repeat` and `--lose` set its habits, as `--help` describes.
 
@@ -38,8 +39,21 @@ It exits with 0 if every item was accepted or rejected, 1 if there's something t
 - The ledger holds each item once, with one state, and never drops one or changes its amount. The four states' counts and amounts always add up to the control totals.
 - An acknowledgment moves just the items that it names, to the state that it gives them, except that an accepted item stays accepted.
 - An acknowledgment that comes again moves nothing, whatever happened in between. Two acknowledgments leave the same states in either order.
-- An item that's accepted or rejected is never picked to resend. A sent one is picked only once the wait has expired, and then every sent or unsent item is. Telling when the wait has expired is only tested.
+- The list to check with the bank gains an entry just when an answer names an unknown id or an unsent item, or when an item has been both accepted and rejected. It never loses one.
+- The task that owns the ledger makes just the right move for each event. Sending a file moves its unsent items to sent, a refusal moves its sent items back, and an acknowledgment is applied as above.
+- A run offers the bank only the batch's files, each at most once, and only if the batch matches any control totals that you gave. The owner is told of a file before it leaves, and is told to take it back just when the bank says that it refused it.
+- Each fetch hands the owner all the acknowledgments that it got, and no others, and moves the receiver's position past just those. A failed fetch leaves the position alone.
+- The wait expires only after a fetch that began at the deadline or later, and that worked.
+- No item is picked twice to resend, and an accepted or rejected one is never picked. A sent one is picked just when the wait has expired. An unsent one is always picked, unless a signal stopped the run, when nothing is.
+- A batch counts as reconciled just when no item is unsent or sent and there's nothing to check with the bank. Unless a signal ends the program or the report can't be written, a run exits with 0 if it's reconciled and with 1 if not. Once the options are read, 2 means that nothing was sent.
+
+The proofs stop at the mailbox between the tasks, at the bank's endpoint, and at the text of the input and the report. They don't say that a run ends, or that it can't panic.
 
 ## What's only tested
-- That the tasks give the ledger the right events: no file is sent twice, an item that the bank holds is never shown as unsent, and a failed fetch loses no acknowledgment. Simulated runs reorder the tasks, lose and delay calls, and cancel the work, and compare the totals with the control totals and the states with the bank's records after every step.
-- Reading the CSV file and the options, the fake bank, the wait, signals, the list of things to check with the bank, the report's text and the exit codes.
+- That the tasks fit together: the mailbox gives the owner each event once and brings back its reply, and the receiver keeps its position from one fetch to the next. So it's only tested that, over a whole run, an item that the bank holds is never shown as unsent, one that it answered in time is never listed to resend, and a run ends early only with nothing waiting. Simulated runs reorder the tasks, lose and delay calls, and cancel the work, and compare the totals with the control totals and the states with the bank's records after every step.
+- That every file is offered unless a signal comes, that the deadline is `--wait` after the last file, and that the run ends then, or a minute later if the bank is out of reach.
+- That the report prints the states, the items to resend and the things to check as they were worked out. The command is run against a bank that gives generated answers, with contradictions and unknown ids, and its report and exit code are compared with a plain model's.
+- Reading the CSV file and the options, the fake bank, and signals.
+
+## What's checked at run time
+The program panics if the owner stops before the other tasks, if the report meets an item that isn't in the ledger, or if a sum in the report overflows. Only a bug could cause these.
