@@ -16,6 +16,11 @@ const needs_attention: u8 = 1
 const nothing_sent: u8 = 2
 const report_lost: u8 = 3
 
+// The report is the only record of who was paid. So signals are caught, without a break, from
+// before the first file leaves until the report has been written.
+claim before reconcile.run(_, _, _) inside sockets.until_signal { true }
+claim before io.write_stdout(_) inside sockets.until_signal { reconcile.run returned _ }
+
 // Sends a batch of payouts to a fake bank, and prints where each one stands.
 data Options {
   batch: cli.File,          // a CSV file with the columns id, payee and amount
