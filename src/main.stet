@@ -3,6 +3,7 @@ import cli
 import io
 import sockets
 import system
+import tasks
 import ./bank { Bank }
 import ./batch { Amount, Batch, Money }
 import ./batch_csv
@@ -119,16 +120,26 @@ fn reconcile_batch(options: Options) -> u8 {
   batch = read_batch(options) catch e { return report_error(nothing_sent, e.message) }
   files = split_batch(batch, options) catch e { return report_error(nothing_sent, e.message) }
 
-  // Files may have left by the time a signal comes, so the report is printed even then.
-  (outcome, received) = with Progress = ProgressPrinter { is_on: options.verbose } {
-    sockets.until_signal([:int, :term, :hup], 1m, () => reconcile.run(batch, files, options.wait))
+  // A signal sets no time limit, since the report's reader may be slow, as a pager is.
+  (exit_code, received) = with Progress = ProgressPrinter { is_on: options.verbose } {
+    sockets.until_signal(
+      [:int, :term, :hup],
+      forever,
+      () => send_and_report(batch, files, options.wait),
+    )
   }
 
-  io.write_stdout(report.text(batch, files, outcome)) catch e {
+  if received is some(signal) and exit_code != report_lost { Signals.exit_with_signal(signal) }
+  exit_code
+}
+
+// Files may have left by the time a signal cancels this, so the report is printed even then.
+fn send_and_report(batch: Batch, files: [split.File], wait: Duration) -> u8 {
+  outcome = reconcile.run(batch, files, wait)
+  tasks.uncanceled(forever, () => io.write_stdout(report.text(batch, files, outcome))) catch e {
     return report_error(report_lost, "the report is incomplete: {e}")
   }
 
-  if received is some(signal) { Signals.exit_with_signal(signal) }
   if outcome.ledger.is_reconciled() { 0 } else { needs_attention }
 }
 
