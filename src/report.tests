@@ -66,3 +66,30 @@ test "the report names what the bank got wrong, with no control characters" {
 
     """)
 }
+
+// A report on a run in which no file was taken, so that every item is in both tables.
+fn report_on_refused(items: [Item]) -> Text {
+  var batch = Batch()
+  for item in items {
+    batch.add(item) catch refusal { panic("that isn't a batch: {refusal}") }
+  }
+
+  outcome = Outcome { ledger: Ledger(batch), ending: :nothing_waiting }
+  text(batch, [File { number: 1, items }], outcome)
+}
+
+test "a very long payee is printed whole, and doesn't widen the other rows" {
+  long = "x".repeat(5000)
+  report = report_on_refused([
+    Item { id: "p1", payee: "Ann", amount: 1 },
+    Item { id: "p2", payee: long, amount: 2 },
+    Item { id: "p3", payee: "Bo", amount: 3 },
+  ])
+  expect report.ends_with("""
+    item  amount  payee  why
+    p1      1.00  Ann    the bank refused its file
+    p2  2.00  {long}  the bank refused its file
+    p3      3.00  Bo     the bank refused its file
+
+    """)
+}
