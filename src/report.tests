@@ -93,3 +93,24 @@ test "a very long payee is printed whole, and doesn't widen the other rows" {
 
     """)
 }
+
+type CellSize = Int where 0 <= it <= 3000
+
+test "a row's length doesn't grow with other rows' ids and payees" (
+  sizes: List<(CellSize, CellSize)>,
+) {
+  items = List.filled_by(sizes.size, i => Item {
+    id: "p{i}-{"x".repeat(sizes[i].0)}.",
+    payee: "{"y".repeat(sizes[i].1)}!",
+    amount: 1,
+  })
+
+  report = report_on_refused(items)
+  lines = report.lines()
+  for line in lines { expect line.size - line.count("x") - line.count("y") <= 500 }
+
+  // Nothing is shortened or moved to get there.
+  expect lines.filter(line => line.contains("!")).map(line => line.words().list().join(" "))
+    == items.map(item => "1 {item.id} unsent 1.00 {item.payee}")
+      + items.map(item => "{item.id} 1.00 {item.payee} the bank refused its file")
+}
