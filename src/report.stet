@@ -8,6 +8,7 @@ import ./resend
 import ./split { File }
 
 const interruption_notice = "Stopped before the wait expired, so nothing is listed to resend.\n"
+const max_lined_up_bytes = 200  // A longer cell is still printed whole.
 
 pub fn text(batch: Batch, files: [File], outcome: Outcome) -> Text {
   ledger = outcome.ledger
@@ -36,6 +37,25 @@ fn state_of(item: Item, ledger: Ledger) -> State {
   ledger.state_of(item.id) else panic("the files and the ledger come from one batch")
 }
 
+// A row with a very long cell is laid out by itself. Padding every other row to match it would make
+// the report far larger than the batch.
+fn lined_up(rows: [List<Text>], alignments: [unicode.Align]) -> Text {
+  if rows.all(row => can_line_up(row)) { return unicode.format_table(rows, alignments) }
+  others = rows.map(row => if can_line_up(row) { copy row } else { List<Text>() })
+  var lines = ""
+  for index, line in unicode.format_table(others, alignments).lines() {
+    row = rows[index]
+    lines.add(if can_line_up(row) { "{line}\n" } else { unicode.format_table([row], alignments) })
+  }
+
+  lines
+}
+
+// The last column is never padded, so its length doesn't matter.
+fn can_line_up(row: [Text]) -> Bool {
+  row[..row.size - 1].all(cell => cell.size <= max_lined_up_bytes)
+}
+
 fn items_table(files: [File], ledger: Ledger) -> Text {
   var rows: List<List<Text>> = [["file", "item", "state", "amount", "payee"]]
   for file in files {
@@ -45,7 +65,7 @@ fn items_table(files: [File], ledger: Ledger) -> Text {
     }
   }
 
-  unicode.format_table(rows, [:right, :left, :left, :right])
+  lined_up(rows, [:right, :left, :left, :right])
 }
 
 fn totals_table(ledger: Ledger) -> Text {
@@ -59,7 +79,7 @@ fn totals_table(ledger: Ledger) -> Text {
 
   rows.push(totals_row("all", all))
   rows.push(totals_row("control", ledger.control))
-  unicode.format_table(rows, [:left, :right, :right])
+  lined_up(rows, [:left, :right, :right])
 }
 
 fn totals_row(name: Str, totals: Totals) -> List<Text> {
@@ -81,7 +101,7 @@ fn resend_table(items: [Item], ledger: Ledger) -> Text {
     totals.amount += item.amount
   }
 
-  "Resend {totals}:\n{unicode.format_table(rows, [:left, :right])}"
+  "Resend {totals}:\n{lined_up(rows, [:left, :right])}"
 }
 
 fn unreachable_notice(ledger: Ledger) -> Text {
