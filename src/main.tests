@@ -1,4 +1,5 @@
 // These tests run the real main on a simulated machine.
+import sim
 import unix { SignalKind }
 import server/scenarios { CommandResult, run_command, start_command, wait, write_file }
 import ./bank { Ack, Answer, Verdict }
@@ -158,12 +159,14 @@ shared type ScriptedBank {
   acks: List<Ack> = [],
   refuses: List<Int> = [],  // file numbers
   is_down: Bool = false,    // whether every fetch fails
+  is_slow: Bool = false,    // whether its answers are fetched before `submit` has returned
   offered: Int = 0,
 }
 
 ScriptedBank is Bank {
   fn submit(edit self, file: File) -> Bank.submit {
     @offered += 1
+    if @is_slow { Sim.delay(1000) }
     if @refuses.has(file.number) { :refused } else { :received }
   }
 
@@ -217,6 +220,20 @@ test "an unknown id is reported once, and the exit code is 1 though every item h
 
 test "an item that's answered though its file was refused is reported, and isn't listed to resend"
     with scenarios, Bank = ScriptedBank { acks: [ack_of(accepts: all_ids)], refuses: [3] } {
+  expect reconcile_with_test_bank() == CommandResult {
+    exit_code: 1,
+    stdout: """
+      {all_accepted}
+      Check with the bank:
+      p5 was answered while it was unsent
+
+      """,
+  }
+}
+
+test "an item that's answered before its file's refusal arrives is reported too"
+    with scenarios,
+      Bank = ScriptedBank { acks: [ack_of(accepts: all_ids)], refuses: [3], is_slow: true } {
   expect reconcile_with_test_bank() == CommandResult {
     exit_code: 1,
     stdout: """
