@@ -249,6 +249,19 @@ pub fn order_is_ignored(ledger: Ledger, first: Ack, second: Ack, id: Id) -> Bool
   in_order.state_of(id) == swapped.state_of(id)
 }
 
+// A refusal and an acknowledgment race each other, and the clerk is told the same whichever wins.
+pub fn race_is_ignored(ledger: Ledger, refused: [Id], ack: Ack, found: Discrepancy) -> Bool {
+  claim result
+
+  var in_order = copy ledger, swapped = copy ledger
+  in_order.mark_refused(refused)
+  in_order.apply(ack)
+  swapped.apply(ack)
+  swapped.mark_refused(refused)
+  in_order.state_of(found.id) == swapped.state_of(found.id)
+    and in_order.discrepancies.has(found) == swapped.discrepancies.has(found)
+}
+
 fn Ledger.move(edit self, id: Id, state: State) {
   proved require if @state_of(id) == :accepted { state == :accepted }
   proved require if @state_of(id) == :rejected { state is :accepted | :rejected }

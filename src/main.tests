@@ -316,6 +316,7 @@ fn column(rows: [Text], at: Size) -> List<Text> { rows.map(row => copy row.words
 test "whatever the bank says, the report and the exit code agree with a plain model" (
   pieces: List<List<(Name, Verdict)>>,
   refuses: List<FileNumber>,
+  is_slow: Bool,
 )
     with scenarios,
       Bank = ScriptedBank {
@@ -324,6 +325,7 @@ test "whatever the bank says, the report and the exit code agree with a plain mo
           answers: piece.map(((name, verdict)) => Answer { id: name.name, verdict }),
         }),
         refuses: refuses.map(number => Int(number)),
+        is_slow,
       } {
   result = reconcile_with_test_bank()
   expected = expected_report(pieces.flat_map(piece => piece), refuses)
