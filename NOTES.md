@@ -22,6 +22,6 @@
 - Files keep the batch's order, and a new one starts when the next item doesn't fit. They aren't packed to be as few as possible.
 - An item is sent from just before its file leaves. It's unsent again only if the bank says that it refused the file. If the call gets no reply, it stays sent, and the call isn't repeated.
 - The run ends before the wait expires if no item is waiting for an answer. A refused file's items are then listed to resend at once, and acknowledgments that are still to come aren't read.
-- An answer for an unsent item is applied, and one for an unknown id is skipped. The report lists both, to check with the bank. An answer that's applied before the bank's refusal of that file stands too, but isn't listed.
+- An answer for an unsent item is applied, and one for an unknown id is skipped. The report lists both, to check with the bank. An item whose file the bank refuses counts as unsent for this, whether the answer or the refusal comes first.
 - The report never shortens an id or a payee. A row in which one is over 200 bytes may be out of line with the others.
 - SIGINT, SIGTERM or SIGHUP stops the sending and the wait, and the report then lists nothing to resend. Once sending has begun, the report is printed in full whenever the signal comes, however slowly it's read, unless a second Ctrl-C follows. The program then ends by that signal, or with 3 if the report couldn't be written.

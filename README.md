@@ -39,7 +39,7 @@ It exits with 0 if every item was accepted or rejected, 1 if there's something t
 - The ledger holds each item once, with one state, and never drops one or changes its amount. The four states' counts and amounts always add up to the control totals.
 - An acknowledgment moves just the items that it names, to the state that it gives them, except that an accepted item stays accepted.
 - An acknowledgment that comes again moves nothing, whatever happened in between. Two acknowledgments leave the same states in either order.
-- The list to check with the bank gains an entry just when an answer names an unknown id or an unsent item, or when an item has been both accepted and rejected. It never loses one.
+- The list to check with the bank gains an entry just when an answer names an unknown id or an unsent item, when the bank refuses the file of an item that it has answered, or when an item has been both accepted and rejected. It never loses one. A refusal and an acknowledgment leave the same states and the same entries in either order.
 - The task that owns the ledger makes just the right move for each event. Sending a file moves its unsent items to sent, a refusal moves its sent items back, and an acknowledgment is applied as above.
 - A run offers the bank only the batch's files, each at most once, and only if the batch matches any control totals that you gave. The owner is told of a file before it leaves, and is told to take it back just when the bank says that it refused it.
 - Each fetch hands the owner all the acknowledgments that it got, and no others, and moves the receiver's position past just those. A failed fetch leaves the position alone.

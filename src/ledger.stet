@@ -131,18 +131,43 @@ pub fn Ledger.mark_sent(edit self, ids: [Id]) {
   }
 }
 
-// Takes back `mark_sent`, for a file that the bank has said it didn't take.
+// Takes back `mark_sent`, for a file that the bank has said it didn't take. An answer that
+// overtook the refusal stands, and is listed just as if it had come after it.
 pub fn Ledger.mark_refused(edit self, ids: [Id]) {
   claim every id: Id {
     was = (old self).state_of(id)
     @state_of(id) == if ids.has(id) and was == :sent { :unsent } else { was }
   }
 
-  claim identical(@discrepancies, old @discrepancies)
-
-  for id in ids {
-    if @state_of(id) == :sent { @move(id, :unsent) }
+  claim every found: Discrepancy {
+    @discrepancies.has(found)
+      == ((old @discrepancies).has(found)
+        or (ids.has(found.id) and refusal_reveals(found, (old self).state_of(found.id))))
   }
+
+  for done, id in ids {
+    invariant every other: Id {
+      was = (old self).state_of(other)
+      @state_of(other) == if ids[..done].has(other) and was == :sent { :unsent } else { was }
+    }
+
+    invariant every found: Discrepancy {
+      @discrepancies.has(found)
+        == ((old @discrepancies).has(found)
+          or (ids[..done].has(found.id) and refusal_reveals(found, (old self).state_of(found.id))))
+    }
+
+    match @state_of(id) {
+      some(:sent) => @move(id, :unsent)
+      some(:accepted | :rejected) => @discrepancies.add(Discrepancy { id, oddity: :not_sent })
+      some(:unsent) | none => {}
+    }
+  }
+}
+
+// Whether refusing the file of an item whose state was `was` gives cause to check with the bank.
+pub spec fn refusal_reveals(found: Discrepancy, was: State?) -> Bool {
+  found.oddity == :not_sent and was is some(:accepted | :rejected)
 }
 
 // Acceptance outranks rejection, so that the order of arrival never decides an item's state.

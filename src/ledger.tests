@@ -69,7 +69,8 @@ test "an answer stands even if the bank said that it refused the file" {
   ledger.mark_refused(["p1", "p2", "p3"])
   ledger.apply(ack_of(accepts: ["p2"]))
   expect ledger.states() == [:accepted, :accepted, :unsent]
-  expect ledger.discrepancies.keys() == [Discrepancy { id: "p2", oddity: :not_sent }]
+  expect ledger.discrepancies.keys()
+    == [Discrepancy { id: "p1", oddity: :not_sent }, Discrepancy { id: "p2", oddity: :not_sent }]
 }
 
 test "a batch is reconciled only when every item is answered, with no discrepancy" {

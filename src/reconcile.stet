@@ -4,7 +4,7 @@ import tasks
 import server/mailbox
 import ./bank { Ack, Bank }
 import ./batch { Batch, Id }
-import ./ledger { Discrepancy, Ledger, State, after_answers, reveals }
+import ./ledger { Discrepancy, Ledger, State, after_answers, refusal_reveals, reveals }
 import ./split { File }
 
 const max_senders = 4
@@ -82,6 +82,15 @@ spec fn after_request(was: State?, id: Id, request: Request) -> State? {
   }
 }
 
+// Whether a request gives cause to check with the bank, about an item whose state was `was`.
+spec fn request_reveals(request: Request, found: Discrepancy, was: State?) -> Bool {
+  match request {
+    :record(:refused(file)) => holds(file, found.id) and refusal_reveals(found, was)
+    :record(:acknowledged(ack)) => reveals(ack.answers, found, was)
+    :record(:sending(_)) | :count_waiting => false
+  }
+}
+
 fn handle(edit ledger: Ledger, request: Request) -> Int {
   claim every id: Id {
     ledger.state_of(id) == after_request((old ledger).state_of(id), id, request)
@@ -90,8 +99,7 @@ fn handle(edit ledger: Ledger, request: Request) -> Int {
   claim every found: Discrepancy {
     ledger.discrepancies.has(found)
       == ((old ledger).discrepancies.has(found)
-        or (request is :record(:acknowledged(ack))
-          and reveals(ack.answers, found, (old ledger).state_of(found.id))))
+        or request_reveals(request, found, (old ledger).state_of(found.id)))
   }
 
   claim result == ledger.waiting
