@@ -40,3 +40,13 @@ test "a header alone is an empty batch" { expect parse("id,payee,amount\n").item
 test "a file without the header isn't taken for an empty batch" {
   expect parse(each("", "a,Ann,1\n", "id,payee\n")) fails MissingColumn { .. }
 }
+
+test "other columns and blank rows are ignored, however they're written" {
+  text = each(
+    "id,payee,amount,note,Note\na,Ann,1,x,y\n",
+    "id,payee,amount\na,Ann,1\n  \n",
+    "id,payee,amount\n,\na,Ann,1\n",
+    ",,\nid,payee,amount\na,Ann,1\n",
+  )
+  expect parse(text).items == [Item { id: "a", payee: "Ann", amount: 1 }]
+}
