@@ -50,3 +50,43 @@ test "other columns and blank rows are ignored, however they're written" {
   )
   expect parse(text).items == [Item { id: "a", payee: "Ann", amount: 1 }]
 }
+
+type Unused = unnamed | note | loud_note | fee
+type Place = Int where 0 <= it <= 9
+type Width = Int where 1 <= it <= 9
+
+table heading(unused: Unused) -> Str {
+  :unnamed   => ""
+  :note      => "note"
+  :loud_note => " NOTE"
+  :fee       => "fee"
+}
+
+test "no other columns or blank rows change the batch, wherever they are" (
+  extra_columns: List<(Place, Unused)>,
+  blank_rows: List<(Place, Width, Bool)>,
+) {
+  var rows: List<List<Text>> = [["Payee", "amount", " ID"], ["Ann", "1", "a"], ["Bo", "2.50", "b"]]
+  for (place, unused) in extra_columns {
+    at = min(place, rows[0].size)
+    rows[0].insert(at, heading(unused))
+    for edit row in rows[1..] { row.insert(at, "7") }
+  }
+
+  for (place, width, has_spaces) in blank_rows {
+    cell: Text = if has_spaces { " \t" } else { "" }
+    rows.insert(min(place, rows.size), List.filled(width, cell))
+  }
+
+  expect parse(rows.map(row => row.join(",")).join("\n")).items
+    == [Item { id: "a", payee: "Ann", amount: 1 }, Item { id: "b", payee: "Bo", amount: 2.50 }]
+}
+
+test "a file that leaves any doubt about which cell is meant is refused" {
+  expect parse(
+    "id,payee,amount,{each("ID", "payee", " Amount")}\na,Ann,1,2\n"
+  ) fails csv.ParseError { line: 1, kind: :duplicate_column }
+  expect parse(
+    "id,payee,amount,note\n{each("a,Ann,1", "a,Ann,1,250,x", "a,Ann,1,x,", "a")}\n"
+  ) fails csv.ParseError { line: 2, kind: :wrong_cell_count }
+}
