@@ -17,7 +17,7 @@
 
 ## Other rules
 - A batch with any bad row is refused whole. A row needs an id that no other has, a payee, and an amount above zero, in plain digits with at most two decimals.
-- Ids are compared exactly, apart from the spaces around them. Column names may be in any case and order, and other columns and blank rows are ignored.
+- Ids are compared exactly, apart from the spaces around them. Column names may be in any case and order, and other columns and blank rows are ignored. A batch is refused if it has two id, payee or amount columns, or a row with more or fewer cells than the header.
 - An empty batch makes no files, and counts as reconciled.
 - Files keep the batch's order, and a new one starts when the next item doesn't fit. They aren't packed to be as few as possible.
 - An item is sent from just before its file leaves. It's unsent again only if the bank says that it refused the file. If the call gets no reply, it stays sent, and the call isn't repeated.

@@ -3,10 +3,7 @@ import csv
 import unicode
 import ./batch { Amount, Batch, Item, Money }
 
-const columns: List<Text> = ["id", "payee", "amount"]
-
-data Row { id: Text, payee: Text, amount: Text }
-Row is csv.Csv
+data Row { id: Str, payee: Str, amount: Str }
 
 pub table Problem | message: Str {
   no_id           | "the id is blank"
@@ -30,20 +27,40 @@ pub MissingColumn is Shown {
 
 // Fails at the first bad row, since a batch with a row left out would have other control totals.
 pub fn parse(text: Str) -> Batch {
-  var rows = csv.named_reader(text, ','), batch = Batch()
-  rows.rename_columns(name => name.trim().lower_ascii())
-  for column in columns {
-    if not rows.names.has(column) { fail MissingColumn { column } }
-  }
+  // `csv.named_reader` would hold blank rows and unused columns to its rules too.
+  var rows = csv.reader(text, ','), batch = Batch(), names = List<Text>()
+  if next_filled(edit rows) { names = rows.row.map(name => name.trim().lower_ascii()) }
+  id_at = find_column(names, "id", rows.line)
+  payee_at = find_column(names, "payee", rows.line)
+  amount_at = find_column(names, "amount", rows.line)
+  while next_filled(edit rows) {
+    cells = rows.row
+    if cells.size != names.size {
+      fail csv.ParseError { line: rows.line, kind: :wrong_cell_count }
+    }
 
-  while rows.next() {
-    // A spreadsheet saves a blank row as a line of commas.
-    if rows.row.all(cell => cell.is_blank()) { continue }
-    row = rows.decode<Row>()
+    row = Row { id: cells[id_at], payee: cells[payee_at], amount: cells[amount_at] }
     add_row(edit batch, row) catch problem { fail BadRow { line: rows.line, problem } }
   }
 
   batch
+}
+
+// Reads the next row that isn't blank. A spreadsheet saves a blank row as a line of commas.
+fn next_filled(edit rows: csv.Reader) -> Bool {
+  while rows.next() {
+    if not rows.row.all(cell => cell.is_blank()) { return true }
+  }
+
+  false
+}
+
+fn find_column(names: [Text], column: Str, line: Size) -> Size {
+  if names.count(name => name == column) > 1 {
+    fail csv.ParseError { line, kind: :duplicate_column }
+  }
+
+  names.find_where(name => name == column) else fail MissingColumn { column }
 }
 
 fn add_row(edit batch: Batch, row: Row) {
