@@ -146,6 +146,8 @@ fn send_and_report(batch: Batch, files: [split.File], wait: Duration) -> u8 {
 fn main() -> u8 {
   claim never uses Bank.submit except [reconcile.run]
   claim reconcile.run.calls.size <= 1
+  claim never uses reconcile.run except [reconcile_batch]
+  claim reconcile_batch called or cli.read failed _
   claim every reconcile_batch(_) returned code { result == code }
 
   options = cli.read<Options>("reconcile") catch e { return cli.report(e) }

@@ -50,16 +50,15 @@ pub fn run(batch: Batch, files: [File], wait: Duration) -> Outcome {
 
   // The owner's events and the ending come only from the functions that have claims about them.
   claim never uses record except [send, Receiver.collect]
+  claim never uses ask_owner except [record, count_waiting]
+  claim never uses mailbox.call except [ask_owner]
+  claim never uses handle except [serve]
   claim Receiver.wait_for_answers returned result.ending
 
   var ledger = Ledger(batch)
   with Owner = mailbox.new() {
     (_, ending) = tasks.all(
-      // The owner outlasts a cancel, so that what the other tasks have learned is still recorded.
-      () => tasks.uncanceled(
-        forever,
-        () => mailbox.serve(Owner, request => handle(edit ledger, request)),
-      ),
+      () => serve(edit ledger),
       () => {
         ending = exchange(files, wait)
         Owner.close()
@@ -68,6 +67,11 @@ pub fn run(batch: Batch, files: [File], wait: Duration) -> Outcome {
     )
     Outcome { ledger, ending }
   }
+}
+
+// The owner outlasts a cancel, so that what the other tasks have learned is still recorded.
+fn serve(edit ledger: Ledger) {
+  tasks.uncanceled(forever, () => mailbox.serve(Owner, request => handle(edit ledger, request)))
 }
 
 spec fn holds(file: File, id: Id) -> Bool { file.items.any(item => item.id == id) }
@@ -127,6 +131,8 @@ fn ask_owner(request: Request) -> Int {
     asked == request and reply == result
   }
 
+  claim mailbox.call.calls.size <= 1
+
   tasks.uncanceled(forever, () => mailbox.call(Owner, request)) catch _ {
     panic("the owner serves until the other tasks have ended")
   }
@@ -134,8 +140,16 @@ fn ask_owner(request: Request) -> Int {
 
 fn record(take event: Event) {
   claim ask_owner(:record(event)) returned _
+  claim ask_owner.calls.size <= 1
 
   _ = ask_owner(:record(event))
+}
+
+fn count_waiting() -> Int {
+  claim ask_owner(:count_waiting) returned result
+  claim ask_owner.calls.size <= 1
+
+  ask_owner(:count_waiting)
 }
 
 fn exchange(files: [File], wait: Duration) -> Ending {
@@ -200,7 +214,7 @@ fn Receiver.wait_for_answers(edit self, deadline: MonotonicTime) -> Ending {
     after time_until(_) returned _ { Receiver.collect returned true }
   }
 
-  claim if result == :nothing_waiting { last ask_owner returned 0 }
+  claim if result == :nothing_waiting { last count_waiting returned 0 }
   claim if result == :bank_unreachable {
     last Receiver.collect returned false and last time_until(deadline) returned left and left <= -1m
   }
@@ -210,7 +224,7 @@ fn Receiver.wait_for_answers(edit self, deadline: MonotonicTime) -> Ending {
     time_left = time_until(deadline)
     is_up_to_date = @collect()
     if tasks.is_canceled() { return :interrupted }
-    if ask_owner(:count_waiting) == 0 { return :nothing_waiting }
+    if count_waiting() == 0 { return :nothing_waiting }
     if time_left <= 0s and is_up_to_date { return :wait_expired }
     if time_left <= -max_overtime { return :bank_unreachable }
     _ = tasks.sleep(if time_left > 0s { min(poll_interval, time_left) } else { poll_interval })
