@@ -38,6 +38,32 @@ test "the run ends as soon as every item is answered"
   expect outcome.ledger.totals(:accepted) == Totals { count: 11, amount: 127.15 }
 }
 
+// Rejects every item once it has all six files, and accepts p1 a second later.
+shared type FickleBank { offered: Int = 0, done_at: MonotonicTime? = none }
+
+FickleBank is Bank {
+  fn submit(edit self, _file: File) -> Bank.submit {
+    @offered += 1
+    if @offered == 6 { @done_at = Clock.monotonic() }
+    :received
+  }
+
+  fn fetch_acks(self, skip: Size) -> Bank.fetch_acks {
+    done_at = @done_at else return :ok([])
+    var acks: List<Ack> = [ack_of(rejects: payouts().items.map(item => item.id))]
+    if Clock.monotonic() >= done_at + 1s { acks.push(ack_of(accepts: ["p1"])) }
+    :ok(copy acks[skip..])
+  }
+}
+
+// NOTES.md has an open question on whether the run should go on listening.
+test "once every item has an answer, a later one isn't read" with Bank = FickleBank {} {
+  sim.set_max_delay(0ms)
+  outcome = run_payouts(1h)
+  expect outcome.ending == :nothing_waiting
+  expect outcome.ledger.state_of("p1") == :rejected and outcome.ledger.is_reconciled()
+}
+
 test "unanswered items stay sent, and get the whole wait"
     with Bank = FakeBank(Habits { lose: 100 }) {
   start = Clock.monotonic()
