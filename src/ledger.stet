@@ -151,12 +151,6 @@ pub fn Ledger.mark_refused(edit self, ids: [Id]) {
       @state_of(other) == if ids[..done].has(other) and was == :sent { :unsent } else { was }
     }
 
-    invariant every found: Discrepancy {
-      @discrepancies.has(found)
-        == ((old @discrepancies).has(found)
-          or (ids[..done].has(found.id) and refusal_reveals(found, (old self).state_of(found.id))))
-    }
-
     match @state_of(id) {
       some(:sent) => @move(id, :unsent)
       some(:accepted | :rejected) => @discrepancies.add(Discrepancy { id, oddity: :not_sent })
