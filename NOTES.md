@@ -1,13 +1,8 @@
 # Notes
 
 ## Open questions
-- **Should a run always listen for the whole wait?** It ends as soon as no item is waiting for an answer, and reads nothing later. So if the bank rejects an item and accepts it a moment afterward, the report can say rejected, with exit code 0. Likewise a refused file's items are listed to resend at once, though the bank might still answer them. Always waiting would catch both, but every run would then take all of `--wait`.
 - **If the bank refuses a file but answers some of its items, does it have the rest?** The answered items are listed to check with the bank. For the others the refusal is believed: they're unsent, and listed to resend. They could be held back to check too.
 - **May an id or a payee hold line breaks or invisible characters?** They may today. So two stray quotes can turn several rows into one payout, with the first row's id and the last one's amount, which only `--control-count` or `--control-total` would catch. And two ids that differ by an invisible character are both paid, and look alike in the report. Such a batch could be refused instead.
-- **What if the bank both accepts and rejects an item?** The spec doesn't say, and the order of arrival means nothing. If both answers are read, the item counts as accepted, whichever came first, because calling a paid item rejected invites a second payment. The report names it for the clerk to check.
-- **Which items are to be resent?** Those that have no answer: the ones that were sent, and the ones whose file the bank refused. A rejected item isn't, since it needs mending first. A sent item may have been paid with its acknowledgment lost, so the list says which kind each is.
-- **What if the bank can't be reached when the wait runs out?** It may have answers that we haven't read, so the wait only expires once a fetch that began after the deadline has worked. The fetch is tried again for a minute, a limit that the spec doesn't give. The run then gives up: it lists only the refused files' items to resend, tells the clerk to ask the bank about the sent ones, and exits with 1.
-- **What if one item is above the amount limit for a file?** It can't be in any file, so the whole batch is refused before anything is sent.
 
 ## Rules that must always hold
 1. Every payout is in exactly one file, and no file is over the bank's count or amount limit.
@@ -21,9 +16,14 @@
 ## Other rules
 - A batch with any bad row is refused whole. A row needs an id that no other has, a payee, and an amount above zero, in plain digits with at most two decimals.
 - Ids are compared exactly, apart from the spaces around them. Column names may be in any case and order, and other columns and blank rows are ignored. A batch is refused if it has two id, payee or amount columns, or a row with more or fewer cells than the header.
+- An item above the amount limit for a file refuses the whole batch, before anything is sent.
 - An empty batch makes no files, and counts as reconciled.
 - Files keep the batch's order, and a new one starts when the next item doesn't fit. They aren't packed to be as few as possible.
 - An item is sent from just before its file leaves. It's unsent again only if the bank says that it refused the file. If the call gets no reply, it stays sent, and the call isn't repeated.
 - An answer for an unsent item is applied, and one for an unknown id is skipped. The report lists both, to check with the bank. An item whose file the bank refuses counts as unsent for this, whether the answer or the refusal comes first.
+- An item that's both accepted and rejected counts as accepted, whichever came first, and is listed to check with the bank.
+- A run ends as soon as no item is waiting for an answer, and reads no later one.
+- The wait expires only once a fetch that began after the deadline has worked. A bank that's out of reach is tried for a minute. The run then lists only the refused files' items to resend, tells the clerk to ask the bank about the sent ones, and exits with 1.
+- The items to resend are those with no answer: the ones that were sent, and the ones whose file the bank refused. A rejected item isn't listed, since it needs mending first.
 - The report never shortens an id or a payee. A row in which one is over 200 bytes may be out of line with the others.
 - SIGINT, SIGTERM or SIGHUP stops the sending and the wait, and the report then lists nothing to resend. Once sending has begun, the report is printed in full whenever the signal comes, however slowly it's read, unless a second Ctrl-C follows. The program then ends by that signal, or with 3 if the report couldn't be written.

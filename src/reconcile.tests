@@ -56,7 +56,6 @@ FickleBank is Bank {
   }
 }
 
-// NOTES.md has an open question on whether the run should go on listening.
 test "once every item has an answer, a later one isn't read" with Bank = FickleBank {} {
   sim.set_max_delay(0ms)
   outcome = run_payouts(1h)
