@@ -57,6 +57,45 @@ test "a batch that can't be split is refused" with scenarios {
   })
 }
 
+// Runs a batch with limits that let any of these tests' items through.
+fn reconcile_csv(batch: Str) -> CommandResult {
+  write_file("batch.csv", batch)
+  run_command("batch.csv --max-count 3 --max-amount 10000 --reject 0 --delay 0s")
+}
+
+const advice = "so look for a stray quote or a cell with several lines"
+
+test "a batch whose rows run together is refused, at the line where they begin" with scenarios {
+  (line, batch) = each(
+    (
+      2,
+      """
+        id,payee,amount
+        p1,"Ann Lee,400.00
+        p2,Bo Chen,600.00
+        p3,Cy Diaz",9000.00
+        p4,Di Evans,5.00
+
+        """,
+    ),
+    (
+      3,
+      """
+        id,payee,amount,note
+        p1,Ann Lee,400.00,rent
+        p2,Bo Chen,600.00,"
+        p3,Cy Diaz,250.00,"
+
+        """,
+    ),
+    (1, "id,payee,amount,\"note\r\np1,Ann Lee,400.00,rent\"\r\np2,Bo Chen,600.00,fee\r\n"),
+  )
+  with_tool(() => {
+    expect reconcile_csv(batch)
+      == refused("line {line}: a quote isn't closed on this line, {advice}")
+  })
+}
+
 const all_accepted = """
   file  item  state     amount  payee
      1  p1    accepted   40.00  Ann
