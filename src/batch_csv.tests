@@ -90,3 +90,100 @@ test "a file that leaves any doubt about which cell is meant is refused" {
     "id,payee,amount,note\n{each("a,Ann,1", "a,Ann,1,250,x", "a,Ann,1,x,", "a")}\n"
   ) fails csv.ParseError { line: 2, kind: :wrong_cell_count }
 }
+
+// How a row is written. Its columns are id, payee, amount and note.
+data Style { is_blank: Bool, is_quoted: Bool, ends_in_crlf: Bool }
+type Column = Int where 0 <= it <= 3
+
+type Flaw =
+  | opening_quote
+  | closing_quote
+  | ditto_mark
+  | break_at_start(LineBreak)
+  | break_inside(LineBreak)
+  | break_at_end(LineBreak)
+  | unquoted_cr
+
+table LineBreak | characters: Str {
+  lf            | "\n"
+  cr            | "\r"
+  crlf          | "\r\n"
+}
+
+fn quoted(cell: Str) -> Text { "\"{cell.replace("\"", "\"\"")}\"" }
+
+fn with_flaw(cell: Str, flaw: Flaw) -> Text {
+  match flaw {
+    :opening_quote => "\"{cell}"
+    :closing_quote => "{cell}x\""
+    :ditto_mark => "\""
+    :break_at_start(line_break) => quoted("{line_break.characters}{cell}")
+    :break_inside(line_break) => quoted("{cell}{line_break.characters}{cell}")
+    :break_at_end(line_break) => quoted("{cell}{line_break.characters}")
+    :unquoted_cr => "{cell}\rx"
+  }
+}
+
+fn cells_for(line: Int, style: Style) -> List<Text> {
+  if line == 1 { return ["id", "payee", "amount", "note"] }
+  if style.is_blank { return ["", "", "", ""] }
+  ["p{line}", if style.is_quoted { "Lee, \"{line}\"" } else { "Lee {line}" }, "{line}.00", "rent"]
+}
+
+// A file with a row for each style, of which the first is the header. `flaws` is by line.
+fn file_of(styles: [Style], flaws: Map<Int, (Column, Flaw)>) -> Text {
+  var text = ""
+  for index, style in styles {
+    cells = cells_for(index + 1, style)
+    written = if flaws.get(index + 1) is some((column, flaw)) {
+      // A second quote on the line might close a stray one.
+      var plain = cells_for(index + 1, Style { ..style, is_quoted: false })
+      plain[column] = with_flaw(plain[column], flaw)
+      plain
+    } else {
+      cells.map(cell => if style.is_quoted { quoted(cell) } else { copy cell })
+    }
+
+    text.add(written.join(",") + if style.ends_in_crlf { "\r\n" } else { "\n" })
+  }
+
+  text
+}
+
+test "every line that isn't blank is one payout, with that line's id, payee and amount" (
+  header: Style,
+  rows: List<Style>,
+) {
+  var expected = List<List<Text>>()
+  for index, style in rows {
+    if not style.is_blank { expected.push(copy cells_for(index + 2, style)[..3]) }
+  }
+
+  items = parse(file_of([header] + rows, Map())).items
+  expect items.map(item => List<Text>() + [item.id, item.payee, item.amount.text()]) == expected
+}
+
+// The message that the clerk gets, or "" if the batch is read.
+fn refusal_of(text: Str) -> Text {
+  _ = parse(text) catch e { return "{e}" }
+  ""
+}
+
+test "the first row with a stray quote or a line break is named, wherever they are" (
+  header: Style,
+  rows: List<Style>,
+  first: (Place, Column, Flaw),
+  others: List<(Place, Column, Flaw)>,
+) {
+  styles = [header] + rows
+  flaws =
+    Map.of(others + [first], ((place, column, flaw)) => (place % styles.size + 1, (column, flaw)))
+  line = flaws.keys().min() else panic("there's a first flaw")
+  message = refusal_of(file_of(styles, flaws))
+  if flaws[line].1 is :closing_quote {
+    expect message.starts_with("an unquoted cell contains a quote, on line {line} ")
+  } else {
+    expect message.starts_with("line {line}: ")
+    expect message.contains("look for a stray quote or a cell with several lines")
+  }
+}
