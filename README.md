@@ -26,6 +26,7 @@ Splits a batch of payouts into files within a bank's limits, sends them to a fak
     item  amount  payee    why
     p2    600.00  Bo Chen  no answer, so it may have been paid
 
+- Each row has to be one line. A batch is refused if any cell holds a line break, even in a column that isn't used, so take out a note or an address of several lines first.
 - `--wait 2s` is how long to wait for answers after the last file is sent, and `-v` shows each file and acknowledgment as it's recorded.
 - If the bank can't be reached at the end of the wait, it's tried for another minute. After that, the report tells you to ask the bank about the sent items, and doesn't list them to resend.
 - The control totals are worked out from the batch. With `--control-count` or `--control-total`, nothing is sent unless they match yours.

@@ -3,9 +3,14 @@ import csv
 import unicode
 import ./batch { Amount, Batch, Item, Money }
 
+data Header { width: Size, id_at: Size, payee_at: Size, amount_at: Size }
 data Row { id: Str, payee: Str, amount: Str }
 
+const advice = "so look for a stray quote or a cell with several lines"
+
 pub table Problem | message: Str {
+  open_quote      | "a quote isn't closed on this line, {advice}"
+  lone_cr         | "a CR isn't followed by an LF, {advice} (a line has to end in LF or CRLF)"
   no_id           | "the id is blank"
   no_payee        | "the payee is blank"
   bad_amount      | "the amount must be above zero, with at most two decimals, such as 1250.50"
@@ -27,32 +32,55 @@ pub MissingColumn is Shown {
 
 // Fails at the first bad row, since a batch with a row left out would have other control totals.
 pub fn parse(text: Str) -> Batch {
-  // `csv.named_reader` would hold blank rows and unused columns to its rules too.
-  var rows = csv.reader(text, ','), batch = Batch(), names = List<Text>()
-  if next_filled(edit rows) { names = rows.row.map(name => name.trim().lower_ascii()) }
-  id_at = find_column(names, "id", rows.line)
-  payee_at = find_column(names, "payee", rows.line)
-  amount_at = find_column(names, "amount", rows.line)
-  while next_filled(edit rows) {
-    cells = rows.row
-    if cells.size != names.size {
-      fail csv.ParseError { line: rows.line, kind: :wrong_cell_count }
+  var header: Header? = none, batch = Batch()
+  for index, written in text.lines() {
+    line = index + 1
+    cells = cells_on(written, line)
+
+    // A spreadsheet saves a blank row as a line of commas.
+    if cells.all(cell => cell.is_blank()) { continue }
+    columns = header else {
+      header = read_header(cells, line)
+      continue
     }
 
-    row = Row { id: cells[id_at], payee: cells[payee_at], amount: cells[amount_at] }
-    add_row(edit batch, row) catch problem { fail BadRow { line: rows.line, problem } }
+    if cells.size != columns.width { fail csv.ParseError { line, kind: :wrong_cell_count } }
+    row = Row {
+      id: cells[columns.id_at],
+      payee: cells[columns.payee_at],
+      amount: cells[columns.amount_at],
+    }
+
+    add_row(edit batch, row) catch problem { fail BadRow { line, problem } }
   }
 
+  if header is none { fail MissingColumn { column: "id" } }
   batch
 }
 
-// Reads the next row that isn't blank. A spreadsheet saves a blank row as a line of commas.
-fn next_filled(edit rows: csv.Reader) -> Bool {
-  while rows.next() {
-    if not rows.row.all(cell => cell.is_blank()) { return true }
+// CSV lets a quoted cell span lines, but two stray quotes look just the same, and would swallow the
+// rows between them. So the reader is only ever given one line.
+fn cells_on(written: Str, line: Size) -> List<Text> {
+  if written.has('\r') { fail BadRow { line, problem: :lone_cr } }
+
+  // `csv.reader` would drop a byte-order mark from the start of every line.
+  var reader = csv.reader_with_blank_lines(written, ',')
+  _ = reader.next() catch e {
+    if e.kind is :unclosed_quote { fail BadRow { line, problem: :open_quote } }
+    fail csv.ParseError { line, kind: e.kind }
   }
 
-  false
+  reader.row
+}
+
+fn read_header(cells: [Text], line: Size) -> Header {
+  names = cells.map(name => name.trim().lower_ascii())
+  Header {
+    width: names.size,
+    id_at: find_column(names, "id", line),
+    payee_at: find_column(names, "payee", line),
+    amount_at: find_column(names, "amount", line),
+  }
 }
 
 fn find_column(names: [Text], column: Str, line: Size) -> Size {

@@ -91,6 +91,23 @@ test "a file that leaves any doubt about which cell is meant is refused" {
   ) fails csv.ParseError { line: 2, kind: :wrong_cell_count }
 }
 
+test "a row that spans lines is named by its first, whatever else is wrong with it" {
+  rest = each("Ann,1\np2,\"Bo\",2\n", "A\nnn\",1\"\n", "A\nnn\"\n", "A\nnn\",0\n", "Ann,1")
+  expect parse("id,payee,amount\n\np1,\"{rest}") fails BadRow { line: 3, problem: :open_quote }
+}
+
+test "a bad row above one that spans lines is still the one named" {
+  expect parse("id,payee,amount\np1,Ann,0\np2,\"B\no\",1\n") fails BadRow {
+    line: 2,
+    problem: :bad_amount,
+  }
+}
+
+test "a CR is refused unless it's part of a line's ending" {
+  row = each("p1,Ann,1\r", "p1,Ann,1\r\r\n", "p1,Ann,1\rp2,Bo,2\n", "\r")
+  expect parse("id,payee,amount\r\n{row}") fails BadRow { line: 2, problem: :lone_cr }
+}
+
 // How a row is written. Its columns are id, payee, amount and note.
 data Style { is_blank: Bool, is_quoted: Bool, ends_in_crlf: Bool }
 type Column = Int where 0 <= it <= 3
