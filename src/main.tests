@@ -96,6 +96,44 @@ test "a batch whose rows run together is refused, at the line where they begin" 
   })
 }
 
+test "a batch with an invisible character in an id is refused" with scenarios {
+  (line, code, rows) = each(
+    (3, "U+200B", "p1,Ann Lee,400.00\np1\u{200b},Ann Lee,400.00\n"),
+    (4, "U+00A0", "\np1,Ann Lee,400.00\nINV\u{a0}7,Bo Chen,600.00\np3,\"Cy\nDiaz\",1.00\n"),
+    (2, "U+3164", "p\u{3164}1,Ann Lee,400.00\n"),
+    (2, "U+FEFF", "\u{feff}p1,Ann Lee,400.00\n"),
+    (2, "U+E0041", "p\u{e0041}\u{200b}1,,0\n"),
+  )
+  with_tool(() => {
+    expect reconcile_csv("id,payee,amount\n{rows}")
+      == refused("line {line}: the id holds {code}, which is invisible or can't be printed")
+  })
+}
+
+test "an id may be in any script, and other cells may hold invisible characters" with scenarios {
+  header = "\u{feff}id,payee,amount,note\r\n"
+  first = "\u{a0}INV 7\t,\"Lee, \"\"Ann\"\"\",400.00,\"a\tb\"\r\n"
+  second = "Été-1,Zoë\u{200c}R,600.00,\u{200b}\r\n"
+  with_tool(() => {
+    expect reconcile_csv("{header}{first}{second}") == CommandResult {
+      stdout: """
+        file  item   state     amount  payee
+           1  INV 7  accepted  400.00  Lee, "Ann"
+           1  Été-1  accepted  600.00  Zoë\u{200c}R
+
+        state     count   amount
+        unsent        0     0.00
+        sent          0     0.00
+        accepted      2  1000.00
+        rejected      0     0.00
+        all           2  1000.00
+        control       2  1000.00
+
+        """,
+    }
+  })
+}
+
 const all_accepted = """
   file  item  state     amount  payee
      1  p1    accepted   40.00  Ann
