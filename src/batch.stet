@@ -1,4 +1,5 @@
 // A batch of payouts, and the control totals that everything else has to agree with.
+import unicode
 
 pub type Money = Decimal(2)
 pub type Amount = Money where it > 0, "must be above zero"
@@ -6,6 +7,14 @@ pub type Id = Text
 
 pub data Item { id: Id, payee: Text, amount: Amount }
 pub data Totals { count: Int = 0, amount: Money = 0 }
+
+// Whether an id has only letters, marks, numbers, punctuation, symbols and ordinary spaces, and
+// nothing that Unicode lets a screen leave out.
+pub spec fn hides_nothing(id: Str) -> Bool {
+  every char in id.char_list() {
+    unicode.is_printable(char) and not unicode.is_default_ignorable(char)
+  }
+}
 
 pub type Refusal = repeated_id | total_too_large
 
@@ -21,6 +30,8 @@ pub type Batch {
     every j in 0..i { @items[i].id != @items[j].id }
   }
   claim every id: Id { @ids.has(id) == @items.any(item => item.id == id) }
+  // Otherwise a second copy of a payout could pass for another, and be paid too.
+  claim every item in @items { hides_nothing(item.id) }
 
 pub fn Batch.new() -> Batch {
   claim result.items.is_empty()

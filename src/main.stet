@@ -5,7 +5,7 @@ import sockets
 import system
 import tasks
 import ./bank { Bank }
-import ./batch { Amount, Batch, Money }
+import ./batch { Amount, Batch, Money, hides_nothing }
 import ./batch_csv
 import ./fake_bank { FakeBank, Habits, Percent }
 import ./ledger { Ledger }
@@ -110,6 +110,11 @@ fn reconcile_batch(options: Options) -> u8 {
         file.items.size <= options.max_count
           and file.items.sum(item => item.amount.units) <= options.max_amount.units
       }
+  }
+
+  // No id that's sent holds an invisible character.
+  claim before reconcile.run(_, files, _) {
+    every item in files.flat_map(file => file.items) { hides_nothing(item.id) }
   }
 
   claim before reconcile.run(batch, _, _) {
