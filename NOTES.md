@@ -2,7 +2,6 @@
 
 ## Open questions
 - **If the bank refuses a file but answers some of its items, does it have the rest?** The answered items are listed to check with the bank. For the others the refusal is believed: they're unsent, and listed to resend. They could be held back to check too.
-- **May an id hold invisible characters?** It may today. So two ids that differ by an invisible character are both paid, and look alike in the report. Such a batch could be refused instead.
 
 ## Rules that must always hold
 1. Every payout is in exactly one file, and no file is over the bank's count or amount limit.
@@ -13,10 +12,13 @@
 6. Nobody is paid twice on our word: no file is sent twice, a payout that the bank may have is never shown as unsent, and one whose answer has arrived is never listed to resend.
 7. No payout is forgotten: once the wait has expired, each one has an answer or is listed to resend.
 8. In a batch that's sent, every line below the header that isn't a blank row is exactly one payout, with that line's id, payee and amount.
+9. No id that's sent holds an invisible character.
 
 ## Other rules
 - A batch with any bad row is refused whole, and the message names the first one's line. A row needs an id that no other has, a payee, and an amount above zero, in plain digits with at most two decimals.
 - A line break (LF or CR) anywhere in a cell makes a bad row, even in the header, an unused column or a row that's otherwise blank. The message names the line on which the row begins, and says to look for a stray quote or a cell with several lines. A quote that's never closed gets the same message.
+- Once the spaces around it are dropped, an id may hold only letters, marks, numbers, punctuation, symbols and the ordinary space, in any script, and nothing that Unicode calls default ignorable. The message for any other id gives its first such character, in the form U+200B. Payees and unused columns aren't held to this.
+- A row is blank if its cells hold only spaces and zero-width characters. It's skipped, and has no id to refuse.
 - Ids are compared exactly, apart from the spaces around them. Column names may be in any case and order, and other columns and blank rows are ignored. A batch is refused if it has two id, payee or amount columns, or a row with more or fewer cells than the header.
 - An item above the amount limit for a file refuses the whole batch, before anything is sent.
 - An empty batch makes no files, and counts as reconciled.

@@ -27,6 +27,7 @@ Splits a batch of payouts into files within a bank's limits, sends them to a fak
     p2    600.00  Bo Chen  no answer, so it may have been paid
 
 - Each row has to be one line. A batch is refused if any cell holds a line break, even in a column that isn't used, so take out a note or an address of several lines first.
+- A batch is refused if an id holds an invisible character, such as a zero-width space. Letters that only look alike aren't caught: a Latin a and a Cyrillic а make different ids, and both are paid.
 - `--wait 2s` is how long to wait for answers after the last file is sent, and `-v` shows each file and acknowledgment as it's recorded.
 - If the bank can't be reached at the end of the wait, it's tried for another minute. After that, the report tells you to ask the bank about the sent items, and doesn't list them to resend.
 - The control totals are worked out from the batch. With `--control-count` or `--control-total`, nothing is sent unless they match yours.
@@ -36,6 +37,7 @@ It exits with 0 if every item was accepted or rejected, 1 if there's something t
 
 ## What's proved
 - A batch's control totals are the count and the sum of its items, and no two items share an id.
+- No id in a batch, or in a file that's sent, holds an invisible character: each character is a letter, mark, number, punctuation, symbol or ordinary space, and none is default ignorable. Which characters those are comes from Stet's Unicode tables.
 - Splitting puts every item in exactly one file, and no file is over the count or amount limit. It fails only if one item alone is over the amount limit.
 - The ledger holds each item once, with one state, and never drops one or changes its amount. The four states' counts and amounts always add up to the control totals.
 - An acknowledgment moves just the items that it names, to the state that it gives them, except that an accepted item stays accepted.

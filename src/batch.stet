@@ -16,6 +16,12 @@ pub spec fn hides_nothing(id: Str) -> Bool {
   }
 }
 
+pub fn first_hidden_char(id: Str) -> Char? {
+  claim (result is none) == hides_nothing(id)
+
+  id.chars.first_where(char => unicode.is_default_ignorable(char) or not unicode.is_printable(char))
+}
+
 pub type Refusal = repeated_id | total_too_large
 
 pub type Batch {
@@ -40,6 +46,7 @@ pub fn Batch.new() -> Batch {
 }
 
 pub fn Batch.add(edit self, item: Item) {
+  proved require hides_nothing(item.id)
   claim @items == if succeeds { old @items + [item] } else { old @items }
   claim fails
     == ((old @items).any(other => other.id == item.id)

@@ -1,27 +1,41 @@
 // Reads a batch from CSV, which has the columns id, payee and amount.
 import csv
 import unicode
-import ./batch { Amount, Batch, Item, Money }
+import ./batch { Amount, Batch, Item, Money, first_hidden_char }
 
 data Header { width: Size, id_at: Size, payee_at: Size, amount_at: Size }
 data Row { id: Str, payee: Str, amount: Str }
 
+pub type Problem =
+  | open_quote
+  | lone_cr
+  | no_id
+  | hidden_char(Char)
+  | no_payee
+  | bad_amount
+  | repeated_id
+  | total_too_large
+
 const advice = "so look for a stray quote or a cell with several lines"
 
-pub table Problem | message: Str {
-  open_quote      | "a quote isn't closed on this line, {advice}"
-  lone_cr         | "a CR isn't followed by an LF, {advice} (a line has to end in LF or CRLF)"
-  no_id           | "the id is blank"
-  no_payee        | "the payee is blank"
-  bad_amount      | "the amount must be above zero, with at most two decimals, such as 1250.50"
-  repeated_id     | "an earlier item has the same id"
-  total_too_large | "the batch's total is too large to add up"
+fn Problem.message(self) -> Text {
+  match self {
+    :open_quote => "a quote isn't closed on this line, {advice}"
+    :lone_cr => "a CR isn't followed by an LF, {advice} (a line has to end in LF or CRLF)"
+    :no_id => "the id is blank"
+    :hidden_char(char) =>
+      "the id holds U+{Int(char).hex(4).upper_ascii()}, which is invisible or can't be printed"
+    :no_payee => "the payee is blank"
+    :bad_amount => "the amount must be above zero, with at most two decimals, such as 1250.50"
+    :repeated_id => "an earlier item has the same id"
+    :total_too_large => "the batch's total is too large to add up"
+  }
 }
 
 pub data BadRow { line: Int, problem: Problem }
 
 pub BadRow is Shown {
-  fn text(self) -> Text { "line {@line}: {@problem.message}" }
+  fn text(self) -> Text { "line {@line}: {@problem.message()}" }
 }
 
 pub data MissingColumn { column: Text }
@@ -95,6 +109,7 @@ fn add_row(edit batch: Batch, row: Row) {
   id = unicode.trim(row.id)
   payee = unicode.trim(row.payee)
   if id.is_empty() { fail Problem.no_id }
+  if first_hidden_char(id) is some(char) { fail Problem.hidden_char(char) }
   if payee.is_empty() { fail Problem.no_payee }
   amount = parse_amount(row.amount.trim()) else fail Problem.bad_amount
   batch.add(Item { id, payee, amount }) catch refusal {

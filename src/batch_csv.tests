@@ -204,3 +204,32 @@ test "the first row with a stray quote or a line break is named, wherever they a
     expect message.contains("look for a stray quote or a cell with several lines")
   }
 }
+
+test "ids that only look alike are different ids" {
+  ids: List<Text> = ["pa", "p\u{430}", "\u{e9}", "e\u{301}", "p a", "p  a"]
+  batch = parse("id,payee,amount\n" + ids.map(id => "{id},Ann,1\n").join(""))
+  expect batch.items.map(item => item.id) == ids
+}
+
+// Marks the code points that have one of these Unicode properties.
+fn code_points_with(properties: [Str]) -> List<Bool> {
+  var has = List.filled(0x11_0000, false)
+  for name in properties {
+    ranges = unicode.property_ranges(name) else panic("{name} is a property")
+    for range in ranges.chunks(2) {
+      for code in range[0]..=range[1] { has[code] = true }
+    }
+  }
+
+  has
+}
+
+test "of all characters, an id may hold just those that are visible, and the space" {
+  is_graphic = code_points_with(["Letter", "Mark", "Number", "Punctuation", "Symbol"])
+  is_ignorable = code_points_with(["Default_Ignorable_Code_Point"])
+  for code in 0..0x11_0000 {
+    char = Char.of(u32(code)) else continue
+    is_allowed = char == ' ' or (is_graphic[code] and not is_ignorable[code])
+    expect first_hidden_char("p{char}") == if is_allowed { none } else { some(char) }
+  }
+}
