@@ -322,6 +322,30 @@ test "an item that's answered before its file's refusal arrives is reported too"
   }
 }
 
+test "the rest of a refused file that was partly answered may have been paid, whichever came first"
+    with scenarios,
+      Bank = ScriptedBank {
+        acks: [ack_of(accepts: ["p1", "p3"])],
+        refuses: [2, 3],
+        is_slow: each(false, true),
+      } {
+  result = reconcile_with_test_bank()
+  expect result.exit_code == 1
+  expect column(section(result.stdout, "file"), 2)
+    == ["accepted", "sent", "accepted", "unsent", "unsent"]
+  expect result.stdout.ends_with("""
+    Resend 3 items totaling 185.50:
+    item  amount  payee  why
+    p2     60.00  Bo     no answer, so it may have been paid
+    p4     25.50  Di     its file was refused but partly answered, so it may have been paid
+    p5    100.00  Ed     the bank refused its file
+
+    Check with the bank:
+    p3 was answered while it was unsent
+
+    """)
+}
+
 test "if the bank's answers can't be fetched, no sent item is listed to resend"
     with scenarios, Bank = ScriptedBank { acks: [ack_of(accepts: all_ids)], is_down: true } {
   result = reconcile_with_test_bank()
