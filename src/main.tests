@@ -393,7 +393,18 @@ fn expected_report(answers: [(Name, Verdict)], refuses: [FileNumber]) -> Expecte
     }
 
     expected.states.push(state)
-    if not is_answered { expected.to_resend.push(name.name) }
+    if not is_answered {
+      why = if not is_refused {
+        "no answer, so it may have been paid"
+      } else if answers.any(((other, _)) => file_of(other) == file) {
+        "its file was refused but partly answered, so it may have been paid"
+      } else {
+        "the bank refused its file"
+      }
+
+      expected.to_resend.push("{name} {why}")
+    }
+
     if is_answered and is_refused {
       expected.to_check.push("{name} was answered while it was unsent")
     }
@@ -414,6 +425,11 @@ fn section(report: Str, heading: Str) -> List<Text> {
 
 fn column(rows: [Text], at: Size) -> List<Text> { rows.map(row => copy row.words().list()[at]) }
 
+fn id_and_reason(row: Str) -> Text {
+  words = row.words().list()
+  "{words[0]} {words[3..].join(" ")}"
+}
+
 test "whatever the bank says, the report and the exit code agree with a plain model" (
   pieces: List<List<(Name, Verdict)>>,
   refuses: List<FileNumber>,
@@ -431,7 +447,9 @@ test "whatever the bank says, the report and the exit code agree with a plain mo
   result = reconcile_with_test_bank()
   expected = expected_report(pieces.flat_map(piece => piece), refuses)
   expect column(section(result.stdout, "file"), 2) == expected.states
-  expect column(section(result.stdout, "Resend"), 0).filter(id => id != "item")
+  expect section(result.stdout, "Resend")
+      .map(row => id_and_reason(row))
+      .filter(row => row != "item why")
     == expected.to_resend
   expect section(result.stdout, "Check with the bank").sorted() == expected.to_check.sorted()
   expect result.exit_code
