@@ -1,7 +1,7 @@
 # Notes
 
 ## Open questions
-- **If the bank refuses a file but answers some of its items, does it have the rest?** The answered items are listed to check with the bank. For the others the refusal is believed: they're unsent, and listed to resend. They could be held back to check too.
+- **Should an id be refused for a symbol that's drawn as a blank?** The blank Braille pattern, U+2800, is a symbol and isn't default ignorable, so an id may hold it. `p1` with and without one are two ids that look the same, and both are paid.
 
 ## Rules that must always hold
 1. Every payout is in exactly one file, and no file is over the bank's count or amount limit.
@@ -9,7 +9,7 @@
 3. The states' amounts add up to the batch's control total, and their counts to its control count.
 4. An acknowledgment that comes again moves nothing.
 5. The order in which the bank's acknowledgments are applied doesn't change where a sent payout ends up.
-6. Nobody is paid twice on our word: no file is sent twice, a payout that the bank may have is never shown as unsent, and one whose answer has arrived is never listed to resend.
+6. Nobody is paid twice on our word: no file is sent twice, a payout that the bank may have is never shown as unsent, and one whose answer has arrived is never listed to resend. The owner has made one exception: the rest of a refused file that was partly answered is shown as unsent, with a warning.
 7. No payout is forgotten: once the wait has expired, each one has an answer or is listed to resend.
 8. In a batch that's sent, every line below the header that isn't a blank row is exactly one payout, with that line's id, payee and amount.
 9. No id that's sent holds an invisible character.
@@ -29,5 +29,6 @@
 - A run ends as soon as no item is waiting for an answer, and reads no later one.
 - The wait expires only once a fetch that began after the deadline has worked. A bank that's out of reach is tried for a minute. The run then lists only the refused files' items to resend, tells the clerk to ask the bank about the sent ones, and exits with 1.
 - The items to resend are those with no answer: the ones that were sent, and the ones whose file the bank refused. A rejected item isn't listed, since it needs mending first.
+- If the bank refuses a file but answers some of its items, in either order, the others stay unsent and are listed to resend. Their reason is "its file was refused but partly answered, so it may have been paid".
 - The report never shortens an id or a payee. A row in which one is over 200 bytes may be out of line with the others.
 - SIGINT, SIGTERM or SIGHUP stops the sending and the wait, and the report then lists nothing to resend. Once sending has begun, the report is printed in full whenever the signal comes, however slowly it's read, unless a second Ctrl-C follows. The program then ends by that signal, or with 3 if the report couldn't be written.

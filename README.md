@@ -48,6 +48,7 @@ It exits with 0 if every item was accepted or rejected, 1 if there's something t
 - Each fetch hands the owner all the acknowledgments that it got, and no others, and moves the receiver's position past just those. A failed fetch leaves the position alone.
 - The wait expires only after a fetch that began at the deadline or later, and that worked.
 - No item is picked twice to resend, and an accepted or rejected one is never picked. A sent one is picked just when the wait has expired. An unsent one is always picked, unless a signal stopped the run, when nothing is.
+- An item is picked for the warning that its file was partly answered just when it's unsent, and an item of its file is accepted or rejected. That the report prints the warning is only tested.
 - A batch counts as reconciled just when no item is unsent or sent and there's nothing to check with the bank. Unless a signal ends the program or the report can't be written, a run exits with 0 if it's reconciled and with 1 if not. Once the options are read, 2 means that nothing was sent.
 - The files are sent and the report is written within one stretch of catching signals. Which signals are caught, and that the report outlasts one, is only tested.
 
@@ -56,7 +57,7 @@ The proofs stop at the mailbox between the tasks, at the bank's endpoint, and at
 ## What's only tested
 - That the tasks fit together: the mailbox gives the owner each event once and brings back its reply, the report gets the owner's ledger, and the receiver keeps its position from one fetch to the next. So it's only tested that, over a whole run, an item that the bank holds is never shown as unsent, one that it answered in time is never listed to resend, and a run ends early only with nothing waiting. Simulated runs reorder the tasks, lose and delay calls, and cancel the work, and compare the totals with the control totals and the states with the bank's records after every step.
 - That every file is offered unless a signal comes, that the deadline is `--wait` after the last file, and that the run ends then, or a minute later if the bank is out of reach.
-- That the report prints the states, the items to resend and the things to check as they were worked out, and that one long id or payee doesn't lengthen its other rows. The command is run against a bank that gives generated answers, with contradictions and unknown ids, and its report and exit code are compared with a plain model's.
+- That the report prints the states, the items to resend, their reasons and the things to check as they were worked out, and that one long id or payee doesn't lengthen its other rows. The command is run against a bank that gives generated answers, with contradictions and unknown ids, and its report and exit code are compared with a plain model's.
 - Reading the CSV file and the options, the fake bank, and signals.
 
 ## What's checked at run time

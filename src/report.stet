@@ -14,7 +14,7 @@ pub fn text(batch: Batch, files: [File], outcome: Outcome) -> Text {
   ledger = outcome.ledger
   var sections: List<Text> = [items_table(files, ledger), totals_table(ledger)]
   to_resend = resend.items_to_resend(batch, ledger, outcome.ending)
-  if not to_resend.is_empty() { sections.push(resend_table(to_resend, ledger)) }
+  if not to_resend.is_empty() { sections.push(resend_table(to_resend, files, ledger)) }
   if outcome.ending == :interrupted { sections.push(interruption_notice) }
   if outcome.ending == :bank_unreachable { sections.push(unreachable_notice(ledger)) }
   if not ledger.discrepancies.is_empty() { sections.push(discrepancy_list(ledger)) }
@@ -86,11 +86,13 @@ fn totals_row(name: Str, totals: Totals) -> List<Text> {
   [name, "{totals.count}", totals.amount.text()]
 }
 
-fn resend_table(items: [Item], ledger: Ledger) -> Text {
+fn resend_table(items: [Item], files: [File], ledger: Ledger) -> Text {
+  in_doubt = resend.ids_in_doubt(files, ledger)
   var rows: List<List<Text>> = [["item", "amount", "payee", "why"]], totals = Totals {}
   for item in items {
-    is_unsent = state_of(item, ledger) == :unsent
-    why = if is_unsent {
+    why = if in_doubt.has(item.id) {
+      "its file was refused but partly answered, so it may have been paid"
+    } else if state_of(item, ledger) == :unsent {
       "the bank refused its file"
     } else {
       "no answer, so it may have been paid"
