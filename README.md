@@ -36,6 +36,7 @@ Splits a batch of payouts into files within a bank's limits, sends them to a fak
 It exits with 0 if every item was accepted or rejected, 1 if there's something to resend or to check with the bank, 2 if the batch or an option is bad and nothing was sent, and 3 if the report couldn't be written. Nothing is saved, so a second run sends the whole batch again.
 
 ## What's proved
+- In a batch that's sent, each line below the header that isn't a blank row is exactly one item, in order, whose id, payee and amount come from that line's cells in those columns. Cutting one line into cells, and reading an amount from its digits, are only tested.
 - A batch's control totals are the count and the sum of its items, and no two items share an id.
 - No id in a batch, or in a file that's sent, holds an invisible character: each character is a letter, mark, number, punctuation, symbol or ordinary space, and none is default ignorable. Which characters those are comes from Stet's Unicode tables.
 - Splitting puts every item in exactly one file, and no file is over the count or amount limit. It fails only if one item alone is over the amount limit.
@@ -52,13 +53,14 @@ It exits with 0 if every item was accepted or rejected, 1 if there's something t
 - A batch counts as reconciled just when no item is unsent or sent and there's nothing to check with the bank. Unless a signal ends the program or the report can't be written, a run exits with 0 if it's reconciled and with 1 if not. Once the options are read, 2 means that nothing was sent.
 - The files are sent and the report is written within one stretch of catching signals. Which signals are caught, and that the report outlasts one, is only tested.
 
-The proofs stop at the mailbox between the tasks, at the bank's endpoint, and at the text of the input and the report. They don't say that a run ends, or that it can't panic.
+The proofs stop at the mailbox between the tasks, at the bank's endpoint, at the cells of each line of the input, and at the text of the report. They don't say that a run ends, or that it can't panic.
 
 ## What's only tested
 - That the tasks fit together: the mailbox gives the owner each event once and brings back its reply, the report gets the owner's ledger, and the receiver keeps its position from one fetch to the next. So it's only tested that, over a whole run, an item that the bank holds is never shown as unsent, one that it answered in time is never listed to resend, and a run ends early only with nothing waiting. Simulated runs reorder the tasks, lose and delay calls, and cancel the work, and compare the totals with the control totals and the states with the bank's records after every step.
 - That every file is offered unless a signal comes, that the deadline is `--wait` after the last file, and that the run ends then, or a minute later if the bank is out of reach.
 - That the report prints the states, the items to resend, their reasons and the things to check as they were worked out, and that one long id or payee doesn't lengthen its other rows. The command is run against a bank that gives generated answers, with contradictions and unknown ids, and its report and exit code are compared with a plain model's.
-- Reading the CSV file and the options, the fake bank, and signals.
+- That a good batch is accepted, that a cell with a line break is refused, and that the message names the first bad row.
+- Reading the options, the fake bank, and signals.
 
 ## What's checked at run time
 The program panics if the owner stops before the other tasks, if the report meets an item that isn't in the ledger, or if a sum in the report overflows. Only a bug could cause these.

@@ -44,10 +44,52 @@ pub MissingColumn is Shown {
   fn text(self) -> Text { "the first line names no {@column} column" }
 }
 
+// The cells of each line that isn't a blank row. A line that can't be read counts, with no cells.
+spec fn filled_rows(lines: [Str]) -> List<List<Text>> {
+  written = lines.last() else return []
+  above = filled_rows(lines[..lines.size - 1])
+  cells = cells_on(written, lines.size) catch _ { return above + [[]] }
+  if cells.all(cell => cell.is_blank()) { above } else { above + [cells] }
+}
+
+spec fn column_at(header: [Text], column: Str) -> Int? {
+  header.map(name => name.trim().lower_ascii()).find_where(name => name == column)
+}
+
+spec fn is_read_from(item: Item, cells: [Text], header: [Text]) -> Bool {
+  id_at = column_at(header, "id") else return false
+  payee_at = column_at(header, "payee") else return false
+  amount_at = column_at(header, "amount") else return false
+  cells.size == header.size
+    and item.id == unicode.trim(cells[id_at])
+    and item.payee == unicode.trim(cells[payee_at])
+    and item.amount == parse_amount(cells[amount_at].trim())
+}
+
+// Whether each row below the header, which is the first, is exactly one of the items, in order.
+spec fn are_read_from(items: [Item], rows: [List<Text>]) -> Bool {
+  rows.size == items.size + 1
+    and every at, item in items { is_read_from(item, rows[at + 1], rows[0]) }
+}
+
 // Fails at the first bad row, since a batch with a row left out would have other control totals.
 pub fn parse(text: Str) -> Batch {
+  claim if succeeds { are_read_from(result.items, filled_rows(text.lines())) }
+
   var header: Header? = none, batch = Batch()
-  for index, written in text.lines() {
+  lines = text.lines()
+  for index, written in lines {
+    invariant if header is some(found) {
+      rows = filled_rows(lines[..index])
+      are_read_from(batch.items, rows)
+        and found.width == rows[0].size
+        and found.id_at == column_at(rows[0], "id")
+        and found.payee_at == column_at(rows[0], "payee")
+        and found.amount_at == column_at(rows[0], "amount")
+    } else {
+      filled_rows(lines[..index]).is_empty() and batch.items.is_empty()
+    }
+
     line = index + 1
     cells = cells_on(written, line)
 

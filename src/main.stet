@@ -112,6 +112,11 @@ fn reconcile_batch(options: Options) -> u8 {
       }
   }
 
+  // The batch is the one that was read from the file.
+  claim before reconcile.run(batch, _, _) {
+    any io.read_text(_) returned text { batch_csv.parse(text) returned batch }
+  }
+
   // No id that's sent holds an invisible character.
   claim before reconcile.run(_, files, _) {
     every item in files.flat_map(file => file.items) { hides_nothing(item.id) }
