@@ -27,7 +27,7 @@ Splits a batch of payouts into files within a bank's limits, sends them to a fak
     p2    600.00  Bo Chen  no answer, so it may have been paid
 
 - Each row has to be one line. A batch is refused if any cell holds a line break, even in a column that isn't used, so take out a note or an address of several lines first.
-- A batch is refused if an id holds an invisible character, such as a zero-width space. Letters that only look alike aren't caught: a Latin a and a Cyrillic а make different ids, and both are paid.
+- A batch is refused if an id holds an invisible character, such as a zero-width space. Letters that only look alike aren't caught: a Latin a and a Cyrillic а make different ids, and both are paid. Nor is a symbol that's drawn as a blank, such as the Braille U+2800.
 - `--wait 2s` is how long to wait for answers after the last file is sent, and `-v` shows each file and acknowledgment as it's recorded.
 - If the bank can't be reached at the end of the wait, it's tried for another minute. After that, the report tells you to ask the bank about the sent items, and doesn't list them to resend.
 - The control totals are worked out from the batch. With `--control-count` or `--control-total`, nothing is sent unless they match yours.
@@ -56,7 +56,7 @@ It exits with 0 if every item was accepted or rejected, 1 if there's something t
 The proofs stop at the mailbox between the tasks, at the bank's endpoint, at the cells of each line of the input, and at the text of the report. They don't say that a run ends, or that it can't panic.
 
 ## What's only tested
-- That the tasks fit together: the mailbox gives the owner each event once and brings back its reply, the report gets the owner's ledger, and the receiver keeps its position from one fetch to the next. So it's only tested that, over a whole run, an item that the bank holds is never shown as unsent, one that it answered in time is never listed to resend, and a run ends early only with nothing waiting. Simulated runs reorder the tasks, lose and delay calls, and cancel the work, and compare the totals with the control totals and the states with the bank's records after every step.
+- That the tasks fit together: the mailbox gives the owner each event once and brings back its reply, the report gets the owner's ledger, and the receiver keeps its position from one fetch to the next. So it's only tested that, over a whole run, an item that the bank holds is never shown as unsent (unless it said that it refused the file), one that it answered in time is never listed to resend, and a run ends early only with nothing waiting. Simulated runs reorder the tasks, lose and delay calls, and cancel the work, and compare the totals with the control totals and the states with the bank's records after every step.
 - That every file is offered unless a signal comes, that the deadline is `--wait` after the last file, and that the run ends then, or a minute later if the bank is out of reach.
 - That the report prints the states, the items to resend, their reasons and the things to check as they were worked out, and that one long id or payee doesn't lengthen its other rows. The command is run against a bank that gives generated answers, with contradictions and unknown ids, and its report and exit code are compared with a plain model's.
 - That a good batch is accepted, that a cell with a line break is refused, and that the message names the first bad row.
