@@ -1,26 +1,30 @@
 # Notes
 
 ## Open questions
-- **Should an id be refused for a symbol that's drawn as a blank?** The blank Braille pattern, U+2800, is a symbol and isn't default ignorable, so an id may hold it. `p1` with and without one are two ids that look the same, and both are paid.
+- **Which file is an item's latest, if `--resend` put it in a file that was never offered?** The report shows the new number. But the bank only saw the earlier file, so an answer in either one gives the item the warning, and keeps it from being sent again.
 
 ## Rules that must always hold
-1. Every payout is in exactly one file, and no file is over the bank's count or amount limit.
+1. Every payout is in exactly one file, its latest, and no file is over the count or amount limit of the run that made it.
 2. Every payout is in exactly one state: unsent, sent, accepted or rejected.
-3. The states' amounts add up to the batch's control total, and their counts to its control count.
-4. An acknowledgment that comes again moves nothing.
+3. The states' amounts add up to the batch's control total, and their counts to its control count, in every run.
+4. An acknowledgment that comes again moves nothing, and an answers file that's applied again changes nothing.
 5. The order in which the bank's acknowledgments are applied doesn't change where a sent payout ends up.
 6. Nobody is paid twice on our word: no file is sent twice, a payout that the bank may have is never shown as unsent, and one whose answer has arrived is never listed to resend. The owner has made one exception: the rest of a refused file that was partly answered is shown as unsent, with a warning.
 7. No payout is forgotten: once the wait has expired, each one has an answer or is listed to resend.
 8. In a batch that's sent, every line below the header that isn't a blank row is exactly one payout, with that line's id, payee and amount.
 9. No id that's sent holds an invisible character.
+10. Across all runs with one ledger, however they end or overlap, a payout is sent again only if the bank refused every file that carried it, and has answered nothing in its latest one.
+11. A later run loses nothing that an earlier one saved. All that a report shows has been saved, unless a save failed midway.
+12. After a kill or a power cut, the next run needs no repair by hand, and no payout whose file may have left is unsent, unless the bank refused it.
+13. A run that exits with 2 has sent nothing, prints nothing on standard output, and leaves the ledger as it was.
 
 ## Other rules
 - A batch with any bad row is refused whole, and the message names the first one's line. A row needs an id that no other has, a payee, and an amount above zero, in plain digits with at most two decimals.
 - A line break (LF or CR) anywhere in a cell makes a bad row, even in the header, an unused column or a row that's otherwise blank. The message names the line on which the row begins, and says to look for a stray quote or a cell with several lines. A quote that's never closed gets the same message.
-- Once the spaces around it are dropped, an id may hold only letters, marks, numbers, punctuation, symbols and the ordinary space, in any script, and nothing that Unicode calls default ignorable. The message for any other id gives its first such character, in the form U+200B. Payees and unused columns aren't held to this.
+- Once the spaces around it are dropped, an id may hold only letters, marks, numbers, punctuation, symbols and the ordinary space, in any script, and nothing that Unicode calls default ignorable. The message for any other id gives its first such character, in the form U+200B. A symbol that's drawn as a blank, such as U+2800, is allowed. Payees and unused columns aren't held to this.
 - A row is blank if its cells hold only spaces and zero-width characters. It's skipped, and has no id to refuse.
 - Ids are compared exactly, apart from the spaces around them. Column names may be in any case and order, and other columns and blank rows are ignored. A batch is refused if it has two id, payee or amount columns, or a row with more or fewer cells than the header.
-- An item above the amount limit for a file refuses the whole batch, before anything is sent.
+- An item that the run would send, and that's above the amount limit for a file, refuses the whole run, before anything is sent or saved.
 - An empty batch makes no files, and counts as reconciled.
 - Files keep the batch's order, and a new one starts when the next item doesn't fit. They aren't packed to be as few as possible.
 - An item is sent from just before its file leaves. It's unsent again only if the bank says that it refused the file. If the call gets no reply, it stays sent, and the call isn't repeated.
@@ -28,7 +32,12 @@
 - An item that's both accepted and rejected counts as accepted, whichever came first, and is listed to check with the bank.
 - A run ends as soon as no item is waiting for an answer, and reads no later one.
 - The wait expires only once a fetch that began after the deadline has worked. A bank that's out of reach is tried for a minute. The run then lists only the refused files' items to resend, tells the clerk to ask the bank about the sent ones, and exits with 1.
-- The items to resend are those with no answer: the ones that were sent, and the ones whose file the bank refused. A rejected item isn't listed, since it needs mending first.
-- If the bank refuses a file but answers some of its items, in either order, the others stay unsent and are listed to resend. Their reason is "its file was refused but partly answered, so it may have been paid".
+- The items to resend are those with no answer: the ones that were sent, and the ones whose file the bank refused or was never offered. A rejected item isn't listed, since it needs mending first.
+- If the bank refuses a file but answers some of its items, in either order, the others stay unsent and are listed to resend. Their reason is "its file was refused but partly answered, so it may have been paid". The rest of a file that was never offered gets the same warning if any of it is answered, and otherwise has the reason "its file was never sent".
 - The report never shortens an id or a payee. A row in which one is over 200 bytes may be out of line with the others.
-- SIGINT, SIGTERM or SIGHUP stops the sending and the wait, and the report then lists nothing to resend. Once sending has begun, the report is printed in full whenever the signal comes, however slowly it's read, unless a second Ctrl-C follows. The program then ends by that signal, or with 3 if the report couldn't be written.
+- SIGINT, SIGTERM or SIGHUP stops the sending and the wait, and the report then lists nothing to resend. Once sending has begun, the report is printed in full whenever the signal comes, however slowly it's read, unless a second Ctrl-C follows. The program then ends by that signal, or with 3 if the report couldn't be written or a save failed.
+- With nothing at `--ledger`'s path, a run starts a ledger there and sends the batch. Otherwise it goes on from the ledger, and sends nothing without `--resend`. Either way it waits, reports and exits for the whole batch, with rows in batch order and things to check in the order found.
+- A run is refused if the batch's ids, payees, amounts or order differ from the ledger's ("another batch"), or if `--acks` or `--resend` has no ledger to go on from ("no ledger"). So is one whose ledger is empty, damaged, not a ledger, in use by another run, or can't be saved at the start. A ledger that has lost its end is damaged. Bytes after its last save, as a crash leaves, are dropped.
+- An answers file is read by the batch's rules for lines, columns, blank rows and ids, except that an id may repeat. A status is `accepted` or `rejected`, in any case, with the spaces around it dropped. A bad row refuses the run, and the message names the file and the line. The answers are applied in order, as one acknowledgment, before anything is sent.
+- `--resend` sends the unsent items that have no warning, split afresh in batch order, in files numbered on from the ledger's highest. If the bank answers an item or its file while it's waiting to be resent, its new file is held back whole.
+- Once a save fails midway, no more files leave and the run doesn't wait for answers. The report lists nothing to resend, standard error says why, and the exit code is 3.
