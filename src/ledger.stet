@@ -5,7 +5,12 @@ import ./batch { Amount, Batch, Id, Money, Totals }
 
 pub type State = unsent | sent | accepted | rejected
 
-pub data Entry { amount: Amount, state: State }
+pub data Entry {
+  amount: Amount,
+  state: State,
+  file: Int? = none,        // the latest file that it was put in
+  offered_in: Int? = none,  // the latest one that it was sent in, whatever the bank then said
+}
 
 // Ways in which the bank's answers can disagree with what was sent, or with each other.
 pub table Oddity | message: Str {
@@ -21,9 +26,13 @@ pub type Ledger {
   pub readonly control: Totals,
   pub readonly waiting: Int,  // how many items are sent, and have no answer yet
   pub readonly discrepancies: Set<Discrepancy> = Set(),
+  answered_files: Set<Int> = Set(),
 }
   claim adds_up(@entries, @control)
   claim @waiting == count_in(@entries, :sent)
+  claim every number: Int {
+    @answered_files.has(number) == (answers_in(@entries, number) > 0)
+  }
   // No item is ever added, dropped or given another amount.
   claim every method {
     @control == old @control
@@ -46,6 +55,13 @@ fn count_in(entries: Map<Id, Entry>, state: State) -> i128 {
 
 fn cents_in(entries: Map<Id, Entry>, state: State) -> i128 {
   maps.sum(entries, entry => if entry.state == state { entry.amount.units } else { 0 })
+}
+
+// How many of a file's items are accepted or rejected.
+spec fn answers_in(entries: Map<Id, Entry>, file: Int) -> Int {
+  maps.count(entries, entry => {
+    entry.state is :accepted | :rejected and (entry.file == file or entry.offered_in == file)
+  })
 }
 
 // Whether the four states' counts and amounts add up to the control totals.
@@ -95,6 +111,21 @@ pub fn Ledger.state_of(self, id: Id) -> State? {
   @entries.get(id)?.state
 }
 
+// Whether an item is unsent, though its file is partly answered. The bank evidently read that file,
+// even if it refused it. Moving the item to a file that the bank never saw doesn't clear the doubt.
+pub fn Ledger.is_in_doubt(self, id: Id) -> Bool {
+  claim result
+    == (@entries.get(id) is some(entry)
+      and entry.state == :unsent
+      and ((entry.file is some(file) and answers_in(@entries, file) > 0)
+        or (entry.offered_in is some(offered) and answers_in(@entries, offered) > 0)))
+
+  entry = @entries.get(id) else return false
+  entry.state == :unsent
+    and ((entry.file is some(file) and @answered_files.has(file))
+      or (entry.offered_in is some(offered) and @answered_files.has(offered)))
+}
+
 pub fn Ledger.totals(self, state: State) -> Totals {
   claim result.count == count_in(@entries, state)
   claim result.amount.units == cents_in(@entries, state)
@@ -115,6 +146,25 @@ pub fn Ledger.is_reconciled(self) -> Bool {
   }
 
   @discrepancies.is_empty() and @entries.all((_, entry) => entry.state is :accepted | :rejected)
+}
+
+// Only an unsent item can be put in a file.
+pub fn Ledger.put_in_file(edit self, number: Int, ids: [Id]) {
+  claim every id: Id {
+    was = (old @entries).get(id)
+    @entries.get(id)
+      == if was is some(entry) and entry.state == :unsent and ids.has(id) {
+        Entry { ..entry, file: number }
+      } else {
+        was
+      }
+  }
+
+  claim identical(@discrepancies, old @discrepancies)
+
+  for id in ids {
+    if edit @entries.get(id) is some(entry) and entry.state == :unsent { entry.file = number }
+  }
 }
 
 // Call this before the items leave, so that the bank never has one that's shown as unsent.
@@ -287,6 +337,15 @@ fn Ledger.move(edit self, id: Id, state: State) {
 
   edit entry = @entries.get(id) else panic("the caller has looked the item up")
   if entry.state == :sent { @waiting -= 1 }
-  if state == :sent { @waiting += 1 }
+  if state == :sent {
+    @waiting += 1
+    entry.offered_in = entry.file
+  }
+
+  if state is :accepted | :rejected {
+    if entry.file is some(file) { @answered_files.add(file) }
+    if entry.offered_in is some(file) { @answered_files.add(file) }
+  }
+
   entry.state = state
 }

@@ -83,6 +83,30 @@ test "a batch is reconciled only when every item is answered, with no discrepanc
   expect not ledger.is_reconciled()
 }
 
+// The bank has refused file 1, which held p1 and p2, and each has been put in a new file.
+fn refiled() -> Ledger {
+  var ledger = Ledger(batch_of([1, 2]))
+  ledger.put_in_file(1, ["p1", "p2"])
+  ledger.mark_sent(["p1", "p2"])
+  ledger.mark_refused(["p1", "p2"])
+  ledger.put_in_file(2, ["p1"])
+  ledger.put_in_file(3, ["p2"])
+  ledger
+}
+
+test "an answer to a later file puts no doubt on the rest of the earlier one" {
+  var ledger = refiled()
+  ledger.mark_sent(["p1"])
+  ledger.apply(ack_of(accepts: ["p1"]))
+  expect not ledger.is_in_doubt("p2")
+}
+
+test "a file that was never offered doesn't hide an answer to the one that was" {
+  var ledger = refiled()
+  ledger.apply(ack_of(accepts: ["p1"]))
+  expect ledger.is_in_doubt("p2")
+}
+
 // There are few names, so that steps often meet. The batch has no p4.
 type Name = p1 | p2 | p3 | p4
 type Step = send(Name) | refuse(Name) | answer(List<(Name, Verdict)>)

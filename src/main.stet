@@ -146,7 +146,7 @@ fn reconcile_batch(options: Options) -> u8 {
 // Files may have left by the time a signal cancels this, so the report is printed even then.
 fn send_and_report(batch: Batch, files: [split.File], wait: Duration) -> u8 {
   outcome = reconcile.run(batch, files, wait)
-  tasks.uncanceled(forever, () => io.write_stdout(report.text(batch, files, outcome))) catch e {
+  tasks.uncanceled(forever, () => io.write_stdout(report.text(batch, outcome))) catch e {
     return report_error(report_lost, "the report is incomplete: {e}")
   }
 

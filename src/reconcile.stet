@@ -56,6 +56,7 @@ pub fn run(batch: Batch, files: [File], wait: Duration) -> Outcome {
   claim Receiver.wait_for_answers returned result.ending
 
   var ledger = Ledger(batch)
+  for file in files { ledger.put_in_file(file.number, file.ids()) }
   with Owner = mailbox.new() {
     (_, ending) = tasks.all(
       () => serve(edit ledger),
@@ -115,8 +116,8 @@ fn handle(edit ledger: Ledger, request: Request) -> Int {
 
   if request is :record(event) {
     match event {
-      :sending(file) => ledger.mark_sent(file.items.map(item => item.id))
-      :refused(file) => ledger.mark_refused(file.items.map(item => item.id))
+      :sending(file) => ledger.mark_sent(file.ids())
+      :refused(file) => ledger.mark_refused(file.ids())
       :acknowledged(ack) => ledger.apply(ack)
     }
 

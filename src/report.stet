@@ -2,19 +2,18 @@
 import printf
 import unicode
 import ./batch { Batch, Item, Totals }
-import ./ledger { Ledger, State }
+import ./ledger { Entry, Ledger, State }
 import ./reconcile { Event, Outcome }
 import ./resend
-import ./split { File }
 
 const interruption_notice = "Stopped before the wait expired, so nothing is listed to resend.\n"
 const max_lined_up_bytes = 200  // A longer cell is still printed whole.
 
-pub fn text(batch: Batch, files: [File], outcome: Outcome) -> Text {
+pub fn text(batch: Batch, outcome: Outcome) -> Text {
   ledger = outcome.ledger
-  var sections: List<Text> = [items_table(files, ledger), totals_table(ledger)]
+  var sections: List<Text> = [items_table(batch, ledger), totals_table(ledger)]
   to_resend = resend.items_to_resend(batch, ledger, outcome.ending)
-  if not to_resend.is_empty() { sections.push(resend_table(to_resend, files, ledger)) }
+  if not to_resend.is_empty() { sections.push(resend_table(to_resend, ledger)) }
   if outcome.ending == :interrupted { sections.push(interruption_notice) }
   if outcome.ending == :bank_unreachable { sections.push(unreachable_notice(ledger)) }
   if not ledger.discrepancies.is_empty() { sections.push(discrepancy_list(ledger)) }
@@ -33,8 +32,8 @@ pub fn progress_line(event: Event, ledger: Ledger) -> Text {
   "{what}; {ledger.waiting} waiting"
 }
 
-fn state_of(item: Item, ledger: Ledger) -> State {
-  ledger.state_of(item.id) else panic("the files and the ledger come from one batch")
+fn entry_of(item: Item, ledger: Ledger) -> Entry {
+  ledger.entries.get(item.id) else panic("the ledger is this batch's")
 }
 
 // A row with a very long cell is laid out by itself. Padding every other row to match it would make
@@ -56,13 +55,12 @@ fn can_line_up(row: [Text]) -> Bool {
   row[..row.size - 1].all(cell => cell.size <= max_lined_up_bytes)
 }
 
-fn items_table(files: [File], ledger: Ledger) -> Text {
+fn items_table(batch: Batch, ledger: Ledger) -> Text {
   var rows: List<List<Text>> = [["file", "item", "state", "amount", "payee"]]
-  for file in files {
-    for item in file.items {
-      state = state_of(item, ledger)
-      rows.push(["{file.number}", item.id, state.name, item.amount.text(), item.payee])
-    }
+  for item in batch.items {
+    entry = entry_of(item, ledger)
+    file = entry.file else panic("every item is put in a file before any is sent")
+    rows.push(["{file}", item.id, entry.state.name, item.amount.text(), item.payee])
   }
 
   lined_up(rows, [:right, :left, :left, :right])
@@ -86,19 +84,23 @@ fn totals_row(name: Str, totals: Totals) -> List<Text> {
   [name, "{totals.count}", totals.amount.text()]
 }
 
-fn resend_table(items: [Item], files: [File], ledger: Ledger) -> Text {
-  in_doubt = resend.ids_in_doubt(files, ledger)
+fn reason_to_resend(item: Item, ledger: Ledger) -> Str {
+  entry = entry_of(item, ledger)
+  if ledger.is_in_doubt(item.id) {
+    "its file was refused but partly answered, so it may have been paid"
+  } else if entry.state != :unsent {
+    "no answer, so it may have been paid"
+  } else if entry.offered_in == entry.file {
+    "the bank refused its file"
+  } else {
+    "its file was never sent"
+  }
+}
+
+fn resend_table(items: [Item], ledger: Ledger) -> Text {
   var rows: List<List<Text>> = [["item", "amount", "payee", "why"]], totals = Totals {}
   for item in items {
-    why = if in_doubt.has(item.id) {
-      "its file was refused but partly answered, so it may have been paid"
-    } else if state_of(item, ledger) == :unsent {
-      "the bank refused its file"
-    } else {
-      "no answer, so it may have been paid"
-    }
-
-    rows.push([item.id, item.amount.text(), item.payee, why])
+    rows.push([item.id, item.amount.text(), item.payee, reason_to_resend(item, ledger)])
     totals.count += 1
     totals.amount += item.amount
   }

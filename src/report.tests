@@ -5,11 +5,13 @@ import ./samples { ack_of, batch_of }
 fn report_of(ending: Ending, also_accepted: [Text] = []) -> Text {
   batch = batch_of([1, 20, 300, 0.04])
   var ledger = Ledger(batch)
-  ledger.mark_sent(["p1", "p2", "p3"])
+  ledger.put_in_file(1, ["p1", "p2", "p3"])
+  ledger.put_in_file(2, ["p4"])
+  ledger.mark_sent(["p1", "p2", "p3", "p4"])
+  ledger.mark_refused(["p4"])
   ledger.apply(ack_of(accepts: ["p1"], rejects: ["p2"]))
   ledger.apply(ack_of(accepts: also_accepted))
-  files = [File { number: 1, items: batch.items[..3] }, File { number: 2, items: batch.items[3..] }]
-  text(batch, files, Outcome { ledger, ending })
+  text(batch, Outcome { ledger, ending })
 }
 
 const tables = """
@@ -67,6 +69,18 @@ test "the report names what the bank got wrong, with no control characters" {
     """)
 }
 
+test "the items of a file that was never offered say so, unless it's partly answered" {
+  batch = batch_of([1, 2, 4])
+  var ledger = Ledger(batch)
+  ledger.put_in_file(1, ["p1", "p2"])
+  ledger.put_in_file(2, ["p3"])
+  ledger.apply(ack_of(accepts: ["p1"]))
+  expect text(batch, Outcome { ledger, ending: :nothing_waiting }).contains("""
+    p2      2.00  Payee 2  its file was refused but partly answered, so it may have been paid
+    p3      4.00  Payee 3  its file was never sent
+    """)
+}
+
 // A report on a run in which no file was taken, so that every item is in both tables.
 fn report_on_refused(items: [Item]) -> Text {
   var batch = Batch()
@@ -74,8 +88,12 @@ fn report_on_refused(items: [Item]) -> Text {
     batch.add(item) catch refusal { panic("that isn't a batch: {refusal}") }
   }
 
-  outcome = Outcome { ledger: Ledger(batch), ending: :nothing_waiting }
-  text(batch, [File { number: 1, items }], outcome)
+  ids = items.map(item => item.id)
+  var ledger = Ledger(batch)
+  ledger.put_in_file(1, ids)
+  ledger.mark_sent(ids)
+  ledger.mark_refused(ids)
+  text(batch, Outcome { ledger, ending: :nothing_waiting })
 }
 
 test "a very long payee is printed whole, and doesn't widen the other rows" {

@@ -1,8 +1,7 @@
 // Decides which items the clerk should send again.
-import ./batch { Batch, Id, Item }
+import ./batch { Batch, Item }
 import ./ledger { Ledger, State }
 import ./reconcile { Ending }
-import ./split { File }
 
 table needs_resend(state: State?, ending: Ending) -> Bool {
   some(:unsent) | :nothing_waiting or :wait_expired or :bank_unreachable => true
@@ -38,30 +37,4 @@ pub fn items_to_resend(batch: Batch, ledger: Ledger, ending: Ending) -> List<Ite
   }
 
   batch.items.filter(item => needs_resend(ledger.state_of(item.id), ending))
-}
-
-spec fn is_in_doubt(id: Id, files: [File], ledger: Ledger) -> Bool {
-  ledger.state_of(id) == :unsent and any file in files {
-    file.items.any(item => item.id == id)
-      and file.items.any(item => ledger.state_of(item.id) is some(:accepted | :rejected))
-  }
-}
-
-// The unsent items of files that the bank has partly answered. It evidently read those files, even
-// if it refused them.
-pub fn ids_in_doubt(files: [File], ledger: Ledger) -> Set<Id> {
-  claim every id: Id { result.has(id) == is_in_doubt(id, files, ledger) }
-
-  var ids = Set<Id>()
-  for done, file in files {
-    invariant every id: Id { ids.has(id) == is_in_doubt(id, files[..done], ledger) }
-
-    if file.items.any(item => ledger.state_of(item.id) is some(:accepted | :rejected)) {
-      ids.extend(
-        file.items.filter(item => ledger.state_of(item.id) == :unsent).map(item => item.id)
-      )
-    }
-  }
-
-  ids
 }

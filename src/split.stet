@@ -1,5 +1,5 @@
 // Splits a batch's items into files that the bank will take.
-import ./batch { Amount, Item, Money }
+import ./batch { Amount, Id, Item, Money }
 
 pub type Count = Int where it >= 1, "must be at least 1"
 
@@ -8,6 +8,8 @@ pub data Limits { max_count: Count, max_amount: Amount }
 
 // Files are numbered from 1.
 pub data File { number: Int, items: List<Item> }
+
+pub fn File.ids(self) -> List<Id> { @items.map(item => item.id) }
 
 // An item that no file can hold.
 pub data Oversized { item: Item }
