@@ -1,0 +1,109 @@
+// The ledger, and the file that keeps it between runs. The file holds the batch and then each
+// change, so a save costs only what's new, and a later run makes the same changes again.
+import bytes { Bytes }
+import io
+import ./bank { Ack }
+import ./batch { Batch, Id, Item }
+import ./ledger { Ledger }
+import ./log_file { LogFile }
+import ./split { File }
+
+data SavedBatch { items: List<Item> }
+SavedBatch is Bytes { is_saved = true }
+
+pub type Change =
+  | filed(number: Int, ids: List<Id>)
+  | sent(List<Id>)
+  | refused(List<Id>)
+  | answered(Ack)
+
+Change is Bytes { is_saved = true }
+
+claim every saved: SavedBatch { bytes.try_decode<SavedBatch>(bytes.encode(saved)) == saved }
+claim every change: Change { bytes.try_decode<Change>(bytes.encode(change)) == change }
+
+fn make_change(edit ledger: Ledger, change: Change) {
+  match change {
+    :filed(number, ids) => ledger.put_in_file(number, ids)
+    :sent(ids) => ledger.mark_sent(ids)
+    :refused(ids) => ledger.mark_refused(ids)
+    :answered(ack) => ledger.apply(ack)
+  }
+}
+
+// Other modules can change the ledger only through these methods, so the file misses nothing.
+pub type Books {
+  pub readonly ledger: Ledger,
+  pub readonly failure: io.Error? = none,  // why a save failed, after which none is tried
+  log: LogFile? = none,                    // none if the run keeps no ledger
+  unsaved: List<u8>? = none,               // the changes since the last save, if one is due
+}
+
+pub data AnotherBatch {}
+
+pub AnotherBatch is Shown {
+  fn text(self) -> Text { "this ledger is for another batch" }
+}
+
+// The books for a batch's first run. They're saved at `path`, if there is one.
+pub fn start(batch: Batch, files: [File], path: Path?) -> Books {
+  var ledger = Ledger(batch)
+  changes = files.map(file => Change.filed(file.number, file.ids()))
+  for change in changes { make_change(edit ledger, change) }
+  place = path else return Books { ledger }
+
+  var saved = bytes.encode(SavedBatch { items: batch.items })
+  for change in changes { bytes.encode_to(change, edit saved) }
+  Books { ledger, log: log_file.create(place, saved) }
+}
+
+// The books as the earlier runs left them. The file doesn't change until the first `save`.
+pub fn resume(batch: Batch, path: Path) -> Books {
+  (log, saved) = log_file.open(path)
+  var at = 0
+  first = bytes.try_decode_at<SavedBatch>(saved, edit at) else fail log_file.Fault.damaged
+  if first.items != batch.items { fail AnotherBatch {} }
+
+  var ledger = Ledger(batch)
+  while at < saved.size {
+    change = bytes.try_decode_at<Change>(saved, edit at) else fail log_file.Fault.damaged
+    make_change(edit ledger, change)
+  }
+
+  // A save is due even with no changes, since the last run may have been killed during its sync.
+  Books { ledger, log, unsaved: some([]) }
+}
+
+// Makes a change now, and leaves it for the next save.
+pub fn Books.record(edit self, change: Change) {
+  @queue(change)
+  make_change(edit @ledger, change)
+}
+
+// Makes a change only once it's saved, and returns whether it was.
+pub fn Books.record_ahead(edit self, change: Change) -> Bool {
+  @queue(change)
+  if not @save() { return false }
+  make_change(edit @ledger, change)
+  true
+}
+
+fn Books.queue(edit self, change: Change) {
+  if @log is none { return }
+  var unsaved = @unsaved.take() else []
+  bytes.encode_to(change, edit unsaved)
+  @unsaved = unsaved
+}
+
+// Returns whether every change so far is saved, which is always so if the run keeps no ledger.
+pub fn Books.save(edit self) -> Bool {
+  if @failure is not none { return false }
+  edit log = @log else return true
+  unsaved = @unsaved.take() else return true
+  log.append(unsaved) catch e {
+    @failure = e
+    return false
+  }
+
+  true
+}
