@@ -35,7 +35,7 @@
 - The items to resend are those with no answer: the ones that were sent, and the ones whose file the bank refused or was never offered. A rejected item isn't listed, since it needs mending first.
 - If the bank refuses a file but answers some of its items, in either order, the others stay unsent and are listed to resend. Their reason is "its file was refused but partly answered, so it may have been paid". The rest of a file that was never offered gets the same warning if any of it is answered, and otherwise has the reason "its file was never sent".
 - The report never shortens an id or a payee. A row in which one is over 200 bytes may be out of line with the others.
-- SIGINT, SIGTERM or SIGHUP stops the sending and the wait, and the report then lists nothing to resend. Once sending has begun, the report is printed in full whenever the signal comes, however slowly it's read, unless a second Ctrl-C follows. The program then ends by that signal, or with 3 if the report couldn't be written or a save failed.
+- SIGINT, SIGTERM or SIGHUP stops the sending and the wait, and the report then lists nothing to resend. A file that's already being recorded as sent still leaves. Once sending has begun, the report is printed in full whenever the signal comes, however slowly it's read, unless a second Ctrl-C follows. The program then ends by that signal, or with 3 if the report couldn't be written or a save failed.
 - With nothing at `--ledger`'s path, a run starts a ledger there and sends the batch. Otherwise it goes on from the ledger, and sends nothing without `--resend`. Either way it waits, reports and exits for the whole batch, with rows in batch order and things to check in the order found.
 - A run is refused if the batch's ids, payees, amounts or order differ from the ledger's ("another batch"), or if `--acks` or `--resend` has no ledger to go on from ("no ledger"). So is one whose ledger is empty, damaged, not a ledger, in use by another run, or can't be saved at the start. A ledger that has lost its end is damaged. Bytes after its last save, as a crash leaves, are dropped.
 - An answers file is read by the batch's rules for lines, columns, blank rows and ids, except that an id may repeat. A status is `accepted` or `rejected`, in any case, with the spaces around it dropped. A bad row refuses the run, and the message names the file and the line. The answers are applied in order, as one acknowledgment, before anything is sent.

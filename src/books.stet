@@ -41,10 +41,6 @@ pub type Books {
 
 pub data AnotherBatch {}
 
-pub AnotherBatch is Shown {
-  fn text(self) -> Text { "this ledger is for another batch" }
-}
-
 // The books for a batch's first run. They're saved at `path`, if there is one.
 pub fn start(batch: Batch, files: [File], path: Path?) -> Books {
   var ledger = Ledger(batch)

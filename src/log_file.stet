@@ -12,9 +12,9 @@ const signature = "reconcile ledger 1\n"
 const header_size = signature.size + 12
 
 pub table Fault | message: Str {
-  in_use        | "another run is using this ledger"
+  in_use        | "another run is using the ledger"
   empty         | "the ledger is empty"
-  not_a_ledger  | "this isn't a ledger"
+  not_a_ledger  | "the file that --ledger names is not a ledger"
   damaged       | "the ledger is damaged"
 }
 

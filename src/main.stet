@@ -7,17 +7,19 @@ import tasks
 import ./bank { Bank }
 import ./batch { Amount, Batch, Money, hides_nothing }
 import ./batch_csv
+import ./books { Books }
 import ./fake_bank { FakeBank, Habits, Percent }
 import ./ledger { Ledger }
+import ./log_file
 import ./reconcile { Event, Progress }
 import ./report
 import ./split
 
 const needs_attention: u8 = 1
 const nothing_sent: u8 = 2
-const report_lost: u8 = 3
+const record_lost: u8 = 3  // The report couldn't be written, or the ledger saved.
 
-// The report is the only record of who was paid. So signals are caught, without a break, from
+// The report may be the only record of who was paid. So signals are caught, without a break, from
 // before the first file leaves until the report has been written.
 claim before reconcile.run(_, _, _) inside sockets.until_signal { true }
 claim before io.write_stdout(_) inside sockets.until_signal { reconcile.run returned _ }
@@ -29,6 +31,7 @@ data Options {
   max_amount: Amount,       // the most that a file's amounts may add up to
   control_count: Int?,      // send nothing unless the batch has this many items
   control_total: Money?,    // send nothing unless its amounts add up to this
+  ledger: cli.File?,        // start a ledger here, or go on from the one that's here
   wait: Duration = 2s,      // how long to wait for answers after the last file is sent
   verbose: Bool,            // print each file and acknowledgment on standard error
   seed: Int = 1,            // fake bank: the seed for its choices
@@ -45,6 +48,7 @@ Options is cli.Cli {
   max_amount as "--max-amount AMOUNT",
   control_count as "--control-count N",
   control_total as "--control-total AMOUNT",
+  ledger as "--ledger PATH",
   verbose as "-v --verbose",
   refuse as "--refuse PERCENT",
   reject as "--reject PERCENT",
@@ -52,18 +56,18 @@ Options is cli.Cli {
   lose as "--lose PERCENT"
 }
 
-// Why a batch can't be sent.
-type BadBatch { message: Text }
+// Why a run can't begin.
+type Refusal { message: Text }
 
 fn read_batch(options: Options) -> Batch {
-  text = io.read_text(options.batch.path()) catch e { fail BadBatch { message: "{e}" } }
-  batch = batch_csv.parse(text) catch e { fail BadBatch { message: "{e}" } }
+  text = io.read_text(options.batch.path()) catch e { fail Refusal { message: "{e}" } }
+  batch = batch_csv.parse(text) catch e { fail Refusal { message: "{e}" } }
   if options.control_count is some(count) and count != batch.control.count {
-    fail BadBatch { message: "the batch has {batch.control}, but --control-count is {count}" }
+    fail Refusal { message: "the batch has {batch.control}, but --control-count is {count}" }
   }
 
   if options.control_total is some(total) and total != batch.control.amount {
-    fail BadBatch { message: "the batch has {batch.control}, but --control-total is {total}" }
+    fail Refusal { message: "the batch has {batch.control}, but --control-total is {total}" }
   }
 
   batch
@@ -72,10 +76,47 @@ fn read_batch(options: Options) -> Batch {
 fn split_batch(batch: Batch, options: Options) -> List<split.File> {
   limits = split.Limits { max_count: options.max_count, max_amount: options.max_amount }
   split.into_files(batch.items, limits) catch e {
-    fail BadBatch {
+    fail Refusal {
       message: "item {e.item.id} is for {e.item.amount}, but a file may hold {limits.max_amount}",
     }
   }
+}
+
+// The books that a run begins with, and the files that it's to send.
+type Plan { books: Books, files: List<split.File> }
+
+fn make_plan(batch: Batch, options: Options) -> Plan {
+  // A first run sends the batch's items, and a later one sends nothing.
+  claim if succeeds {
+    result.files.flat_map(file => file.items)
+      == if io.exists returned true { [] } else { batch.items }
+  }
+
+  path = options.ledger?.path()
+  (if path is some(found) and io.exists(found) {
+    plan_later_run(batch, found)
+  } else {
+    plan_first_run(batch, path, options)
+  }) catch e {
+    fail match e {
+      Refusal(refusal) => refusal
+      io.Error(error) => Refusal { message: "the ledger can't be read or saved: {error}" }
+      log_file.Fault(fault) => Refusal { message: fault.message }
+      books.AnotherBatch(_) => Refusal { message: "the ledger is for another batch" }
+    }
+  }
+}
+
+fn plan_first_run(batch: Batch, path: Path?, options: Options) -> Plan {
+  files = split_batch(batch, options)
+  Plan { books: books.start(batch, files, path), files }
+}
+
+fn plan_later_run(batch: Batch, path: Path) -> Plan {
+  var resumed = books.resume(batch, path)
+  _ = resumed.save()
+  if resumed.failure is some(failure) { fail failure }
+  Plan { books: resumed, files: [] }
 }
 
 type ProgressPrinter { is_on: Bool }
@@ -96,24 +137,19 @@ fn reconcile_batch(options: Options) -> u8 {
   claim (result == 2) == (reconcile.run never called)
   claim reconcile.run.calls.size <= 1
 
-  // Once the report is written, the code says whether the run's ledger is reconciled.
-  claim (result == 3) == (io.write_stdout failed _)
-  claim every reconcile.run(_, _, _) returned outcome {
-    result == 3 or result == if outcome.ledger.is_reconciled() { 0 } else { 1 }
-  }
+  claim every send_and_report(_, _, _) returned code { result == code }
+  claim never uses reconcile.run except [send_and_report]
 
-  // The files that are sent are the batch's items, within the limits that the clerk gave.
-  claim before reconcile.run(batch, files, wait) {
-    files.flat_map(file => file.items) == batch.items
-      and wait == options.wait
-      and every file in files {
-        file.items.size <= options.max_count
-          and file.items.sum(item => item.amount.units) <= options.max_amount.units
-      }
+  // The files that are sent are within the limits that the clerk gave.
+  claim before reconcile.run(_, files, wait) {
+    wait == options.wait and every file in files {
+      file.items.size <= options.max_count
+        and file.items.sum(item => item.amount.units) <= options.max_amount.units
+    }
   }
 
   // The batch is the one that was read from the file.
-  claim before reconcile.run(batch, _, _) {
+  claim before make_plan(batch, _) {
     any io.read_text(_) returned text { batch_csv.parse(text) returned batch }
   }
 
@@ -122,35 +158,56 @@ fn reconcile_batch(options: Options) -> u8 {
     every item in files.flat_map(file => file.items) { hides_nothing(item.id) }
   }
 
-  claim before reconcile.run(batch, _, _) {
+  claim before make_plan(batch, _) {
     (options.control_count is none or options.control_count == batch.control.count)
       and (options.control_total is none or options.control_total == batch.control.amount)
   }
 
+  // What's run is the plan that was made for it.
+  claim before reconcile.run(_, files, _) {
+    any make_plan(_, _) returned plan { plan.files == files }
+  }
+
   batch = read_batch(options) catch e { return report_error(nothing_sent, e.message) }
-  files = split_batch(batch, options) catch e { return report_error(nothing_sent, e.message) }
+  var plan = make_plan(batch, options) catch e { return report_error(nothing_sent, e.message) }
 
   // A signal sets no time limit, since the report's reader may be slow, as a pager is.
   (exit_code, received) = with Progress = ProgressPrinter { is_on: options.verbose } {
     sockets.until_signal(
       [:int, :term, :hup],
       forever,
-      () => send_and_report(batch, files, options.wait),
+      () => send_and_report(batch, edit plan, options.wait),
     )
   }
 
-  if received is some(signal) and exit_code != report_lost { Signals.exit_with_signal(signal) }
+  if received is some(signal) and exit_code != record_lost { Signals.exit_with_signal(signal) }
   exit_code
 }
 
 // Files may have left by the time a signal cancels this, so the report is printed even then.
-fn send_and_report(batch: Batch, files: [split.File], wait: Duration) -> u8 {
-  outcome = reconcile.run(batch, files, wait)
-  tasks.uncanceled(forever, () => io.write_stdout(report.text(batch, outcome))) catch e {
-    return report_error(report_lost, "the report is incomplete: {e}")
+fn send_and_report(batch: Batch, edit plan: Plan, wait: Duration) -> u8 {
+  // Once the ledger is saved and the report written, the code says whether it's reconciled.
+  claim result
+    == if io.write_stdout failed _ or plan.books.failure is not none {
+      3
+    } else if plan.books.ledger.is_reconciled() {
+      0
+    } else {
+      1
+    }
+
+  ending = reconcile.run(edit plan.books, plan.files, wait)
+  if plan.books.failure is some(failure) {
+    _ = report_error(record_lost, "the ledger couldn't be saved: {failure}")
   }
 
-  if outcome.ledger.is_reconciled() { 0 } else { needs_attention }
+  text = report.text(batch, plan.books.ledger, ending)
+  tasks.uncanceled(forever, () => io.write_stdout(text)) catch e {
+    return report_error(record_lost, "the report is incomplete: {e}")
+  }
+
+  if ending == :save_failed { return record_lost }
+  if plan.books.ledger.is_reconciled() { 0 } else { needs_attention }
 }
 
 fn main() -> u8 {

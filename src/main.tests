@@ -1,7 +1,9 @@
 // These tests run the real main on a simulated machine.
 import sim
 import unix { SignalKind }
-import server/scenarios { CommandResult, run_command, start_command, wait, write_file }
+import server/scenarios {
+  CommandResult, read_file_bytes, run_command, set_disk_fault, start_command, wait, write_file,
+}
 import ./bank { Ack, Answer, Verdict }
 import ./samples { ack_of }
 import ./split { File }
@@ -454,4 +456,133 @@ test "whatever the bank says, the report and the exit code agree with a plain mo
   expect section(result.stdout, "Check with the bank").sorted() == expected.to_check.sorted()
   expect result.exit_code
     == if expected.to_resend.is_empty() and expected.to_check.is_empty() { 0 } else { 1 }
+}
+
+const june = """
+  id,payee,amount
+  p1,Ann Lee,400.00
+  p2,Bo Chen,600.00
+  p3,Cy Diaz,12.75
+  p4,Di Evans,250.50
+  p5,Ed Ford,80.00
+
+  """
+
+fn with_june(scene: fn()) {
+  scenarios.run(main, autostart: false, files: [("batch.csv", june)], scene)
+}
+
+const june_command = "batch.csv --ledger june.ledger --max-count 2 --max-amount 1000"
+
+fn run_june(options: Str) -> CommandResult { run_command("{june_command} {options}") }
+
+fn states_in(report: Str) -> List<Text> { column(section(report, "file"), 2) }
+
+// Runs a command that has to be refused, and to leave the ledger as it was.
+fn expect_refusal(command: Str, message: Str) {
+  before = read_file_bytes("june.ledger")
+  expect run_command(command) == refused(message)
+  expect read_file_bytes("june.ledger") == before
+}
+
+test "a first run works as it does without a ledger, and a second sends nothing" (seed: u16)
+    with scenarios {
+  with_june(() => {
+    habits = "--seed {seed} --refuse 20 --reject 40 --lose 20"
+    plain = run_command("batch.csv --max-count 2 --max-amount 1000 {habits}")
+    expect run_june(habits) == plain
+    expect run_command("batch.csv --ledger june.ledger --max-count 1 --max-amount 1 -v") == plain
+  })
+}
+
+test "a ledger is refused for another batch" with scenarios {
+  with_june(() => {
+    _ = run_june("")
+    write_file("batch.csv", june.replace("Ann Lee,400", "Ann Lee,600").replace("Chen,6", "Chen,4"))
+    expect_refusal(june_command, "the ledger is for another batch")
+  })
+}
+
+test "a ledger that's empty, damaged or not a ledger is refused" with scenarios {
+  with_june(() => {
+    _ = run_june("")
+    whole = read_file_bytes("june.ledger") else panic("the run has saved one")
+    write_file("june.ledger", whole[..whole.size - 1])
+    expect_refusal(june_command, "the ledger is damaged")
+    write_file("june.ledger", "")
+    expect_refusal(june_command, "the ledger is empty")
+    write_file("june.ledger", june)
+    expect_refusal(june_command, "the file that --ledger names is not a ledger")
+  })
+}
+
+test "a batch that's refused starts no ledger" with scenarios {
+  with_june(() => {
+    expect_refusal(
+      "batch.csv --ledger june.ledger --max-count 2 --max-amount 500",
+      "item p2 is for 600.00, but a file may hold 500.00",
+    )
+  })
+}
+
+test "a ledger that can't be saved at the start is refused" with scenarios {
+  with_june(() => {
+    if each(false, true) { _ = run_june("") }
+    before = read_file_bytes("june.ledger")
+    set_disk_fault(:error)
+    result = run_june("-v")
+    expect result.exit_code == 2 and result.stdout == "" and not result.stderr.contains("sending")
+    expect result.stderr.contains("the ledger can't be read or saved")
+    expect read_file_bytes("june.ledger") == before
+  })
+}
+
+test "a ledger is refused while another run uses it, and is free once that's killed"
+    with scenarios {
+  with_june(() => {
+    first = start_command("{june_command} --reject 0 --lose 50 --wait 1h")
+    wait(10s)
+    expect_refusal(june_command, "another run is using the ledger")
+    first.signal(:kill)
+    _ = first.wait_for_exit(1s)
+
+    // The answers that came during the wait were saved.
+    expect run_june("")
+      == run_command("batch.csv --max-count 2 --max-amount 1000 --reject 0 --lose 50")
+  })
+}
+
+test "what a signal's report shows is saved, and a file that didn't leave says so" with scenarios {
+  with_june(() => {
+    set_disk_fault(:slow(1s))
+    first =
+      start_command("batch.csv --ledger june.ledger --max-count 1 --max-amount 1000 --refuse 100")
+    wait(3s)  // The four senders are now waiting for their files to be saved.
+    first.signal(:term)
+    expect first.wait_for_exit(1m) == 143
+    set_disk_fault(:ok)
+    second = run_june("")
+    expect section(second.stdout, "file") == section(first.stdout(), "file")
+    expect second.stdout.ends_with("""
+      p4    250.50  Di Evans  the bank refused its file
+      p5     80.00  Ed Ford   its file was never sent
+
+      """)
+  })
+}
+
+// Starting the ledger takes two syncs, and so does each file.
+test "once a save fails, no file leaves and nothing is listed to resend" with scenarios {
+  with_june(() => {
+    set_disk_fault(:error_after(4))
+    first = run_june("-v --lose 100 --wait 1000h")
+    expect first.exit_code == 3 and first.stderr.count("sending file") == 1
+    expect first.stderr.contains("reconcile: the ledger couldn't be saved: \"june.ledger\"")
+    expect states_in(first.stdout) == ["sent", "sent", "unsent", "unsent", "unsent"]
+    expect first.stdout.ends_with(
+      "1343.25\n\nThe ledger couldn't be saved, so nothing is listed to resend.\n"
+    )
+    set_disk_fault(:ok)
+    expect states_in(run_june("").stdout) == states_in(first.stdout)
+  })
 }

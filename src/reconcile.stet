@@ -3,7 +3,8 @@
 import tasks
 import server/mailbox
 import ./bank { Ack, Bank }
-import ./batch { Batch, Id }
+import ./batch { Id }
+import ./books { Books }
 import ./ledger { Discrepancy, Ledger, State, after_answers, refusal_reveals, reveals }
 import ./split { File }
 
@@ -14,28 +15,32 @@ const max_overtime = 1m  // How long after the deadline a failed fetch is still 
 pub type Event = sending(File) | refused(File) | acknowledged(Ack)
 
 pub port Progress {
-  // The owner calls this with each event, once it's in the ledger.
+  // The owner calls this with each event, once it's in the ledger. A file's sending is saved by
+  // then.
   recorded(event: Event, ledger: Ledger)
 }
 
 type Request = record(Event) | count_waiting
 
-// The reply to every request is how many items are waiting for an answer.
-shared port Owner = mailbox.Mailbox<Request, Int>
+// The reply is how many items are waiting for an answer, or none if the owner declines the request.
+shared port Owner = mailbox.Mailbox<Request, Int?>
 
 pub type Ending =
   | nothing_waiting
   | wait_expired      // All that the bank had given out by the deadline was applied.
   | bank_unreachable  // No fetch worked after the deadline, so the bank may have unread answers.
   | interrupted
-
-pub data Outcome { ledger: Ledger, ending: Ending }
+  | save_failed
 
 // `wait` starts when the last file has been sent, so that every file gets at least that long.
-pub fn run(batch: Batch, files: [File], wait: Duration) -> Outcome {
-  // The ledger that's returned is this batch's, and only the owner's requests have moved its items.
-  claim result.ledger.control == batch.control
-  claim every item in batch.items { result.ledger.entries.get(item.id)?.amount == item.amount }
+pub fn run(edit books: Books, files: [File], wait: Duration) -> Ending {
+  // The ledger is still the same batch's, and only the owner's requests have moved its items.
+  claim books.ledger.control == (old books).ledger.control
+  claim every id: Id {
+    books.ledger.entries.get(id)?.amount == (old books).ledger.entries.get(id)?.amount
+  }
+
+  claim never uses Ledger.put_in_file except [handle]
   claim never uses Ledger.mark_sent except [handle]
   claim never uses Ledger.mark_refused except [handle]
   claim never uses Ledger.apply except [handle]
@@ -53,26 +58,24 @@ pub fn run(batch: Batch, files: [File], wait: Duration) -> Outcome {
   claim never uses ask_owner except [record, count_waiting]
   claim never uses mailbox.call except [ask_owner]
   claim never uses handle except [serve]
-  claim Receiver.wait_for_answers returned result.ending
+  claim result == :save_failed or Receiver.wait_for_answers returned result
 
-  var ledger = Ledger(batch)
-  for file in files { ledger.put_in_file(file.number, file.ids()) }
   with Owner = mailbox.new() {
     (_, ending) = tasks.all(
-      () => serve(edit ledger),
+      () => serve(edit books),
       () => {
         ending = exchange(files, wait)
         Owner.close()
         ending
       },
     )
-    Outcome { ledger, ending }
+    if tasks.uncanceled(forever, () => books.save()) { ending } else { :save_failed }
   }
 }
 
 // The owner outlasts a cancel, so that what the other tasks have learned is still recorded.
-fn serve(edit ledger: Ledger) {
-  tasks.uncanceled(forever, () => mailbox.serve(Owner, request => handle(edit ledger, request)))
+fn serve(edit books: Books) {
+  tasks.uncanceled(forever, () => mailbox.serve(Owner, request => handle(edit books, request)))
 }
 
 spec fn holds(file: File, id: Id) -> Bool { file.items.any(item => item.id == id) }
@@ -96,39 +99,49 @@ spec fn request_reveals(request: Request, found: Discrepancy, was: State?) -> Bo
   }
 }
 
-fn handle(edit ledger: Ledger, request: Request) -> Int {
+// A file is saved as sent before it leaves. What the bank says is saved with the next file, or
+// when the receiver next asks what's waiting, since a sync for each answer would be slow.
+fn handle(edit books: Books, request: Request) -> Int? {
   claim every id: Id {
-    ledger.state_of(id) == after_request((old ledger).state_of(id), id, request)
+    was = (old books).ledger.state_of(id)
+    books.ledger.state_of(id) == if result is none { was } else { after_request(was, id, request) }
   }
 
   claim every found: Discrepancy {
-    ledger.discrepancies.has(found)
-      == ((old ledger).discrepancies.has(found)
-        or request_reveals(request, found, (old ledger).state_of(found.id)))
+    books.ledger.discrepancies.has(found)
+      == ((old books).ledger.discrepancies.has(found)
+        or request_reveals(request, found, (old books).ledger.state_of(found.id)))
   }
 
-  claim result == ledger.waiting
+  claim result is none or result == books.ledger.waiting
 
-  // None of a file's items is shown as unsent once the owner has been told that it's leaving.
-  claim if request is :record(:sending(file)) {
-    every item in file.items { ledger.state_of(item.id) != :unsent }
+  // Only a failed save makes the owner decline, and it never declines what the bank has said.
+  claim (result is none)
+    == (request is :record(:sending(_)) | :count_waiting and books.failure is not none)
+
+  // None of a file's items is shown as unsent once the owner has let it leave.
+  claim if request is :record(:sending(file)) and result is not none {
+    every item in file.items { books.ledger.state_of(item.id) != :unsent }
   }
 
-  if request is :record(event) {
-    match event {
-      :sending(file) => ledger.mark_sent(file.ids())
-      :refused(file) => ledger.mark_refused(file.ids())
-      :acknowledged(ack) => ledger.apply(ack)
+  match request {
+    :record(event) => {
+      match event {
+        :sending(file) => if not books.record_ahead(:sent(file.ids())) { return none }
+        :refused(file) => books.record(:refused(file.ids()))
+        :acknowledged(ack) => books.record(:answered(ack))
+      }
+
+      Progress.recorded(event, books.ledger)
     }
-
-    Progress.recorded(event, ledger)
+    :count_waiting => if not books.save() { return none }
   }
 
-  ledger.waiting
+  books.ledger.waiting
 }
 
-fn ask_owner(request: Request) -> Int {
-  claim any mailbox.call<Request, Int>(_, asked, _) returned reply {
+fn ask_owner(request: Request) -> Int? {
+  claim any mailbox.call<Request, Int?>(_, asked, _) returned reply {
     asked == request and reply == result
   }
 
@@ -139,14 +152,19 @@ fn ask_owner(request: Request) -> Int {
   }
 }
 
-fn record(take event: Event) {
-  claim ask_owner(:record(event)) returned _
+// Returns whether the owner recorded the event. It can only decline a file's sending.
+fn record(take event: Event) -> Bool {
+  claim any ask_owner(asked) returned reply {
+    asked == :record(event) and result == (reply is not none)
+  }
+
   claim ask_owner.calls.size <= 1
 
-  _ = ask_owner(:record(event))
+  ask_owner(:record(event)) is not none
 }
 
-fn count_waiting() -> Int {
+// Returns none if the ledger couldn't be saved.
+fn count_waiting() -> Int? {
   claim ask_owner(:count_waiting) returned result
   claim ask_owner.calls.size <= 1
 
@@ -165,20 +183,28 @@ fn exchange(files: [File], wait: Duration) -> Ending {
 // A call that got no reply isn't repeated, since the bank may have the file and could pay it twice.
 fn send(file: File) {
   claim Bank.submit.calls.size <= 1
-  claim Bank.submit called or record never called
+  claim Bank.submit called or record never called or record(:sending(file)) returned false
 
   // The owner knows of a file before it leaves, and takes it back just when the bank refuses it.
-  claim before Bank.submit(leaving) { leaving == file and record(:sending(file)) returned _ }
+  claim before Bank.submit(leaving) { leaving == file and record(:sending(file)) returned true }
   claim before record(event) {
     event == :sending(file) or (event == :refused(file) and Bank.submit returned :refused)
   }
 
   claim after Bank.submit(_) returned :refused { record(:refused(file)) returned _ }
 
-  if tasks.is_canceled() { return }
-  record(:sending(file))
-  match Bank.submit(file) {
-    :refused => record(:refused(file))
+  if tasks.is_canceled() or not record(:sending(file)) { return }
+
+  // A signal may have come while the file was being saved as sent. It has to leave even so, or no
+  // run would ever send it.
+  reply = if tasks.is_canceled() {
+    tasks.uncanceled(forever, () => Bank.submit(file))
+  } else {
+    Bank.submit(file)
+  }
+
+  match reply {
+    :refused => _ = record(:refused(file))
     :received | :timed_out | :canceled | :malformed | :cut_short(_) => {}
   }
 }
@@ -203,7 +229,7 @@ fn Receiver.collect(edit self) -> Bool {
   }
 
   :ok(acks) = Bank.fetch_acks(@fetched) else return false
-  for ack in acks { record(:acknowledged(ack)) }
+  for ack in acks { _ = record(:acknowledged(ack)) }
   @fetched += acks.size
   true
 }
@@ -215,7 +241,7 @@ fn Receiver.wait_for_answers(edit self, deadline: MonotonicTime) -> Ending {
     after time_until(_) returned _ { Receiver.collect returned true }
   }
 
-  claim if result == :nothing_waiting { last count_waiting returned 0 }
+  claim if result == :nothing_waiting { last count_waiting returned some(0) }
   claim if result == :bank_unreachable {
     last Receiver.collect returned false and last time_until(deadline) returned left and left <= -1m
   }
@@ -225,7 +251,8 @@ fn Receiver.wait_for_answers(edit self, deadline: MonotonicTime) -> Ending {
     time_left = time_until(deadline)
     is_up_to_date = @collect()
     if tasks.is_canceled() { return :interrupted }
-    if count_waiting() == 0 { return :nothing_waiting }
+    waiting = count_waiting() else return :save_failed
+    if waiting == 0 { return :nothing_waiting }
     if time_left <= 0s and is_up_to_date { return :wait_expired }
     if time_left <= -max_overtime { return :bank_unreachable }
     _ = tasks.sleep(if time_left > 0s { min(poll_interval, time_left) } else { poll_interval })

@@ -1,5 +1,6 @@
 import sim
-import ./batch { Id, Totals }
+import ./batch { Batch, Id, Totals }
+import ./books
 import ./fake_bank { FakeBank, Habits }
 import ./ledger { State, adds_up }
 import ./resend { items_to_resend }
@@ -8,6 +9,8 @@ import ./split
 
 fn payouts() -> Batch { batch_of([1, 2, 4, 8, 16, 32, 64, 0.01, 0.02, 0.04, 0.08]) }
 
+data Outcome { ledger: Ledger, ending: Ending }
+
 // There are six files, which is more than there are senders.
 fn run_payouts(wait: Duration) -> Outcome {
   batch = payouts()
@@ -15,7 +18,9 @@ fn run_payouts(wait: Duration) -> Outcome {
     panic("every payout fits in a file")
   }
 
-  run(batch, files, wait)
+  var started = books.start(batch, files, none) catch _ { panic("nothing is saved") }
+  ending = run(edit started, files, wait)
+  Outcome { ledger: started.ledger, ending }
 }
 
 // Keeps the owner's latest ledger where a test can see it.

@@ -1,4 +1,3 @@
-import ./reconcile { Ending }
 import ./samples { ack_of, batch_of }
 
 // A report on four items: one accepted, one rejected, one sent and one unsent.
@@ -11,7 +10,7 @@ fn report_of(ending: Ending, also_accepted: [Text] = []) -> Text {
   ledger.mark_refused(["p4"])
   ledger.apply(ack_of(accepts: ["p1"], rejects: ["p2"]))
   ledger.apply(ack_of(accepts: also_accepted))
-  text(batch, Outcome { ledger, ending })
+  text(batch, ledger, ending)
 }
 
 const tables = """
@@ -47,6 +46,11 @@ test "an interrupted run says so, and lists nothing to resend" {
     == "{tables}\nStopped before the wait expired, so nothing is listed to resend.\n"
 }
 
+test "a run whose save failed says so, and lists nothing to resend" {
+  expect report_of(:save_failed)
+    == "{tables}\nThe ledger couldn't be saved, so nothing is listed to resend.\n"
+}
+
 test "if the bank was out of reach, only the refused items are listed to resend" {
   expect report_of(:bank_unreachable) == tables + """
 
@@ -75,7 +79,7 @@ test "the items of a file that was never offered say so, unless it's partly answ
   ledger.put_in_file(1, ["p1", "p2"])
   ledger.put_in_file(2, ["p3"])
   ledger.apply(ack_of(accepts: ["p1"]))
-  expect text(batch, Outcome { ledger, ending: :nothing_waiting }).contains("""
+  expect text(batch, ledger, :nothing_waiting).contains("""
     p2      2.00  Payee 2  its file was refused but partly answered, so it may have been paid
     p3      4.00  Payee 3  its file was never sent
     """)
@@ -93,7 +97,7 @@ fn report_on_refused(items: [Item]) -> Text {
   ledger.put_in_file(1, ids)
   ledger.mark_sent(ids)
   ledger.mark_refused(ids)
-  text(batch, Outcome { ledger, ending: :nothing_waiting })
+  text(batch, ledger, :nothing_waiting)
 }
 
 test "a very long payee is printed whole, and doesn't widen the other rows" {

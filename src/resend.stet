@@ -27,8 +27,9 @@ pub fn items_to_resend(batch: Batch, ledger: Ledger, ending: Ending) -> List<Ite
     }
   }
 
-  // A refused file's items don't depend on the bank's answers, so only a signal keeps them off.
-  claim if ending == :interrupted {
+  // A refused file's items don't depend on the bank's answers, so only a signal or a failed save
+  // keeps them off.
+  claim if ending is :interrupted | :save_failed {
     result.is_empty()
   } else {
     every item in batch.items {
