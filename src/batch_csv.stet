@@ -1,60 +1,13 @@
 // Reads a batch from CSV, which has the columns id, payee and amount.
 import csv
 import unicode
-import ./batch { Amount, Batch, Item, Money, first_hidden_char }
+import ./batch { Amount, Batch, Item, Money }
+import ./csv_rows {
+  BadRow, MissingColumn, Problem, cells_on, column_at, filled_rows, find_column, read_id,
+}
 
 data Header { width: Size, id_at: Size, payee_at: Size, amount_at: Size }
 data Row { id: Str, payee: Str, amount: Str }
-
-pub type Problem =
-  | open_quote
-  | lone_cr
-  | no_id
-  | hidden_char(Char)
-  | no_payee
-  | bad_amount
-  | repeated_id
-  | total_too_large
-
-const advice = "so look for a stray quote or a cell with several lines"
-
-fn Problem.message(self) -> Text {
-  match self {
-    :open_quote => "a quote isn't closed on this line, {advice}"
-    :lone_cr => "a CR isn't followed by an LF, {advice} (a line has to end in LF or CRLF)"
-    :no_id => "the id is blank"
-    :hidden_char(char) =>
-      "the id holds U+{Int(char).hex(4).upper_ascii()}, which is invisible or can't be printed"
-    :no_payee => "the payee is blank"
-    :bad_amount => "the amount must be above zero, with at most two decimals, such as 1250.50"
-    :repeated_id => "an earlier item has the same id"
-    :total_too_large => "the batch's total is too large to add up"
-  }
-}
-
-pub data BadRow { line: Int, problem: Problem }
-
-pub BadRow is Shown {
-  fn text(self) -> Text { "line {@line}: {@problem.message()}" }
-}
-
-pub data MissingColumn { column: Text }
-
-pub MissingColumn is Shown {
-  fn text(self) -> Text { "the first line names no {@column} column" }
-}
-
-// The cells of each line that isn't a blank row. A line that can't be read counts, with no cells.
-spec fn filled_rows(lines: [Str]) -> List<List<Text>> {
-  written = lines.last() else return []
-  above = filled_rows(lines[..lines.size - 1])
-  cells = cells_on(written, lines.size) catch _ { return above + [[]] }
-  if cells.all(cell => cell.is_blank()) { above } else { above + [cells] }
-}
-
-spec fn column_at(header: [Text], column: Str) -> Int? {
-  header.map(name => name.trim().lower_ascii()).find_where(name => name == column)
-}
 
 spec fn is_read_from(item: Item, cells: [Text], header: [Text]) -> Bool {
   id_at = column_at(header, "id") else return false
@@ -114,21 +67,6 @@ pub fn parse(text: Str) -> Batch {
   batch
 }
 
-// CSV lets a quoted cell span lines, but two stray quotes look just the same, and would swallow the
-// rows between them. So the reader is only ever given one line.
-fn cells_on(written: Str, line: Size) -> List<Text> {
-  if written.has('\r') { fail BadRow { line, problem: :lone_cr } }
-
-  // `csv.reader` would drop a byte-order mark from the start of every line.
-  var reader = csv.reader_with_blank_lines(written, ',')
-  _ = reader.next() catch e {
-    if e.kind is :unclosed_quote { fail BadRow { line, problem: :open_quote } }
-    fail csv.ParseError { line, kind: e.kind }
-  }
-
-  reader.row
-}
-
 fn read_header(cells: [Text], line: Size) -> Header {
   names = cells.map(name => name.trim().lower_ascii())
   Header {
@@ -139,19 +77,9 @@ fn read_header(cells: [Text], line: Size) -> Header {
   }
 }
 
-fn find_column(names: [Text], column: Str, line: Size) -> Size {
-  if names.count(name => name == column) > 1 {
-    fail csv.ParseError { line, kind: :duplicate_column }
-  }
-
-  names.find_where(name => name == column) else fail MissingColumn { column }
-}
-
 fn add_row(edit batch: Batch, row: Row) {
-  id = unicode.trim(row.id)
+  id = read_id(row.id)
   payee = unicode.trim(row.payee)
-  if id.is_empty() { fail Problem.no_id }
-  if first_hidden_char(id) is some(char) { fail Problem.hidden_char(char) }
   if payee.is_empty() { fail Problem.no_payee }
   amount = parse_amount(row.amount.trim()) else fail Problem.bad_amount
   batch.add(Item { id, payee, amount }) catch refusal {

@@ -1,4 +1,4 @@
-import ./batch { Totals }
+import ./batch { Totals, first_hidden_char }
 
 test parse_amount {
   "12"                   => 12.00
