@@ -76,6 +76,13 @@ pub fn Books.record(edit self, change: Change) {
   make_change(edit @ledger, change)
 }
 
+// Like `record`, but an answers file that was applied before doesn't even grow the ledger's file.
+pub fn Books.record_if_new(edit self, change: Change) {
+  before = copy @ledger
+  make_change(edit @ledger, change)
+  if @ledger != before { @queue(change) }
+}
+
 // Makes a change only once it's saved, and returns whether it was.
 pub fn Books.record_ahead(edit self, change: Change) -> Bool {
   @queue(change)

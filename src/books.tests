@@ -18,7 +18,7 @@ type Step =
   | file(u8, List<Name>)
   | send(List<Name>)
   | refuse(List<Name>)
-  | answer(List<(Name, Verdict)>)
+  | answer(List<(Name, Verdict)>, is_from_clerk: Bool)
 
 fn ids_of(names: [Name]) -> List<Id> { names.map(name => copy name.name) }
 
@@ -27,9 +27,10 @@ fn take_step(edit books: Books, step: Step) {
     :file(number, names) => books.record(:filed(number, ids_of(names)))
     :send(names) => expect books.record_ahead(:sent(ids_of(names)))
     :refuse(names) => books.record(:refused(ids_of(names)))
-    :answer(lines) => {
+    :answer(lines, is_from_clerk) => {
       answers = lines.map(((name, verdict)) => Answer { id: name.name, verdict })
-      books.record(:answered(Ack { reference: "generated", answers }))
+      change = Change.answered(Ack { reference: "generated", answers })
+      if is_from_clerk { books.record_if_new(change) } else { books.record(change) }
     }
   }
 }

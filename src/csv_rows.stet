@@ -6,12 +6,14 @@ import ./batch { first_hidden_char }
 pub type Problem =
   | open_quote
   | lone_cr
+  | no_column(Text)
   | no_id
   | hidden_char(Char)
   | no_payee
   | bad_amount
   | repeated_id
   | total_too_large
+  | bad_status
 
 const advice = "so look for a stray quote or a cell with several lines"
 
@@ -19,6 +21,7 @@ fn Problem.message(self) -> Text {
   match self {
     :open_quote => "a quote isn't closed on this line, {advice}"
     :lone_cr => "a CR isn't followed by an LF, {advice} (a line has to end in LF or CRLF)"
+    :no_column(column) => "the header names no {column} column"
     :no_id => "the id is blank"
     :hidden_char(char) =>
       "the id holds U+{Int(char).hex(4).upper_ascii()}, which is invisible or can't be printed"
@@ -26,6 +29,7 @@ fn Problem.message(self) -> Text {
     :bad_amount => "the amount must be above zero, with at most two decimals, such as 1250.50"
     :repeated_id => "an earlier item has the same id"
     :total_too_large => "the batch's total is too large to add up"
+    :bad_status => "the status must be accepted or rejected"
   }
 }
 

@@ -4,7 +4,8 @@ import io
 import sockets
 import system
 import tasks
-import ./bank { Bank }
+import ./answers_csv
+import ./bank { Ack, Bank }
 import ./batch { Amount, Batch, Money, hides_nothing }
 import ./batch_csv
 import ./books { Books }
@@ -32,6 +33,7 @@ data Options {
   control_count: Int?,      // send nothing unless the batch has this many items
   control_total: Money?,    // send nothing unless its amounts add up to this
   ledger: cli.File?,        // start a ledger here, or go on from the one that's here
+  acks: cli.File?,          // first apply the answers in this CSV file of ids and statuses
   wait: Duration = 2s,      // how long to wait for answers after the last file is sent
   verbose: Bool,            // print each file and acknowledgment on standard error
   seed: Int = 1,            // fake bank: the seed for its choices
@@ -49,6 +51,7 @@ Options is cli.Cli {
   control_count as "--control-count N",
   control_total as "--control-total AMOUNT",
   ledger as "--ledger PATH",
+  acks as "--acks FILE",
   verbose as "-v --verbose",
   refuse as "--refuse PERCENT",
   reject as "--reject PERCENT",
@@ -73,6 +76,12 @@ fn read_batch(options: Options) -> Batch {
   batch
 }
 
+fn read_answers(path: Path) -> Ack {
+  text = io.read_text(path) catch e { fail Refusal { message: "{e}" } }
+  answers = answers_csv.parse(text) catch e { fail Refusal { message: "{path.display()}: {e}" } }
+  Ack { reference: "--acks", answers }
+}
+
 fn split_batch(batch: Batch, options: Options) -> List<split.File> {
   limits = split.Limits { max_count: options.max_count, max_amount: options.max_amount }
   split.into_files(batch.items, limits) catch e {
@@ -94,7 +103,7 @@ fn make_plan(batch: Batch, options: Options) -> Plan {
 
   path = options.ledger?.path()
   (if path is some(found) and io.exists(found) {
-    plan_later_run(batch, found)
+    plan_later_run(batch, found, options)
   } else {
     plan_first_run(batch, path, options)
   }) catch e {
@@ -108,12 +117,20 @@ fn make_plan(batch: Batch, options: Options) -> Plan {
 }
 
 fn plan_first_run(batch: Batch, path: Path?, options: Options) -> Plan {
+  // A mistyped path would otherwise pay everyone again.
+  if options.acks is not none {
+    fail Refusal { message: "there's no ledger to go on from, and --acks needs one" }
+  }
+
   files = split_batch(batch, options)
   Plan { books: books.start(batch, files, path), files }
 }
 
-fn plan_later_run(batch: Batch, path: Path) -> Plan {
+fn plan_later_run(batch: Batch, path: Path, options: Options) -> Plan {
   var resumed = books.resume(batch, path)
+  if options.acks is some(file) { resumed.record_if_new(:answered(read_answers(file.path()))) }
+
+  // This comes last, since a refusal has to leave the ledger as it was.
   _ = resumed.save()
   if resumed.failure is some(failure) { fail failure }
   Plan { books: resumed, files: [] }

@@ -586,3 +586,95 @@ test "once a save fails, no file leaves and nothing is listed to resend" with sc
     expect states_in(run_june("").stdout) == states_in(first.stdout)
   })
 }
+
+test "late answers finish a batch, however its file is laid out, and a bad row applies none"
+    with scenarios {
+  with_june(() => {
+    expect run_june("--lose 100 --wait 0s") == CommandResult {
+      exit_code: 1,
+      stdout: """
+        file  item  state  amount  payee
+           1  p1    sent   400.00  Ann Lee
+           1  p2    sent   600.00  Bo Chen
+           2  p3    sent    12.75  Cy Diaz
+           2  p4    sent   250.50  Di Evans
+           3  p5    sent    80.00  Ed Ford
+
+        state     count   amount
+        unsent        0     0.00
+        sent          5  1343.25
+        accepted      0     0.00
+        rejected      0     0.00
+        all           5  1343.25
+        control       5  1343.25
+
+        Resend 5 items totaling 1343.25:
+        item  amount  payee     why
+        p1    400.00  Ann Lee   no answer, so it may have been paid
+        p2    600.00  Bo Chen   no answer, so it may have been paid
+        p3     12.75  Cy Diaz   no answer, so it may have been paid
+        p4    250.50  Di Evans  no answer, so it may have been paid
+        p5     80.00  Ed Ford   no answer, so it may have been paid
+
+        """,
+    }
+
+    write_file("bad.csv", "id,status\np1,accepted\np2,pending\n")
+    expect_refusal(
+      "{june_command} --acks bad.csv",
+      "bad.csv: line 3: the status must be accepted or rejected",
+    )
+    expect_refusal("{june_command} --acks lost.csv", "\"lost.csv\": no such file or folder")
+
+    rows = [
+      "Amount,note,id,payee",
+      "400,rent,p1,\"Ann Lee\"",
+      "600,,p2,Bo Chen",
+      "12.75,,p3,Cy Diaz",
+      "250.5,,p4,Di Evans",
+      "80,,p5,Ed Ford",
+    ]
+    write_file("resaved.csv", "{rows.join("\r\n")}\r\n")
+    write_file(
+      "late.csv",
+      "id,status\np5,accepted\np1,rejected\np2,accepted\np4,accepted\np3,accepted\n",
+    )
+    late = "resaved.csv --ledger june.ledger --max-count 1 --max-amount 100 --acks late.csv"
+    finished = CommandResult {
+      stdout: """
+        file  item  state     amount  payee
+           1  p1    rejected  400.00  Ann Lee
+           1  p2    accepted  600.00  Bo Chen
+           2  p3    accepted   12.75  Cy Diaz
+           2  p4    accepted  250.50  Di Evans
+           3  p5    accepted   80.00  Ed Ford
+
+        state     count   amount
+        unsent        0     0.00
+        sent          0     0.00
+        accepted      4   943.25
+        rejected      1   400.00
+        all           5  1343.25
+        control       5  1343.25
+
+        """,
+    }
+
+    expect run_command(late) == finished
+
+    // The same answers again change not a byte.
+    saved = read_file_bytes("june.ledger")
+    expect run_command(late) == finished and read_file_bytes("june.ledger") == saved
+  })
+}
+
+test "there has to be a ledger to go on from" with scenarios {
+  with_june(() => {
+    write_file("late.csv", "id,status\n")
+    ledger = each("", "--ledger june.ledger")
+    expect_refusal(
+      "batch.csv --max-count 2 --max-amount 1000 {ledger} --acks late.csv",
+      "there's no ledger to go on from, and --acks needs one",
+    )
+  })
+}

@@ -1,0 +1,84 @@
+// Reads the answers that the bank gave the clerk from CSV, which has the columns id and status.
+import csv
+import unicode
+import ./bank { Answer, Verdict }
+import ./csv_rows {
+  BadRow, MissingColumn, Problem, cells_on, column_at, filled_rows, find_column, read_id,
+}
+
+data Header { width: Size, id_at: Size, status_at: Size }
+
+spec fn is_read_from(answer: Answer, cells: [Text], header: [Text]) -> Bool {
+  id_at = column_at(header, "id") else return false
+  status_at = column_at(header, "status") else return false
+  cells.size == header.size
+    and answer.id == unicode.trim(cells[id_at])
+    and unicode.trim(cells[status_at]).lower_ascii()
+      == if answer.verdict == :accept { "accepted" } else { "rejected" }
+}
+
+// Whether each row below the header, which is the first, is exactly one of the answers, in order.
+spec fn are_read_from(answers: [Answer], rows: [List<Text>]) -> Bool {
+  rows.size == answers.size + 1
+    and every at, answer in answers { is_read_from(answer, rows[at + 1], rows[0]) }
+}
+
+// Fails at the first bad row, so that a file is applied whole or not at all.
+pub fn parse(text: Str) -> List<Answer> {
+  claim if succeeds { are_read_from(result, filled_rows(text.lines())) }
+
+  var header: Header? = none, answers = List<Answer>()
+  lines = text.lines()
+  for index, written in lines {
+    invariant if header is some(found) {
+      rows = filled_rows(lines[..index])
+      are_read_from(answers, rows)
+        and found.width == rows[0].size
+        and found.id_at == column_at(rows[0], "id")
+        and found.status_at == column_at(rows[0], "status")
+    } else {
+      filled_rows(lines[..index]).is_empty() and answers.is_empty()
+    }
+
+    line = index + 1
+    cells = cells_on(written, line)
+    if cells.all(cell => cell.is_blank()) { continue }
+    columns = header else {
+      header = read_header(cells, line) catch MissingColumn(missing) {
+        fail BadRow { line, problem: :no_column(missing.column) }
+      }
+
+      continue
+    }
+
+    if cells.size != columns.width { fail csv.ParseError { line, kind: :wrong_cell_count } }
+    answer = read_answer(cells[columns.id_at], cells[columns.status_at]) catch problem {
+      fail BadRow { line, problem }
+    }
+
+    answers.push(answer)
+  }
+
+  if header is none { fail BadRow { line: 1, problem: :no_column("id") } }
+  answers
+}
+
+fn read_header(cells: [Text], line: Size) -> Header {
+  names = cells.map(name => name.trim().lower_ascii())
+  Header {
+    width: names.size,
+    id_at: find_column(names, "id", line),
+    status_at: find_column(names, "status", line),
+  }
+}
+
+fn read_answer(id_cell: Str, status_cell: Str) -> Answer {
+  id = read_id(id_cell)
+  verdict: Verdict = match unicode.trim(status_cell).lower_ascii() {
+    "accepted" => :accept
+    "rejected" => :reject
+    else => fail Problem.bad_status
+  }
+
+  Answer { id, verdict }
+}
