@@ -34,6 +34,7 @@ fn make_change(edit ledger: Ledger, change: Change) {
 // Other modules can change the ledger only through these methods, so the file misses nothing.
 pub type Books {
   pub readonly ledger: Ledger,
+  pub readonly is_resumed: Bool = false,   // whether an earlier run started the ledger
   pub readonly failure: io.Error? = none,  // why a save failed, after which none is tried
   log: LogFile? = none,                    // none if the run keeps no ledger
   unsaved: List<u8>? = none,               // the changes since the last save, if one is due
@@ -67,7 +68,7 @@ pub fn resume(batch: Batch, path: Path) -> Books {
   }
 
   // A save is due even with no changes, since the last run may have been killed during its sync.
-  Books { ledger, log, unsaved: some([]) }
+  Books { ledger, is_resumed: true, log, unsaved: some([]) }
 }
 
 // Makes a change now, and leaves it for the next save.

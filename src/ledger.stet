@@ -26,12 +26,16 @@ pub type Ledger {
   pub readonly control: Totals,
   pub readonly waiting: Int,  // how many items are sent, and have no answer yet
   pub readonly discrepancies: Set<Discrepancy> = Set(),
+  pub readonly highest_file: Int = 0,
   answered_files: Set<Int> = Set(),
 }
   claim adds_up(@entries, @control)
   claim @waiting == count_in(@entries, :sent)
   claim every number: Int {
     @answered_files.has(number) == (answers_in(@entries, number) > 0)
+  }
+  claim every _, entry in @entries {
+    if entry.file is some(file) { file <= @highest_file }
   }
   // No item is ever added, dropped or given another amount.
   claim every method {
@@ -126,6 +130,20 @@ pub fn Ledger.is_in_doubt(self, id: Id) -> Bool {
       or (entry.offered_in is some(offered) and @answered_files.has(offered)))
 }
 
+// Whether sending an item now can't pay it twice.
+pub fn Ledger.is_safe_to_send(self, id: Id) -> Bool {
+  claim result == (@state_of(id) == :unsent and not @is_in_doubt(id))
+
+  // The bank has answered nothing in the last file that it was offered with this item.
+  claim if result and @entries[id].offered_in is some(file) {
+    every _, other in @entries {
+      if other.offered_in == file { other.state is :unsent | :sent }
+    }
+  }
+
+  @state_of(id) == :unsent and not @is_in_doubt(id)
+}
+
 pub fn Ledger.totals(self, state: State) -> Totals {
   claim result.count == count_in(@entries, state)
   claim result.amount.units == cents_in(@entries, state)
@@ -162,6 +180,7 @@ pub fn Ledger.put_in_file(edit self, number: Int, ids: [Id]) {
 
   claim identical(@discrepancies, old @discrepancies)
 
+  @highest_file = max(@highest_file, number)
   for id in ids {
     if edit @entries.get(id) is some(entry) and entry.state == :unsent { entry.file = number }
   }

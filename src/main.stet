@@ -6,7 +6,7 @@ import system
 import tasks
 import ./answers_csv
 import ./bank { Ack, Bank }
-import ./batch { Amount, Batch, Money, hides_nothing }
+import ./batch { Amount, Batch, Item, Money, hides_nothing }
 import ./batch_csv
 import ./books { Books }
 import ./fake_bank { FakeBank, Habits, Percent }
@@ -34,6 +34,7 @@ data Options {
   control_total: Money?,    // send nothing unless its amounts add up to this
   ledger: cli.File?,        // start a ledger here, or go on from the one that's here
   acks: cli.File?,          // first apply the answers in this CSV file of ids and statuses
+  resend: Bool,             // send the ledger's unsent items, unless they may have been paid
   wait: Duration = 2s,      // how long to wait for answers after the last file is sent
   verbose: Bool,            // print each file and acknowledgment on standard error
   seed: Int = 1,            // fake bank: the seed for its choices
@@ -82,9 +83,9 @@ fn read_answers(path: Path) -> Ack {
   Ack { reference: "--acks", answers }
 }
 
-fn split_batch(batch: Batch, options: Options) -> List<split.File> {
+fn split_items(items: [Item], highest_file: Int, options: Options) -> List<split.File> {
   limits = split.Limits { max_count: options.max_count, max_amount: options.max_amount }
-  split.into_files(batch.items, limits) catch e {
+  split.into_files(items, limits, highest_file) catch e {
     fail Refusal {
       message: "item {e.item.id} is for {e.item.amount}, but a file may hold {limits.max_amount}",
     }
@@ -95,11 +96,15 @@ fn split_batch(batch: Batch, options: Options) -> List<split.File> {
 type Plan { books: Books, files: List<split.File> }
 
 fn make_plan(batch: Batch, options: Options) -> Plan {
-  // A first run sends the batch's items, and a later one sends nothing.
-  claim if succeeds {
-    result.files.flat_map(file => file.items)
-      == if io.exists returned true { [] } else { batch.items }
+  // A first run sends the batch's items, and a later one sends nothing without --resend.
+  claim if succeeds { result.books.is_resumed == (io.exists returned true) }
+  claim if succeeds and not result.books.is_resumed {
+    result.files.flat_map(file => file.items) == batch.items
+      and options.acks is none
+      and not options.resend
   }
+
+  claim if succeeds and result.books.is_resumed and not options.resend { result.files.is_empty() }
 
   path = options.ledger?.path()
   (if path is some(found) and io.exists(found) {
@@ -118,11 +123,11 @@ fn make_plan(batch: Batch, options: Options) -> Plan {
 
 fn plan_first_run(batch: Batch, path: Path?, options: Options) -> Plan {
   // A mistyped path would otherwise pay everyone again.
-  if options.acks is not none {
-    fail Refusal { message: "there's no ledger to go on from, and --acks needs one" }
+  if options.acks is not none or options.resend {
+    fail Refusal { message: "there's no ledger to go on from, which --acks and --resend need" }
   }
 
-  files = split_batch(batch, options)
+  files = split_items(batch.items, 0, options)
   Plan { books: books.start(batch, files, path), files }
 }
 
@@ -130,10 +135,17 @@ fn plan_later_run(batch: Batch, path: Path, options: Options) -> Plan {
   var resumed = books.resume(batch, path)
   if options.acks is some(file) { resumed.record_if_new(:answered(read_answers(file.path()))) }
 
+  var files = List<split.File>()
+  if options.resend {
+    items = batch.items.filter(item => resumed.ledger.is_safe_to_send(item.id))
+    files = split_items(items, resumed.ledger.highest_file, options)
+    for file in files { resumed.record(:filed(file.number, file.ids())) }
+  }
+
   // This comes last, since a refusal has to leave the ledger as it was.
   _ = resumed.save()
   if resumed.failure is some(failure) { fail failure }
-  Plan { books: resumed, files: [] }
+  Plan { books: resumed, files }
 }
 
 type ProgressPrinter { is_on: Bool }

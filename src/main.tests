@@ -499,7 +499,7 @@ test "a ledger is refused for another batch" with scenarios {
   with_june(() => {
     _ = run_june("")
     write_file("batch.csv", june.replace("Ann Lee,400", "Ann Lee,600").replace("Chen,6", "Chen,4"))
-    expect_refusal(june_command, "the ledger is for another batch")
+    expect_refusal("{june_command} {each("", "--resend")}", "the ledger is for another batch")
   })
 }
 
@@ -673,8 +673,133 @@ test "there has to be a ledger to go on from" with scenarios {
     write_file("late.csv", "id,status\n")
     ledger = each("", "--ledger june.ledger")
     expect_refusal(
-      "batch.csv --max-count 2 --max-amount 1000 {ledger} --acks late.csv",
-      "there's no ledger to go on from, and --acks needs one",
+      "batch.csv --max-count 2 --max-amount 1000 {ledger} {each("--acks late.csv", "--resend")}",
+      "there's no ledger to go on from, which --acks and --resend need",
     )
+  })
+}
+
+const refused_report = """
+  file  item  state   amount  payee
+     1  p1    unsent  400.00  Ann Lee
+     1  p2    unsent  600.00  Bo Chen
+     2  p3    unsent   12.75  Cy Diaz
+     2  p4    unsent  250.50  Di Evans
+     3  p5    unsent   80.00  Ed Ford
+
+  state     count   amount
+  unsent        5  1343.25
+  sent          0     0.00
+  accepted      0     0.00
+  rejected      0     0.00
+  all           5  1343.25
+  control       5  1343.25
+
+  Resend 5 items totaling 1343.25:
+  item  amount  payee     why
+  p1    400.00  Ann Lee   the bank refused its file
+  p2    600.00  Bo Chen   the bank refused its file
+  p3     12.75  Cy Diaz   the bank refused its file
+  p4    250.50  Di Evans  the bank refused its file
+  p5     80.00  Ed Ford   the bank refused its file
+
+  """
+
+const monday_report = """
+  file  item  state     amount  payee
+     4  p1    sent      400.00  Ann Lee
+     4  p2    sent      600.00  Bo Chen
+     2  p3    accepted   12.75  Cy Diaz
+     2  p4    unsent    250.50  Di Evans
+     5  p5    sent       80.00  Ed Ford
+
+  state     count   amount
+  unsent        1   250.50
+  sent          3  1080.00
+  accepted      1    12.75
+  rejected      0     0.00
+  all           5  1343.25
+  control       5  1343.25
+
+  Resend 4 items totaling 1330.50:
+  item  amount  payee     why
+  p1    400.00  Ann Lee   no answer, so it may have been paid
+  p2    600.00  Bo Chen   no answer, so it may have been paid
+  p4    250.50  Di Evans  its file was refused but partly answered, so it may have been paid
+  p5     80.00  Ed Ford   no answer, so it may have been paid
+
+  Check with the bank:
+  p3 was answered while it was unsent
+
+  """
+
+const tuesday_report = """
+  file  item  state     amount  payee
+     4  p1    accepted  400.00  Ann Lee
+     4  p2    accepted  600.00  Bo Chen
+     2  p3    accepted   12.75  Cy Diaz
+     2  p4    unsent    250.50  Di Evans
+     5  p5    sent       80.00  Ed Ford
+
+  state     count   amount
+  unsent        1   250.50
+  sent          1    80.00
+  accepted      3  1012.75
+  rejected      0     0.00
+  all           5  1343.25
+  control       5  1343.25
+
+  Resend 2 items totaling 330.50:
+  item  amount  payee     why
+  p4    250.50  Di Evans  its file was refused but partly answered, so it may have been paid
+  p5     80.00  Ed Ford   no answer, so it may have been paid
+
+  Check with the bank:
+  p3 was answered while it was unsent
+  p9 was answered, but isn't in the batch
+  p2 was both accepted and rejected, and counts as accepted
+
+  """
+
+test "a refused batch is sent again, but for a file that was partly answered" with scenarios {
+  with_june(() => {
+    expect run_june("--refuse 100") == CommandResult { exit_code: 1, stdout: refused_report }
+
+    resend = "batch.csv --ledger june.ledger --max-count 3 --max-amount 1000 --resend"
+    write_file("monday.csv", "id,status\np3,accepted\n")
+    expect run_command("{resend} --acks monday.csv --lose 100 --wait 0s")
+      == CommandResult { exit_code: 1, stdout: monday_report }
+
+    write_file(
+      "tuesday.csv",
+      """
+        Status,note,ID
+        ACCEPTED,,p1
+         rejected ,closed,p2
+        ,,
+        rejected,,p9
+        accepted,,p3
+        accepted,reopened,p2
+        accepted,,p1
+
+        """,
+    )
+    expect run_command("{resend} --acks tuesday.csv --reject 0 --delay 0s --wait 100ms")
+      == CommandResult { exit_code: 1, stdout: tuesday_report }
+  })
+}
+
+test "the limits apply just to what's resent, and a refusal for them saves no answer"
+    with scenarios {
+  with_june(() => {
+    _ = run_june("--refuse 100")
+    resend = "batch.csv --ledger june.ledger --max-count 2 --max-amount 300 --resend --reject 0"
+    write_file("late.csv", "id,status\np5,accepted\n")
+    expect_refusal("{resend} --acks late.csv", "item p1 is for 400.00, but a file may hold 300.00")
+
+    write_file("late.csv", "id,status\np1,accepted\n")
+    report = run_command("{resend} --acks late.csv").stdout
+    expect column(section(report, "file"), 0) == ["1", "1", "4", "4", "5"]
+    expect states_in(report) == ["accepted", "unsent", "accepted", "accepted", "accepted"]
   })
 }

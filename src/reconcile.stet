@@ -99,6 +99,11 @@ spec fn request_reveals(request: Request, found: Discrepancy, was: State?) -> Bo
   }
 }
 
+// An answer to an earlier run's file may have come since this one was made up.
+fn is_held_back(file: File, books: Books) -> Bool {
+  books.is_resumed and not file.items.all(item => books.ledger.is_safe_to_send(item.id))
+}
+
 // A file is saved as sent before it leaves. What the bank says is saved with the next file, or
 // when the receiver next asks what's waiting, since a sync for each answer would be slow.
 fn handle(edit books: Books, request: Request) -> Int? {
@@ -115,9 +120,17 @@ fn handle(edit books: Books, request: Request) -> Int? {
 
   claim result is none or result == books.ledger.waiting
 
-  // Only a failed save makes the owner decline, and it never declines what the bank has said.
-  claim (result is none)
-    == (request is :record(:sending(_)) | :count_waiting and books.failure is not none)
+  // The owner never declines what the bank has said, and declines nothing without cause.
+  claim (result is none) == match request {
+    :record(:sending(file)) => books.failure is not none or is_held_back(file, old books)
+    :count_waiting => books.failure is not none
+    :record(:refused(_) | :acknowledged(_)) => false
+  }
+
+  // Nobody is paid twice: a later run lets a file leave only if all of it is safe to send.
+  claim if request is :record(:sending(file)) and result is not none and books.is_resumed {
+    every item in file.items { (old books).ledger.is_safe_to_send(item.id) }
+  }
 
   // None of a file's items is shown as unsent once the owner has let it leave.
   claim if request is :record(:sending(file)) and result is not none {
@@ -127,7 +140,9 @@ fn handle(edit books: Books, request: Request) -> Int? {
   match request {
     :record(event) => {
       match event {
-        :sending(file) => if not books.record_ahead(:sent(file.ids())) { return none }
+        :sending(file) => {
+          if is_held_back(file, books) or not books.record_ahead(:sent(file.ids())) { return none }
+        }
         :refused(file) => books.record(:refused(file.ids()))
         :acknowledged(ack) => books.record(:answered(ack))
       }

@@ -1,4 +1,6 @@
 import sim
+import system { FakeDisk }
+import unix { FileControl, FileInfo }
 import ./batch { Batch, Id, Totals }
 import ./books
 import ./fake_bank { FakeBank, Habits }
@@ -228,4 +230,42 @@ test "no file leaves after a cancel, and those that have left stay sent" {
   expect outcome.ending == :interrupted and Bank.submit.calls.size == 4
   expect outcome.ledger.totals(:unsent) == Totals { count: 3, amount: 0.14 }
   expect outcome.ledger.entries.all((id, entry) => (entry.state != :unsent) == Bank.holds.has(id))
+}
+
+// Answers p1 from an earlier run, and is slow to take a file.
+data BelatedBank {}
+
+BelatedBank is Bank {
+  fn submit(self, _file: File) -> Bank.submit {
+    Sim.delay(100)
+    :received
+  }
+
+  fn fetch_acks(self, skip: Size) -> Bank.fetch_acks {
+    :ok(if skip == 0 { [ack_of(accepts: ["p1"])] } else { [] })
+  }
+}
+
+// The bank refused p1 and p2 together. The answer comes while the first four new files are leaving.
+test "an answer that comes during a resend holds back the files that it puts in doubt"
+    with Bank = BelatedBank {}, Fs, Disk, FileInfo, FileControl = FakeDisk.new() {
+  sim.set_max_delay(0ms)
+  batch = batch_of([1, 2, 4, 8, 16, 32, 64])
+  {
+    first = [
+      File { number: 1, items: batch.items[..2] },
+      File { number: 2, items: batch.items[2..] },
+    ]
+    var earlier = books.start(batch, first, "ledger")
+    expect earlier.record_ahead(:sent(["p1", "p2"]))
+    expect earlier.record_ahead(:refused(["p1", "p2"]))
+  }
+
+  var resumed = books.resume(batch, "ledger")
+  items = batch.items[2..6] + batch.items[..2] + batch.items[6..]
+  files = split.into_files(items, split.Limits { max_count: 1, max_amount: 100 }, 2)
+  for file in files { resumed.record(:filed(file.number, file.ids())) }
+  expect run(edit resumed, files, 0s) == :wait_expired
+  expect Bank.submit.calls.flat_map(call => call.args.file.ids()) == ["p3", "p4", "p5", "p6", "p7"]
+  expect resumed.ledger.is_in_doubt("p2")
 }

@@ -20,8 +20,9 @@ spec fn is_within(items: [Item], limits: Limits) -> Bool {
   items.size <= limits.max_count and cents(items) <= limits.max_amount.units
 }
 
-// Keeps the items in order, and starts a new file when the next one doesn't fit.
-pub fn into_files(items: [Item], limits: Limits) -> List<File> {
+// Keeps the items in order, and starts a new file when the next one doesn't fit. The files are
+// numbered on from `highest`.
+pub fn into_files(items: [Item], limits: Limits, highest: Int = 0) -> List<File> {
   claim fails == items.any(item => item.amount > limits.max_amount)
 
   // Put end to end, the files are the batch, so each item is in exactly one.
@@ -31,7 +32,7 @@ pub fn into_files(items: [Item], limits: Limits) -> List<File> {
   }
 
   claim if succeeds {
-    every index, file in result { file.number == index + 1 }
+    every index, file in result { file.number == highest + index + 1 }
   }
 
   var files = List<File>(), open = List<Item>(), room: Money = limits.max_amount
@@ -41,7 +42,7 @@ pub fn into_files(items: [Item], limits: Limits) -> List<File> {
 
     if item.amount > limits.max_amount { fail Oversized { item } }
     if open.size == limits.max_count or item.amount > room {
-      files.push(File { number: files.size + 1, items: replace(edit open, []) })
+      files.push(File { number: highest + files.size + 1, items: replace(edit open, []) })
       room = limits.max_amount
     }
 
@@ -49,6 +50,9 @@ pub fn into_files(items: [Item], limits: Limits) -> List<File> {
     room -= item.amount
   }
 
-  if not open.is_empty() { files.push(File { number: files.size + 1, items: open }) }
+  if not open.is_empty() {
+    files.push(File { number: highest + files.size + 1, items: open })
+  }
+
   files
 }
