@@ -40,4 +40,4 @@
 - A run is refused if the batch's ids, payees, amounts or order differ from the ledger's ("another batch"), or if `--acks` or `--resend` has no ledger to go on from ("no ledger"). So is one whose ledger is empty, damaged, not a ledger, in use by another run, or can't be saved at the start. A ledger that has lost its end is damaged. Bytes after its last save, as a crash leaves, are dropped.
 - An answers file is read by the batch's rules for lines, columns, blank rows and ids, except that an id may repeat. A status is `accepted` or `rejected`, in any case, with the spaces around it dropped. A bad row refuses the run, and the message names the file and the line. The answers are applied in order, as one acknowledgment, before anything is sent.
 - `--resend` sends the unsent items that have no warning, split afresh in batch order, in files numbered on from the ledger's highest. If the bank answers an item or its file while it's waiting to be resent, its new file is held back whole.
-- Once a save fails midway, no more files leave and the run doesn't wait for answers. The report lists nothing to resend, standard error says why, and the exit code is 3.
+- Once a save fails midway, no more files leave and the run doesn't wait for answers. The report lists nothing to resend, standard error says why, and the exit code is 3. A later run's first save counts as midway if the disk won't let it be taken back.

@@ -105,39 +105,62 @@ pub fn open(path: Path) -> (LogFile, List<u8>) {
 }
 
 // When this returns, `data` and all before it are durable, even if `data` is empty. If it fails,
-// the file is put back as it was, unless the disk refuses that too. It may then hold all of `data`.
+// the file is as it was, unless the failure says `may_be_partly_done`. It's then still whole, with
+// or without `data`.
 pub fn LogFile.append(edit self, data: [u8]) {
+  // A header that counts bytes which a power cut can still take would leave the file damaged.
+  claim before LogFile.write_header(_, _) { LogFile.write_at_end returned _ }
+  claim if succeeds { LogFile.write_header returned _ }
+
   grown = @saved.followed_by(data)
-  @write(data, grown) catch e {
-    @roll_back() catch _ {}  // The clerk needs the first failure.
-    fail e
+  var is_header_touched = false
+  {
+    @write_at_end(data)
+    is_header_touched = true
+    @write_header(grown)
+  } catch e {
+    fail io.Error { ..e, may_be_partly_done: not @roll_back(is_header_touched) }
   }
 
   @saved = grown
 }
 
-fn LogFile.write(self, data: [u8], grown: Extent) {
-  // A header that counts bytes which a power cut can still take would leave the file damaged.
-  claim before io.File.write_at(_, at, _) { at > 0 or io.File.sync returned _ }
+// Returns whether the file is as it was. A cut can work even though its sync fails.
+fn LogFile.roll_back(edit self, is_header_touched: Bool) -> Bool {
+  {
+    if is_header_touched { @restore_header() }
+    @cut_to(@saved.end())
+  } catch _ {}
+
+  (@file.size() == @saved.end()) catch _ { false }
+}
+
+fn LogFile.write_at_end(self, data: [u8]) {
   claim after io.File.write_at(_, _, _) returned _ { fails or io.File.sync returned _ }
 
   // Bytes whose sync once failed can stay lost, even if they're written again, until they're cut.
   if @file.size() > @saved.end() { @file.resize(@saved.end()) }
   @file.write_at(@saved.end(), data)
   @file.sync()
-  @file.write_at(0, grown.header())
+}
+
+fn LogFile.write_header(self, extent: Extent) {
+  claim after io.File.write_at(_, _, _) returned _ { fails or io.File.sync returned _ }
+
+  @file.write_at(0, extent.header())
   @file.sync()
 }
 
-// The old header has to be durable before the bytes that a new one may count are cut.
-fn LogFile.roll_back(edit self) {
-  // After a failed sync, only a new handle can write. It keeps the lock.
-  match Disk.truncate_and_reopen(@file.handle, @file.size()) {
+// This cuts nothing, since the disk may have the new header until the old one is durable.
+fn LogFile.restore_header(edit self) {
+  @cut_to(@file.size())
+  @write_header(@saved)
+}
+
+// After a failed sync, only a new handle can change the file. It keeps the lock.
+fn LogFile.cut_to(edit self, size: Int) {
+  match Disk.truncate_and_reopen(@file.handle, size) {
     :ok(handle) => @file = io.File.of(handle, @file.name)
     :failed(reason) => fail @file.error(reason)
   }
-
-  @file.write_at(0, @saved.header())
-  @file.sync()
-  @file.resize(@saved.end())
 }

@@ -102,6 +102,33 @@ test "a save that fails leaves the file as it was" {
   expect open("log") fails Fault.in_use
 }
 
+test "a disk on which every sync fails leaves the file as it was" {
+  var log = create("log", "one ")
+  before = copy Fs.files["log"]
+  Fs.syncs_before_failure = 0
+  expect log.append("two") fails io.Error { may_be_partly_done: false, .. }
+  expect Fs.files["log"] == before
+}
+
+test "a save that can't be taken back says so, and leaves the file whole" {
+  {
+    var log = create("log", "one ")
+    Fs.syncs_before_failure = 1
+    expect log.append("two") fails io.Error { may_be_partly_done: true, .. }
+  }
+
+  Fs.syncs_before_failure = none
+  expect contents() == "one two".bytes
+}
+
+test "a full disk leaves the file as it was" {
+  var log = create("log", "one ")
+  before = copy Fs.files["log"]
+  Fs.free_bytes = 1
+  expect log.append("two") fails io.Error { reason: :full, may_be_partly_done: false, .. }
+  expect Fs.files["log"] == before
+}
+
 test "a save fails if the file has been removed" {
   var log = create("log", "one ")
   io.remove("log")

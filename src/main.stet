@@ -142,9 +142,10 @@ fn plan_later_run(batch: Batch, path: Path, options: Options) -> Plan {
     for file in files { resumed.record(:filed(file.number, file.ids())) }
   }
 
-  // This comes last, since a refusal has to leave the ledger as it was.
+  // This comes last, since a refusal has to leave the ledger as it was. A save that couldn't be
+  // taken back is reported like one that fails midway.
   _ = resumed.save()
-  if resumed.failure is some(failure) { fail failure }
+  if resumed.failure is some(failure) and not failure.may_be_partly_done { fail failure }
   Plan { books: resumed, files }
 }
 

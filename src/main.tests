@@ -1,8 +1,10 @@
 // These tests run the real main on a simulated machine.
 import sim
+import tasks
 import unix { SignalKind }
 import server/scenarios {
-  CommandResult, read_file_bytes, run_command, set_disk_fault, start_command, wait, write_file,
+  CommandResult, power_loss, read_file_bytes, run_command, set_disk_fault, start_command, wait,
+  write_file,
 }
 import ./bank { Ack, Answer, Verdict }
 import ./samples { ack_of }
@@ -256,14 +258,18 @@ ScriptedBank is Bank {
 }
 
 // Runs the command with the test's bank in place of the program's own.
-fn reconcile_with_test_bank() -> CommandResult {
-  var result = CommandResult {}
+fn with_test_bank(batch: Str, scene: fn()) {
   scenarios.run(
     () => reconcile_batch(cli.read<Options>("reconcile") catch e { return cli.report(e) }),
     autostart: false,
-    files: [("batch.csv", payouts)],
-    () => result = reconcile(""),
+    files: [("batch.csv", batch)],
+    scene,
   )
+}
+
+fn reconcile_with_test_bank() -> CommandResult {
+  var result = CommandResult {}
+  with_test_bank(payouts, () => result = reconcile(""))
   result
 }
 
@@ -801,5 +807,108 @@ test "the limits apply just to what's resent, and a refusal for them saves no an
     report = run_command("{resend} --acks late.csv").stdout
     expect column(section(report, "file"), 0) == ["1", "1", "4", "4", "5"]
     expect states_in(report) == ["accepted", "unsent", "accepted", "accepted", "accepted"]
+  })
+}
+
+// Remembers every run. It refuses files 2 and 3, and accepts the first item of each other one.
+shared type WatchfulBank {
+  holds: Set<Text> = Set(),
+  offered: Set<Int> = Set(),
+  acks: List<Ack> = [],
+}
+
+WatchfulBank is Bank {
+  fn submit(edit self, file: File) -> Bank.submit {
+    expect not @offered.has(file.number)
+    expect not file.items.any(item => @holds.has(item.id))  // Nobody is paid twice.
+    @offered.add(file.number)
+    if file.number is 2 | 3 { return :refused }
+    @holds.extend(file.ids())
+    @acks.push(ack_of(accepts: [file.items[0].id]))
+    :received
+  }
+
+  fn fetch_acks(self, skip: Size) -> Bank.fetch_acks { :ok(copy @acks[skip..]) }
+}
+
+with Bank = WatchfulBank {}
+
+// Does what the clerk would after `earlier`, which may have ended in any way, and checks the
+// ledger.
+fn expect_recovery(earlier: CommandResult) {
+  if each(false, true) { power_loss() }
+  had_ledger = read_file_bytes("june.ledger") is not none
+  expect had_ledger or Bank.offered.is_empty()
+
+  // This bank would repeat its answers, and hide any that the ledger had lost.
+  Bank.acks.clear()
+  next = run_june("--wait 0s")
+  expect next.exit_code is 0 | 1 and next.stdout.contains("all           5  1343.25\n")
+  if earlier.exit_code is 0 | 1 {
+    expect section(next.stdout, "file") == section(earlier.stdout, "file")
+  }
+
+  // A run that recovers mustn't build on anything that a power cut could still take.
+  power_loss()
+  expect run_june("--wait 0s").stdout == next.stdout
+  for index, state in states_in(next.stdout) {
+    expect state != "unsent" or not Bank.holds.has(all_ids[index])
+  }
+
+  for _ in 0..2 { _ = run_june("--wait 0s --resend") }
+  expect not states_in(run_june("--wait 0s").stdout).has("unsent")
+}
+
+test "however a first run ends, the next needs no repair and pays nobody twice" with scenarios {
+  set_time_limit(120s)
+  with_test_bank(june, () => expect_recovery(simulate(() => run_june("--wait 0s"))))
+}
+
+test "however a resend ends, nothing saved is lost, and nobody is paid twice" with scenarios {
+  set_time_limit(120s)
+  with_test_bank(june, () => {
+    _ = run_june("--wait 0s")
+    write_file("late.csv", "id,status\np2,rejected\n")
+    before = read_file_bytes("june.ledger")
+    result = simulate(() => {
+      ended = run_june("--wait 0s --acks late.csv --resend")
+
+      // This is checked at once, since a later power cut may bring back bytes that don't count.
+      if ended.exit_code == 2 {
+        expect ended.stdout == "" and Bank.offered.size == 3
+        expect read_file_bytes("june.ledger") == before
+      }
+
+      ended
+    })
+
+    expect_recovery(result)
+    states = states_in(run_june("--wait 0s").stdout)
+    expect states[0] == "accepted" and (result.exit_code != 2 or states[1] == "sent")
+  })
+}
+
+// The run that gets the ledger waits a minute for p2, so the others can't just come after it.
+test "of several runs that start at once, one gets the ledger and the others are refused"
+    with scenarios {
+  set_time_limit(120s)
+  with_test_bank(june, () => {
+    is_resend = each(false, true)
+    if is_resend { _ = run_june("--wait 0s") }
+    options = if is_resend { "--wait 1m --resend" } else { "--wait 1m" }
+    results = simulate(only: [], () => tasks.map_index(3, _ => run_june(options)))
+    expect results.count(result => result == refused("another run is using the ledger")) == 2
+    expect results.count(result => result.exit_code == 1) == 1
+    expect Bank.offered.size == if is_resend { 5 } else { 3 }
+  })
+}
+
+test "two runs that overlap at any step end as if they had taken turns" with scenarios {
+  with_june(() => {
+    if each(false, true) { _ = run_june("--refuse 100") }
+    command = "{june_command} --wait 0s --delay 0s"
+    scenarios.check_concurrent(command, "{command} --resend", reads: [command], busy: [
+      "another run",
+    ])
   })
 }

@@ -14,19 +14,24 @@ fn payouts() -> Batch { batch_of([1, 2, 4, 8, 16, 32, 64, 0.01, 0.02, 0.04, 0.08
 data Outcome { ledger: Ledger, ending: Ending }
 
 // There are six files, which is more than there are senders.
-fn run_payouts(wait: Duration) -> Outcome {
-  batch = payouts()
-  files = split.into_files(batch.items, split.Limits { max_count: 2, max_amount: 100 }) catch _ {
+fn payout_files() -> List<File> {
+  split.into_files(payouts().items, split.Limits { max_count: 2, max_amount: 100 }) catch _ {
     panic("every payout fits in a file")
   }
+}
 
-  var started = books.start(batch, files, none) catch _ { panic("nothing is saved") }
-  ending = run(edit started, files, wait)
+fn new_books() -> Books {
+  books.start(payouts(), payout_files(), none) catch _ { panic("nothing is saved") }
+}
+
+fn run_payouts(wait: Duration) -> Outcome {
+  var started = new_books()
+  ending = run(edit started, payout_files(), wait)
   Outcome { ledger: started.ledger, ending }
 }
 
 // Keeps the owner's latest ledger where a test can see it.
-shared type Spy { ledger: Ledger = Ledger(payouts()), events: List<Event> = [] }
+shared type Spy { ledger: Ledger, events: List<Event> = [] }
 
 Spy is Progress {
   fn recorded(edit self, event: Event, ledger: Ledger) {
@@ -35,7 +40,7 @@ Spy is Progress {
   }
 }
 
-with Progress = Spy {}, Bank = StrictBank {}
+with Progress = Spy { ledger: new_books().ledger }, Bank = StrictBank {}
 
 test "the run ends as soon as every item is answered"
     with Bank = FakeBank(Habits { delay: 1s, repeat: 50 }) {
