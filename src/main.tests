@@ -912,3 +912,116 @@ test "two runs that overlap at any step end as if they had taken turns" with sce
     ])
   })
 }
+
+// Takes or refuses each file as a test says, and leaves the answers to --acks.
+shared type SilentBank { takes: List<u8>, offered: List<(Int, List<Text>)> = [] }
+
+SilentBank is Bank {
+  fn submit(edit self, file: File) -> Bank.submit {
+    @offered.push((file.number, file.ids()))
+    if @takes.any(number => number == file.number) { :received } else { :refused }
+  }
+
+  fn fetch_acks(self, _skip: Size) -> Bank.fetch_acks { :ok([]) }
+}
+
+// A batch over several runs, worked out from the ticket's words.
+data ModelItem { id: Text, file: Int = 0, state: Text = "unsent" }
+
+data Model {
+  items: List<ModelItem>,
+  offered: List<(Int, List<Text>)> = [],
+  to_check: List<Text> = [],
+}
+
+fn Model.is_partly_answered(self, file: Int) -> Bool {
+  @items.any(item => item.file == file and item.state is "accepted" | "rejected")
+}
+
+fn Model.answer(edit self, id: Str, status: Str) {
+  at = @items.find_where(item => item.id == id) else {
+    @to_check.push_unique("{id} was answered, but isn't in the batch")
+    return
+  }
+
+  was = copy @items[at].state
+  if was == "unsent" {
+    @to_check.push_unique("{id} was answered while it was unsent")
+  }
+
+  if was is "accepted" | "rejected" and was != status {
+    @to_check.push_unique("{id} was both accepted and rejected, and counts as accepted")
+  }
+
+  if was != "accepted" { @items[at].state = status }
+}
+
+fn Model.send(edit self, max_count: Size, takes: [u8]) {
+  to_send = @items.filter(item => item.state == "unsent" and not @is_partly_answered(item.file))
+  for piece in to_send.chunks(max_count) {
+    file = @offered.size + 1
+    ids = piece.map(item => item.id)
+    @offered.push((file, ids))
+    state = if takes.any(number => number == file) { "sent" } else { "unsent" }
+    for edit item in @items {
+      if ids.has(item.id) { item = ModelItem { id: item.id, file, state } }
+    }
+  }
+}
+
+fn Model.to_resend(self) -> List<Text> {
+  @items.filter(item => item.state is "sent" | "unsent").map(item => {
+    why = if item.state == "sent" {
+      "no answer, so it may have been paid"
+    } else if @is_partly_answered(item.file) {
+      "its file was refused but partly answered, so it may have been paid"
+    } else {
+      "the bank refused its file"
+    }
+
+    "{item.id} {why}"
+  })
+}
+
+type FileSize = Int where 1 <= it <= 3
+data LaterRun { answers: List<(Name, Verdict)>, resend: Bool, max_count: FileSize }
+type LaterRuns = List<LaterRun> where it.size <= 5
+
+test "over any series of runs, the files and the reports agree with a plain model" (
+  runs: LaterRuns,
+  takes: List<u8>,
+) with scenarios, Bank = SilentBank { takes } {
+  with_test_bank(payouts, () => {
+    command = "batch.csv --ledger june.ledger --max-amount 1000 --wait 0s --max-count"
+    var model = Model { items: all_ids.map(id => ModelItem { id }) }
+    model.send(2, takes)
+    _ = run_command("{command} 2")
+    for run in runs {
+      var answers = "id,status\n"
+      for (name, verdict) in run.answers {
+        status = if verdict == :accept { "accepted" } else { "rejected" }
+        answers.add("{name},{status}\n")
+        model.answer(name.name, status)
+      }
+
+      if run.resend { model.send(run.max_count, takes) }
+      write_file("late.csv", answers)
+      again = "{command} {run.max_count} --acks late.csv"
+      result = run_command(if run.resend { "{again} --resend" } else { again })
+      expect Bank.offered.sorted() == model.offered
+      expect column(section(result.stdout, "file"), 0) == model.items.map(item => "{item.file}")
+      expect states_in(result.stdout) == model.items.map(item => item.state)
+      expect section(result.stdout, "Resend")
+          .map(row => id_and_reason(row))
+          .filter(row => row != "item why")
+        == model.to_resend()
+      expect section(result.stdout, "Check with the bank") == model.to_check
+      expect result.exit_code
+        == if model.to_resend().is_empty() and model.to_check.is_empty() { 0 } else { 1 }
+
+      // The same answers again change nothing.
+      saved = read_file_bytes("june.ledger")
+      expect run_command(again) == result and read_file_bytes("june.ledger") == saved
+    }
+  })
+}
