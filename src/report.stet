@@ -33,10 +33,6 @@ pub fn progress_line(event: Event, ledger: Ledger) -> Text {
   "{what}; {ledger.waiting} waiting"
 }
 
-fn entry_of(item: Item, ledger: Ledger) -> Entry {
-  ledger.entries.get(item.id) else panic("the ledger is this batch's")
-}
-
 // A row with a very long cell is laid out by itself. Padding every other row to match it would make
 // the report far larger than the batch.
 fn lined_up(rows: [List<Text>], alignments: [unicode.Align]) -> Text {
@@ -58,8 +54,10 @@ fn can_line_up(row: [Text]) -> Bool {
 
 fn items_table(batch: Batch, ledger: Ledger) -> Text {
   var rows: List<List<Text>> = [["file", "item", "state", "amount", "payee"]]
-  for item in batch.items {
-    entry = entry_of(item, ledger)
+  for at, item in batch.items {
+    // This is much faster than looking up each id.
+    if ledger.entries.key_at(at) != item.id { panic("the ledger keeps the batch's order") }
+    entry = ledger.entries.value_at(at)
     file = entry.file else panic("every item is put in a file before any is sent")
     rows.push(["{file}", item.id, entry.state.name, item.amount.text(), item.payee])
   }
@@ -86,7 +84,7 @@ fn totals_row(name: Str, totals: Totals) -> List<Text> {
 }
 
 fn reason_to_resend(item: Item, ledger: Ledger) -> Str {
-  entry = entry_of(item, ledger)
+  entry = ledger.entries.get(item.id) else panic("the ledger is this batch's")
   if ledger.is_in_doubt(item.id) {
     "its file was refused but partly answered, so it may have been paid"
   } else if entry.state != :unsent {
