@@ -39,11 +39,32 @@ pub type Books {
   log: LogFile? = none,                    // none if the run keeps no ledger
   unsaved: List<u8>? = none,               // the changes since the last save, if one is due
 }
+  claim every method { @is_resumed == old @is_resumed }
+  claim every method {
+    @ledger.control == (old @ledger).control and every id: Id {
+      @ledger.entries.get(id)?.amount == (old @ledger).entries.get(id)?.amount
+    }
+  }
+  claim every method { old @failure is none or @failure is not none }
+
+// Whether the ledger has the batch's items, with their amounts and its control totals.
+pub spec fn Books.are_for(self, batch: Batch) -> Bool {
+  @ledger.control == batch.control
+    and every item in batch.items { @ledger.entries.get(item.id)?.amount == item.amount }
+}
+
+// Whether every change is in the file, if there is one.
+pub spec fn Books.are_saved(self) -> Bool {
+  @failure is none and (@log is none or @unsaved is none)
+}
 
 pub data AnotherBatch {}
 
 // The books for a batch's first run. They're saved at `path`, if there is one.
 pub fn start(batch: Batch, files: [File], path: Path?) -> Books {
+  claim if succeeds { result.are_for(batch) and result.are_saved() }
+  claim if succeeds { (result.log is none) == (path is none) }
+
   var ledger = Ledger(batch)
   changes = files.map(file => Change.filed(file.number, file.ids()))
   for change in changes { make_change(edit ledger, change) }
@@ -56,6 +77,8 @@ pub fn start(batch: Batch, files: [File], path: Path?) -> Books {
 
 // The books as the earlier runs left them. The file doesn't change until the first `save`.
 pub fn resume(batch: Batch, path: Path) -> Books {
+  claim if succeeds { result.are_for(batch) and result.log is not none }
+
   (log, saved) = log_file.open(path)
   var at = 0
   first = bytes.try_decode_at<SavedBatch>(saved, edit at) else fail log_file.Fault.damaged
@@ -73,6 +96,8 @@ pub fn resume(batch: Batch, path: Path) -> Books {
 
 // Makes a change now, and leaves it for the next save.
 pub fn Books.record(edit self, change: Change) {
+  claim Books.queue(_, change) called
+
   @queue(change)
   make_change(edit @ledger, change)
 }
@@ -86,6 +111,10 @@ pub fn Books.record_if_new(edit self, change: Change) {
 
 // Makes a change only once it's saved, and returns whether it was.
 pub fn Books.record_ahead(edit self, change: Change) -> Bool {
+  claim result == @are_saved()
+  claim before Books.save(_) { Books.queue(_, change) returned _ }
+  claim before make_change(_, _) { Books.save returned true }
+
   @queue(change)
   if not @save() { return false }
   make_change(edit @ledger, change)
@@ -101,6 +130,12 @@ fn Books.queue(edit self, change: Change) {
 
 // Returns whether every change so far is saved, which is always so if the run keeps no ledger.
 pub fn Books.save(edit self) -> Bool {
+  claim result == @are_saved() and result == (@failure is none)
+  claim result or LogFile.append never returned _
+  claim if result and @log is not none and old @unsaved is some(due) {
+    any LogFile.append(_, data) returned _ { data == due }
+  }
+
   if @failure is not none { return false }
   edit log = @log else return true
   unsaved = @unsaved.take() else return true

@@ -42,6 +42,10 @@ pub type Ledger {
     @control == old @control
       and every id: Id { @entries.get(id)?.amount == (old @entries).get(id)?.amount }
   }
+  // Only an unsent item changes its file, and it's offered in that file just when it's sent.
+  claim every method {
+    every id: Id { follows((old @entries).get(id), @entries.get(id)) }
+  }
   // Nothing undoes an acknowledgment, so its repeat moves nothing however late it comes.
   claim every method {
     every ack: Ack {
@@ -61,11 +65,24 @@ fn cents_in(entries: Map<Id, Entry>, state: State) -> i128 {
   maps.sum(entries, entry => if entry.state == state { entry.amount.units } else { 0 })
 }
 
+spec fn follows(before: Entry?, after: Entry?) -> Bool {
+  was = before else return after is none
+  now = after else return false
+  (now.file == was.file or now.state == :unsent)
+    and now.offered_in
+      == if was.state == :unsent and now.state == :sent { was.file } else { was.offered_in }
+}
+
 // How many of a file's items are accepted or rejected.
 spec fn answers_in(entries: Map<Id, Entry>, file: Int) -> Int {
   maps.count(entries, entry => {
     entry.state is :accepted | :rejected and (entry.file == file or entry.offered_in == file)
   })
+}
+
+spec fn is_in_answered_file(entry: Entry, entries: Map<Id, Entry>) -> Bool {
+  (entry.file is some(file) and answers_in(entries, file) > 0)
+    or (entry.offered_in is some(offered) and answers_in(entries, offered) > 0)
 }
 
 // Whether the four states' counts and amounts add up to the control totals.
@@ -118,11 +135,7 @@ pub fn Ledger.state_of(self, id: Id) -> State? {
 // Whether an item is unsent, though its file is partly answered. The bank evidently read that file,
 // even if it refused it. Moving the item to a file that the bank never saw doesn't clear the doubt.
 pub fn Ledger.is_in_doubt(self, id: Id) -> Bool {
-  claim result
-    == (@entries.get(id) is some(entry)
-      and entry.state == :unsent
-      and ((entry.file is some(file) and answers_in(@entries, file) > 0)
-        or (entry.offered_in is some(offered) and answers_in(@entries, offered) > 0)))
+  claim result == (@state_of(id) == :unsent and is_in_answered_file(@entries[id], @entries))
 
   entry = @entries.get(id) else return false
   entry.state == :unsent
@@ -132,7 +145,7 @@ pub fn Ledger.is_in_doubt(self, id: Id) -> Bool {
 
 // Whether sending an item now can't pay it twice.
 pub fn Ledger.is_safe_to_send(self, id: Id) -> Bool {
-  claim result == (@state_of(id) == :unsent and not @is_in_doubt(id))
+  claim result == (@state_of(id) == :unsent and not is_in_answered_file(@entries[id], @entries))
 
   // The bank has answered nothing in the last file that it was offered with this item.
   claim if result and @entries[id].offered_in is some(file) {
@@ -179,6 +192,7 @@ pub fn Ledger.put_in_file(edit self, number: Int, ids: [Id]) {
   }
 
   claim identical(@discrepancies, old @discrepancies)
+  claim @highest_file == max(old @highest_file, number)
 
   @highest_file = max(@highest_file, number)
   for id in ids {
@@ -195,7 +209,12 @@ pub fn Ledger.mark_sent(edit self, ids: [Id]) {
 
   claim identical(@discrepancies, old @discrepancies)
 
-  for id in ids {
+  for done, id in ids {
+    invariant every other: Id {
+      was = (old self).state_of(other)
+      @state_of(other) == if ids[..done].has(other) and was == :unsent { :sent } else { was }
+    }
+
     if @state_of(id) == :unsent { @move(id, :sent) }
   }
 }
@@ -352,6 +371,7 @@ pub fn race_is_ignored(ledger: Ledger, refused: [Id], ack: Ack, found: Discrepan
 
 fn Ledger.move(edit self, id: Id, state: State) {
   proved require if @state_of(id) == :accepted { state == :accepted }
+  proved require if state == :sent { @state_of(id) == :unsent }
   proved require if @state_of(id) == :rejected { state is :accepted | :rejected }
 
   edit entry = @entries.get(id) else panic("the caller has looked the item up")

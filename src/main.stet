@@ -105,6 +105,13 @@ fn make_plan(batch: Batch, options: Options) -> Plan {
   }
 
   claim if succeeds and result.books.is_resumed and not options.resend { result.files.is_empty() }
+  claim if succeeds { result.books.are_for(batch) }
+
+  // Without --ledger nothing is saved, and a refusal follows no save that worked.
+  claim if options.ledger is none { log_file.create never called and log_file.open never called }
+  claim if fails {
+    log_file.create never returned _ and log_file.LogFile.append never returned _
+  }
 
   path = options.ledger?.path()
   (if path is some(found) and io.exists(found) {
@@ -132,21 +139,42 @@ fn plan_first_run(batch: Batch, path: Path?, options: Options) -> Plan {
 }
 
 fn plan_later_run(batch: Batch, path: Path, options: Options) -> Plan {
+  claim if succeeds { result.books.is_resumed and result.books.are_for(batch) }
+  claim if succeeds and not options.resend { result.files.is_empty() }
+  claim if succeeds and options.resend { file_again returned result.files }
+  claim before file_again(_, _, _) { options.acks is none or Books.record_if_new returned _ }
+  claim if fails { log_file.LogFile.append never returned _ }
+
   var resumed = books.resume(batch, path)
   if options.acks is some(file) { resumed.record_if_new(:answered(read_answers(file.path()))) }
-
-  var files = List<split.File>()
-  if options.resend {
-    items = batch.items.filter(item => resumed.ledger.is_safe_to_send(item.id))
-    files = split_items(items, resumed.ledger.highest_file, options)
-    for file in files { resumed.record(:filed(file.number, file.ids())) }
-  }
+  files = if options.resend { file_again(batch, edit resumed, options) } else { [] }
 
   // This comes last, since a refusal has to leave the ledger as it was. A save that couldn't be
   // taken back is reported like one that fails midway.
   _ = resumed.save()
   if resumed.failure is some(failure) and not failure.may_be_partly_done { fail failure }
   Plan { books: resumed, files }
+}
+
+// Puts the items that are safe to send in new files.
+fn file_again(batch: Batch, edit resumed: Books, options: Options) -> List<split.File> {
+  claim if succeeds {
+    result.flat_map(file => file.items)
+      == batch.items.filter(item => (old resumed).ledger.is_safe_to_send(item.id))
+  }
+
+  claim resumed.is_resumed == (old resumed).is_resumed
+  claim if (old resumed).are_for(batch) { resumed.are_for(batch) }
+
+  // No file's number is used again.
+  claim if succeeds {
+    every index, file in result { file.number == (old resumed).ledger.highest_file + index + 1 }
+  }
+
+  items = batch.items.filter(item => resumed.ledger.is_safe_to_send(item.id))
+  files = split_items(items, resumed.ledger.highest_file, options)
+  for file in files { resumed.record(:filed(file.number, file.ids())) }
+  files
 }
 
 type ProgressPrinter { is_on: Bool }
@@ -194,8 +222,8 @@ fn reconcile_batch(options: Options) -> u8 {
   }
 
   // What's run is the plan that was made for it.
-  claim before reconcile.run(_, files, _) {
-    any make_plan(_, _) returned plan { plan.files == files }
+  claim before reconcile.run(given, files, _) {
+    any make_plan(_, _) returned plan { plan.files == files and identical(plan.books, given) }
   }
 
   batch = read_batch(options) catch e { return report_error(nothing_sent, e.message) }
@@ -218,7 +246,7 @@ fn reconcile_batch(options: Options) -> u8 {
 fn send_and_report(batch: Batch, edit plan: Plan, wait: Duration) -> u8 {
   // Once the ledger is saved and the report written, the code says whether it's reconciled.
   claim result
-    == if io.write_stdout failed _ or plan.books.failure is not none {
+    == if io.write_stdout failed _ or reconcile.run returned :save_failed {
       3
     } else if plan.books.ledger.is_reconciled() {
       0

@@ -45,6 +45,9 @@ pub fn run(edit books: Books, files: [File], wait: Duration) -> Ending {
   claim never uses Ledger.mark_refused except [handle]
   claim never uses Ledger.apply except [handle]
 
+  // All that the report will show is saved, unless the ending says otherwise.
+  claim result == :save_failed or books.are_saved()
+
   // Only these files reach the bank, and each gets one call of `send`.
   claim never uses Bank.submit except [send]
   claim before send(file) { files.has(file) }
@@ -132,9 +135,9 @@ fn handle(edit books: Books, request: Request) -> Int? {
     every item in file.items { (old books).ledger.is_safe_to_send(item.id) }
   }
 
-  // None of a file's items is shown as unsent once the owner has let it leave.
+  // Once the owner has let a file leave, none of its items is shown as unsent, and that's saved.
   claim if request is :record(:sending(file)) and result is not none {
-    every item in file.items { books.ledger.state_of(item.id) != :unsent }
+    books.are_saved() and every item in file.items { books.ledger.state_of(item.id) != :unsent }
   }
 
   match request {
