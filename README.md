@@ -33,34 +33,92 @@ Splits a batch of payouts into files within a bank's limits, sends them to a fak
 - The control totals are worked out from the batch. With `--control-count` or `--control-total`, nothing is sent unless they match yours.
 - The fake bank is inside the program. `--seed`, `--delay`, `--refuse`, `--reject`, `--repeat` and `--lose` set its habits, as `--help` describes.
 
-It exits with 0 if every item was accepted or rejected, 1 if there's something to resend or to check with the bank, 2 if the batch or an option is bad and nothing was sent, and 3 if the report couldn't be written. Nothing is saved, so a second run sends the whole batch again.
+It exits with 0 if every item was accepted or rejected, 1 if there's something to resend or to check with the bank, 2 if the run was refused and nothing was sent, and 3 if the report couldn't be written or a save failed midway. Without `--ledger` nothing is saved, so a second run sends the whole batch again.
+
+## Finishing a batch over several runs
+`--ledger PATH` saves the batch, each item's state and file, and the list to check with the bank. If nothing is at PATH, the run starts a ledger and sends the batch. Here the bank refuses one file and loses one answer. These reports leave out the totals.
+
+    $ tmp/main sample.csv --max-count 3 --max-amount 1000 --ledger june.ledger --refuse 30 --lose 25 --seed 4
+    file  item  state     amount  payee
+       1  p1    accepted  400.00  Ann Lee
+       1  p2    sent      600.00  Bo Chen
+       2  p3    accepted   12.75  Cy Diaz
+       2  p4    accepted  250.50  Di Evans
+       2  p5    accepted   80.00  Ed Ford
+       3  p6    unsent    999.99  Flo Gray
+
+    Resend 2 items totaling 1599.99:
+    item  amount  payee     why
+    p2    600.00  Bo Chen   no answer, so it may have been paid
+    p6    999.99  Flo Gray  the bank refused its file
+
+A later run goes on from the ledger, and sends nothing unless you ask. `--resend` sends the unsent items, in new files. It never sends one that's sent, accepted or rejected, or the rest of a file that was partly answered, though the report may list it. `--max-count` and `--max-amount` apply only to what this run sends.
+
+    $ tmp/main sample.csv --max-count 3 --max-amount 1000 --ledger june.ledger --resend
+    file  item  state     amount  payee
+       1  p1    accepted  400.00  Ann Lee
+       1  p2    sent      600.00  Bo Chen
+       2  p3    accepted   12.75  Cy Diaz
+       2  p4    accepted  250.50  Di Evans
+       2  p5    accepted   80.00  Ed Ford
+       4  p6    accepted  999.99  Flo Gray
+
+    Resend 1 item totaling 600.00:
+    item  amount  payee    why
+    p2    600.00  Bo Chen  no answer, so it may have been paid
+
+When the bank tells you what became of p2, put that in a CSV file with the columns id and status. A status is `accepted` or `rejected`. `--acks` applies the file before anything is sent, and applying it again changes nothing.
+
+    $ printf 'id,status\np2,accepted\n' > late.csv
+    $ tmp/main sample.csv --max-count 3 --max-amount 1000 --ledger june.ledger --acks late.csv
+    file  item  state     amount  payee
+       1  p1    accepted  400.00  Ann Lee
+       1  p2    accepted  600.00  Bo Chen
+       2  p3    accepted   12.75  Cy Diaz
+       2  p4    accepted  250.50  Di Evans
+       2  p5    accepted   80.00  Ed Ford
+       4  p6    accepted  999.99  Flo Gray
+
+- **A new path or an old copy of a ledger can pay twice.** Only the ledger knows what was sent, so keep one for each batch, and don't restore it from a backup.
+- **An item that the bank says it never got has to be answered as rejected, and put in a new batch.** That can happen to a file that was just leaving when a run was killed.
+- A run is refused if the batch isn't the ledger's, if the ledger is damaged, in use or can't be saved, if the answers file has a bad row, or if `--acks` or `--resend` finds no ledger.
+- After a kill or a power cut, just run the command again. That relies on a disk that keeps what it has synced, and writes a sector whole or not at all.
+- If a save fails midway, no more files leave, and the report may show answers that the ledger doesn't have. Give those again with `--acks`.
+- The fake bank remembers nothing between runs.
 
 ## What's proved
 - In a batch that's sent, each line below the header that isn't a blank row is exactly one item, in order, whose id, payee and amount come from that line's cells in those columns. Cutting one line into cells, and reading an amount from its digits, are only tested.
+- In the same way, each row of an answers file is exactly one answer, in order, with that row's id and status.
 - A batch's control totals are the count and the sum of its items, and no two items share an id.
 - No id in a batch, or in a file that's sent, holds an invisible character: each character is a letter, mark, number, punctuation, symbol or ordinary space, and none is default ignorable. Which characters those are comes from Stet's Unicode tables.
 - Splitting puts every item in exactly one file, and no file is over the count or amount limit. It fails only if one item alone is over the amount limit.
-- The ledger holds each item once, with one state, and never drops one or changes its amount. The four states' counts and amounts always add up to the control totals.
+- The ledger holds each item once, with one state, and never drops one or changes its amount. The four states' counts and amounts always add up to the control totals, which are the batch's in a later run too.
 - An acknowledgment moves just the items that it names, to the state that it gives them, except that an accepted item stays accepted.
 - An acknowledgment that comes again moves nothing, whatever happened in between. Two acknowledgments leave the same states in either order.
 - The list to check with the bank gains an entry just when an answer names an unknown id or an unsent item, when the bank refuses the file of an item that it has answered, or when an item has been both accepted and rejected. It never loses one. A refusal and an acknowledgment leave the same states and the same entries in either order.
-- The task that owns the ledger makes just the right move for each event. Sending a file moves its unsent items to sent, a refusal moves its sent items back, and an acknowledgment is applied as above.
-- A run offers the bank only the batch's files, each at most once, and only if the batch matches any control totals that you gave. The owner is told of a file before it leaves, and is told to take it back just when the bank says that it refused it.
+- The task that owns the ledger makes just the right move for each event. Sending a file moves its unsent items to sent, unless the owner declines it, a refusal moves its sent items back, and an acknowledgment is applied as above.
+- A first run's files are the whole batch, and it's refused with `--acks` or `--resend`. A later run has no files without `--resend`. With it, they hold just the unsent items that have no warning once the answers are applied, in batch order, and are numbered on from the ledger's highest.
+- In a later run, the owner lets a file leave only if each of its items is unsent at that moment, and nothing is answered in the last file that the item was offered in. An item that was sent becomes unsent only by a refusal.
+- The owner lets a file leave only once a save of it as sent has succeeded, and declines every file after a save has failed. A run that doesn't end with a failed save has no save still due. New bytes are synced before the ledger's header counts them, and the header is synced too. The batch and each change read back as they were written.
+- Without `--ledger`, no ledger is opened or made. A refusal never follows a save that worked.
+- A run offers the bank only its own files, each at most once, and only if the batch matches any control totals that you gave. The owner agrees to a file before it leaves, and is told to take it back just when the bank says that it refused it.
 - Each fetch hands the owner all the acknowledgments that it got, and no others, and moves the receiver's position past just those. A failed fetch leaves the position alone.
 - The wait expires only after a fetch that began at the deadline or later, and that worked.
-- No item is picked twice to resend, and an accepted or rejected one is never picked. A sent one is picked just when the wait has expired. An unsent one is always picked, unless a signal stopped the run, when nothing is.
-- An item is picked for the warning that its file was partly answered just when it's unsent, and an item of its file is accepted or rejected. That the report prints the warning is only tested.
-- A batch counts as reconciled just when no item is unsent or sent and there's nothing to check with the bank. Unless a signal ends the program or the report can't be written, a run exits with 0 if it's reconciled and with 1 if not. Once the options are read, 2 means that nothing was sent.
+- No item is picked twice to resend, and an accepted or rejected one is never picked. A sent one is picked just when the wait has expired. An unsent one is always picked, unless a signal or a failed save stopped the run, when nothing is.
+- An item is picked for the warning that its file was partly answered just when it's unsent, and an item of its file is accepted or rejected. If its latest file was never offered, the last one that was counts too. That the report prints the warning is only tested.
+- A batch counts as reconciled just when no item is unsent or sent and there's nothing to check with the bank. Unless a signal ends the program, a save fails or the report can't be written, a run exits with 0 if it's reconciled and with 1 if not. Once the options are read, 2 means that nothing was sent.
 - The files are sent and the report is written within one stretch of catching signals. Which signals are caught, and that the report outlasts one, is only tested.
 
-The proofs stop at the mailbox between the tasks, at the bank's endpoint, at the cells of each line of the input, and at the text of the report. They don't say that a run ends, or that it can't panic.
+The proofs stop at the mailbox between the tasks, at the bank's endpoint, at the disk, at the cells of each line of the input, and at the text of the report. They don't say that a run ends, or that it can't panic.
 
 ## What's only tested
 - That the tasks fit together: the mailbox gives the owner each event once and brings back its reply, the report gets the owner's ledger, and the receiver keeps its position from one fetch to the next. So it's only tested that, over a whole run, an item that the bank holds is never shown as unsent (unless it said that it refused the file), one that it answered in time is never listed to resend, and a run ends early only with nothing waiting. Simulated runs reorder the tasks, lose and delay calls, and cancel the work, and compare the totals with the control totals and the states with the bank's records after every step.
-- That every file is offered unless a signal comes, that the deadline is `--wait` after the last file, and that the run ends then, or a minute later if the bank is out of reach.
+- That a later run finds all that an earlier one saved, and so that nobody is paid twice across runs. Simulated runs are killed, lose power, meet a failing disk and overlap, against a bank that fails the test if it gets an item twice. Generated series of runs are compared with a plain model, and each answers file is applied twice.
+- That a ledger is refused if it's damaged, in use or for another batch, and that a refusal leaves its bytes as they were. Damage is found by a 32-bit checksum.
+- That every file is offered unless a signal comes, a save fails or an answer puts it in doubt, that the deadline is `--wait` after the last file, and that the run ends then, or a minute later if the bank is out of reach.
 - That the report prints the states, the items to resend, their reasons and the things to check as they were worked out, and that one long id or payee doesn't lengthen its other rows. The command is run against a bank that gives generated answers, with contradictions and unknown ids, and its report and exit code are compared with a plain model's.
 - That a good batch is accepted, that a cell with a line break is refused, and that the message names the first bad row.
 - Reading the options, the fake bank, and signals.
 
 ## What's checked at run time
-The program panics if the owner stops before the other tasks, if the report meets an item that isn't in the ledger, or if a sum in the report overflows. Only a bug could cause these.
+The program panics if the owner stops before the other tasks, if the report meets an item that has no file or isn't at its place in the ledger, or if a sum in the report or a file's number overflows. Only a bug could cause these.
