@@ -82,7 +82,7 @@ When the bank tells you what became of p2, put that in a CSV file with the colum
 - **A new path or an old copy of a ledger can pay twice.** Only the ledger knows what was sent, so keep one for each batch, and don't restore it from a backup.
 - **An item that the bank says it never got has to be answered as rejected, and put in a new batch.** That can happen to a file that was just leaving when a run was killed.
 - A run is refused if the batch isn't the ledger's, if the ledger is damaged, in use or can't be saved, if the answers file has a bad row, or if `--acks` or `--resend` finds no ledger.
-- After a kill or a power cut, just run the command again. That relies on a disk that keeps what it has synced, and writes a sector whole or not at all.
+- After a kill or a power cut, the ledger needs no repair, and `--resend` sends the files that were still to go. That relies on a disk that keeps what it has synced, and writes a sector whole or not at all.
 - If a save fails midway, no more files leave, and the report may show answers that the ledger doesn't have. Give those again with `--acks`.
 - The fake bank remembers nothing between runs.
 

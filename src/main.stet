@@ -83,7 +83,16 @@ fn read_answers(path: Path) -> Ack {
   Ack { reference: "--acks", answers }
 }
 
+spec fn are_within_limits(files: [split.File], options: Options) -> Bool {
+  every file in files {
+    file.items.size <= options.max_count
+      and file.items.sum(item => item.amount.units) <= options.max_amount.units
+  }
+}
+
 fn split_items(items: [Item], highest_file: Int, options: Options) -> List<split.File> {
+  claim if succeeds { are_within_limits(result, options) }
+
   limits = split.Limits { max_count: options.max_count, max_amount: options.max_amount }
   split.into_files(items, limits, highest_file) catch e {
     fail Refusal {
@@ -105,7 +114,9 @@ fn make_plan(batch: Batch, options: Options) -> Plan {
   }
 
   claim if succeeds and result.books.is_resumed and not options.resend { result.files.is_empty() }
-  claim if succeeds { result.books.are_for(batch) }
+  claim if succeeds {
+    result.books.are_for(batch) and are_within_limits(result.files, options)
+  }
 
   // Without --ledger nothing is saved, and a refusal follows no save that worked.
   claim if options.ledger is none { log_file.create never called and log_file.open never called }
@@ -140,6 +151,7 @@ fn plan_first_run(batch: Batch, path: Path?, options: Options) -> Plan {
 
 fn plan_later_run(batch: Batch, path: Path, options: Options) -> Plan {
   claim if succeeds { result.books.is_resumed and result.books.are_for(batch) }
+  claim if succeeds { are_within_limits(result.files, options) }
   claim if succeeds and not options.resend { result.files.is_empty() }
   claim if succeeds and options.resend { file_again returned result.files }
   claim before file_again(_, _, _) { options.acks is none or Books.record_if_new returned _ }
@@ -163,6 +175,7 @@ fn file_again(batch: Batch, edit resumed: Books, options: Options) -> List<split
       == batch.items.filter(item => (old resumed).ledger.is_safe_to_send(item.id))
   }
 
+  claim if succeeds { are_within_limits(result, options) }
   claim resumed.is_resumed == (old resumed).is_resumed
   claim if (old resumed).are_for(batch) { resumed.are_for(batch) }
 
@@ -200,10 +213,7 @@ fn reconcile_batch(options: Options) -> u8 {
 
   // The files that are sent are within the limits that the clerk gave.
   claim before reconcile.run(_, files, wait) {
-    wait == options.wait and every file in files {
-      file.items.size <= options.max_count
-        and file.items.sum(item => item.amount.units) <= options.max_amount.units
-    }
+    wait == options.wait and are_within_limits(files, options)
   }
 
   // The batch is the one that was read from the file.

@@ -9,7 +9,11 @@ pub data Limits { max_count: Count, max_amount: Amount }
 // Files are numbered from 1.
 pub data File { number: Int, items: List<Item> }
 
-pub fn File.ids(self) -> List<Id> { @items.map(item => item.id) }
+pub fn File.ids(self) -> List<Id> {
+  claim every id: Id { result.has(id) == @items.any(item => item.id == id) }
+
+  @items.map(item => item.id)
+}
 
 // An item that no file can hold.
 pub data Oversized { item: Item }
