@@ -1,4 +1,5 @@
 // These tests run the real main on a simulated machine.
+import codec
 import sim
 import tasks
 import unix { SignalKind }
@@ -792,6 +793,27 @@ test "a refused batch is sent again, but for a file that was partly answered" wi
     )
     expect run_command("{resend} --acks tuesday.csv --reject 0 --delay 0s --wait 100ms")
       == CommandResult { exit_code: 1, stdout: tuesday_report }
+  })
+}
+
+// The first version with a ledger saved this, in three runs. It holds each of that version's
+// changes.
+const first_version_ledger = """
+  cmVjb25jaWxlIGxlZGdlciAxCgAAAAAAAAEeERSB1IH2CaUDzDnYXV7CGUCcQnAxR0FubiBMZWUZYOpCcDJHQm8g
+  Q2hlbhn7BEJwM0dDeSBEaWF6GdphQnA0SERpIEV2YW5zGUAfQnA1R0VkIEZvcmTCggcBYkJwMUJwMsKCBwJiQnAz
+  QnA0woIHA2FCcDXBHs1iQnAxQnAywR7NYkJwM0JwNMEezWFCcDXBT7FiQnAxQnAywU+xYkJwM0JwNMFPsWFCcDXB
+  3uiCbCgbqaEC2F3Wi0JwM8ANdkYtLWFja3PCggcEYkJwMUJwMsKCBwVhQnA1wR7NYkJwMUJwMsEezWFCcDXB3uiC
+  bCgbqaYC2F3Wi0JwMcANdkJwMsDyT0JwOcDyT0JwM8ANdkJwMsANdkJwMcANdkYtLWFja3M=
+  """
+
+fn restore_first_version_ledger() {
+  write_file("june.ledger", codec.from_base64(first_version_ledger) else panic("it's base64"))
+}
+
+test "a ledger that the first version saved still shows what it did" with scenarios {
+  with_june(() => {
+    restore_first_version_ledger()
+    expect run_june("--wait 0s") == CommandResult { exit_code: 1, stdout: tuesday_report }
   })
 }
 
