@@ -8,6 +8,11 @@ pub data Answer { id: Id, verdict: Verdict }
 // An acknowledgment answers some of the items that were sent. It may come late, twice or never.
 pub data Ack { reference: Text, answers: List<Answer> }
 
+pub type Status = accepted | rejected | refused
+
+// What the bank has told the clerk about an item, or about its file. It's a row of an answers file.
+pub data Notice { id: Id, status: Status }
+
 pub port Bank {
   // Only `:refused` means that the bank doesn't have the file. A call that timed out may arrive.
   submit(file: File) within 5s -> received | refused

@@ -1,6 +1,6 @@
 // Where every item of a batch stands. Nothing here waits or uses a port.
 import maps
-import ./bank { Ack, Answer, Verdict }
+import ./bank { Ack, Answer, Notice, Verdict }
 import ./batch { Amount, Batch, Id, Money, Totals }
 
 pub type State = unsent | sent | accepted | rejected
@@ -331,15 +331,28 @@ pub fn Ledger.apply(edit self, ack: Ack) {
           or reveals(ack.answers[..done], found, (old self).state_of(found.id)))
     }
 
-    id = answer.id
-    if @state_of(id) is some(state) {
-      if oddity_of(state, answer.verdict) is some(oddity) {
-        @discrepancies.add(Discrepancy { id, oddity })
-      }
+    @apply_verdict(answer.id, answer.verdict)
+  }
+}
 
-      @move(id, after_verdict(state, answer.verdict))
-    } else {
-      @discrepancies.add(Discrepancy { id, oddity: :unknown_id })
+fn Ledger.apply_verdict(edit self, id: Id, verdict: Verdict) {
+  if @state_of(id) is some(state) {
+    if oddity_of(state, verdict) is some(oddity) { @discrepancies.add(Discrepancy { id, oddity }) }
+    @move(id, after_verdict(state, verdict))
+  } else {
+    @discrepancies.add(Discrepancy { id, oddity: :unknown_id })
+  }
+}
+
+// Applies an answers file's rows in order. A refusal counts only for the item that it names.
+pub fn Ledger.apply_notices(edit self, notices: [Notice]) {
+  for notice in notices {
+    id = notice.id
+    match notice.status {
+      :accepted => @apply_verdict(id, :accept)
+      :rejected => @apply_verdict(id, :reject)
+      :refused if @entries.has(id) => @mark_refused([id])
+      :refused => @discrepancies.add(Discrepancy { id, oddity: :unknown_id })
     }
   }
 }

@@ -1,3 +1,4 @@
+import ./bank { Status }
 import ./samples { ack_of, batch_of }
 
 fn Ledger.states(self) -> List<State> { @entries.map((_, entry) => entry.state) }
@@ -105,6 +106,60 @@ test "a file that was never offered doesn't hide an answer to the one that was" 
   var ledger = refiled()
   ledger.apply(ack_of(accepts: ["p1"]))
   expect ledger.is_in_doubt("p2")
+}
+
+fn Ledger.tell(edit self, rows: [(Str, Status)]) {
+  @apply_notices(rows.map(((id, status)) => Notice { id, status }))
+}
+
+// File 1 holds p1 and p2, and is sent. File 2 holds p3, and was never offered.
+fn one_file_sent() -> Ledger {
+  var ledger = Ledger(batch_of([1, 2, 4]))
+  ledger.put_in_file(1, ["p1", "p2"])
+  ledger.put_in_file(2, ["p3"])
+  ledger.mark_sent(["p1", "p2"])
+  ledger
+}
+
+test "a refused row makes just its own item unsent, in the same file" {
+  var ledger = one_file_sent()
+  ledger.tell([("p1", :refused), ("p1", :refused)])
+  expect ledger.entries["p1"] == Entry { amount: 1, state: :unsent, file: 1, offered_in: 1 }
+  expect ledger.states() == [:unsent, :sent, :unsent] and ledger.waiting == 1
+  expect ledger.is_safe_to_send("p1") and ledger.discrepancies.is_empty()
+}
+
+test "a refused row leaves an unsent item as it is, with nothing to check" {
+  var ledger = one_file_sent()
+  ledger.tell([("p3", :refused)])
+  expect ledger.entries == one_file_sent().entries and ledger.discrepancies.is_empty()
+}
+
+test "only an acceptance or a rejection puts a refused row's item in doubt" {
+  var ledger = one_file_sent()
+  other = each(Status.all)
+  rows: List<(Str, Status)> = [("p1", :refused), ("p2", other)]
+  ledger.tell(each(rows, rows.reversed()))
+  expect ledger.state_of("p1") == :unsent and ledger.is_in_doubt("p1") == (other != :refused)
+}
+
+test "an item that's answered and refused keeps its answer and is noted, in either order" {
+  var ledger = one_file_sent()
+  (status, state) = each((Status.accepted, State.accepted), (:rejected, :rejected))
+  rows: List<(Str, Status)> = [("p1", status), ("p1", :refused)]
+  ledger.tell(each(rows, rows.reversed()))
+  expect ledger.states() == [state, :sent, :unsent]
+  expect ledger.discrepancies.keys() == [Discrepancy { id: "p1", oddity: :not_sent }]
+}
+
+test "rows of every status are noted in their order, unknown ids among them" {
+  var ledger = one_file_sent()
+  ledger.tell([("p9", :refused), ("p3", :accepted), ("p8", :refused), ("p9", :rejected)])
+  expect ledger.discrepancies.keys() == [
+    Discrepancy { id: "p9", oddity: :unknown_id },
+    Discrepancy { id: "p3", oddity: :not_sent },
+    Discrepancy { id: "p8", oddity: :unknown_id },
+  ]
 }
 
 // There are few names, so that steps often meet. The batch has no p4.
