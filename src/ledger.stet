@@ -28,6 +28,7 @@ pub type Ledger {
   pub readonly discrepancies: Set<Discrepancy> = Set(),
   pub readonly highest_file: Int = 0,
   answered_files: Set<Int> = Set(),
+  refusals_applied: Set<List<Notice>> = Set(),  // each answers file that had a refused row
 }
   claim adds_up(@entries, @control)
   claim @waiting == count_in(@entries, :sent)
@@ -344,8 +345,18 @@ fn Ledger.apply_verdict(edit self, id: Id, verdict: Verdict) {
   }
 }
 
+// Whether an answers file has a refused row, and has been applied before. The row names no file, so
+// if it counted again it could take back the one that its item was resent in, and pay that twice.
+pub fn Ledger.is_repeated_refusal(self, notices: [Notice]) -> Bool {
+  @refusals_applied.has(notices)
+}
+
 // Applies an answers file's rows in order. A refusal counts only for the item that it names.
 pub fn Ledger.apply_notices(edit self, notices: [Notice]) {
+  if @is_repeated_refusal(notices) { return }
+
+  // Even a refusal that moves nothing is remembered, since its item may be sent afterwards.
+  if notices.any(notice => notice.status == :refused) { @refusals_applied.add(notices) }
   for notice in notices {
     id = notice.id
     match notice.status {

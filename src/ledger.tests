@@ -162,14 +162,26 @@ test "rows of every status are noted in their order, unknown ids among them" {
   ]
 }
 
+test "a refused row takes back a resent item only if its answers file is a new one" {
+  var ledger = one_file_sent()
+  id = each("p1", "p3")
+  ledger.tell([(id, :refused)])
+  ledger.put_in_file(3, [id])
+  ledger.mark_sent([id])
+  ledger.tell([(id, :refused)])
+  expect ledger.state_of(id) == :sent
+  ledger.tell([(id, :refused), (id, :refused)])
+  expect ledger.state_of(id) == :unsent and ledger.entries[id].file == 3
+}
+
 // There are few names, so that steps often meet. The batch has no p4.
 type Name = p1 | p2 | p3 | p4
-type Step = send(Name) | refuse(Name) | answer(List<(Name, Verdict)>)
+type Step = send(Name) | refuse(Name) | answer(List<(Name, Verdict)>) | tell(List<(Name, Status)>)
 
-test "after any history, its acknowledgments change nothing when they come again" (
+test "after any history, its acknowledgments and answers files change nothing when they come again" (
   steps: List<Step>,
 ) {
-  var ledger = Ledger(batch_of([1, 2, 4])), acks = List<Ack>()
+  var ledger = Ledger(batch_of([1, 2, 4])), acks = List<Ack>(), files = List<List<Notice>>()
   for step in steps {
     match step {
       :send(name) => ledger.mark_sent([name.name])
@@ -179,12 +191,21 @@ test "after any history, its acknowledgments change nothing when they come again
         acks.push(Ack { reference: "generated", answers })
         ledger.apply(acks[acks.size - 1])
       }
+      :tell(rows) => {
+        files.push(rows.map(((name, status)) => Notice { id: name.name, status }))
+        ledger.apply_notices(files[files.size - 1])
+      }
     }
   }
 
   before = copy ledger
   for _, ack in reverse acks {
     ledger.apply(ack)
+    expect ledger == before
+  }
+
+  for notices in files {
+    ledger.apply_notices(notices)
     expect ledger == before
   }
 }
