@@ -1,33 +1,36 @@
 // Reads the answers that the bank gave the clerk from CSV, which has the columns id and status.
 import csv
 import unicode
-import ./bank { Answer, Verdict }
+import ./bank { Notice, Status }
 import ./csv_rows {
   BadRow, MissingColumn, Problem, cells_on, column_at, filled_rows, find_column, read_id,
 }
 
 data Header { width: Size, id_at: Size, status_at: Size }
 
-spec fn is_read_from(answer: Answer, cells: [Text], header: [Text]) -> Bool {
+spec fn is_read_from(answer: Notice, cells: [Text], header: [Text]) -> Bool {
   id_at = column_at(header, "id") else return false
   status_at = column_at(header, "status") else return false
   cells.size == header.size
     and answer.id == unicode.trim(cells[id_at])
-    and unicode.trim(cells[status_at]).lower_ascii()
-      == if answer.verdict == :accept { "accepted" } else { "rejected" }
+    and unicode.trim(cells[status_at]).lower_ascii() == match answer.status {
+      :accepted => "accepted"
+      :rejected => "rejected"
+      :refused => "refused"
+    }
 }
 
 // Whether each row below the header, which is the first, is exactly one of the answers, in order.
-spec fn are_read_from(answers: [Answer], rows: [List<Text>]) -> Bool {
+spec fn are_read_from(answers: [Notice], rows: [List<Text>]) -> Bool {
   rows.size == answers.size + 1
     and every at, answer in answers { is_read_from(answer, rows[at + 1], rows[0]) }
 }
 
 // Fails at the first bad row, so that a file is applied whole or not at all.
-pub fn parse(text: Str) -> List<Answer> {
+pub fn parse(text: Str) -> List<Notice> {
   claim if succeeds { are_read_from(result, filled_rows(text.lines())) }
 
-  var header: Header? = none, answers = List<Answer>()
+  var header: Header? = none, answers = List<Notice>()
   lines = text.lines()
   for index, written in lines {
     invariant if header is some(found) {
@@ -72,13 +75,14 @@ fn read_header(cells: [Text], line: Size) -> Header {
   }
 }
 
-fn read_answer(id_cell: Str, status_cell: Str) -> Answer {
+fn read_answer(id_cell: Str, status_cell: Str) -> Notice {
   id = read_id(id_cell)
-  verdict: Verdict = match unicode.trim(status_cell).lower_ascii() {
-    "accepted" => :accept
-    "rejected" => :reject
+  status: Status = match unicode.trim(status_cell).lower_ascii() {
+    "accepted" => :accepted
+    "rejected" => :rejected
+    "refused" => :refused
     else => fail Problem.bad_status
   }
 
-  Answer { id, verdict }
+  Notice { id, status }
 }

@@ -1,7 +1,12 @@
 test "a spreadsheet's export is read in order, and an id may repeat" {
   text = "\u{feff},,\r\nStatus,note, ID\r\nACCEPTED,,p1\r\n,,\r\n rejected\u{a0},\"a, b\", p1 \r\n"
   expect parse(text)
-    == [Answer { id: "p1", verdict: :accept }, Answer { id: "p1", verdict: :reject }]
+    == [Notice { id: "p1", status: :accepted }, Notice { id: "p1", status: :rejected }]
+}
+
+test "refused is read like the other statuses" {
+  expect parse("id,status\np1,{each("refused", "REFUSED", " Refused\u{a0}")}\n")
+    == [Notice { id: "p1", status: :refused }]
 }
 
 test "a header alone has no answers" { expect parse("id,status\n").is_empty() }
@@ -11,6 +16,7 @@ test "the first bad row is named by its line" {
     ("p2,pending", Problem.bad_status),
     ("p2,", :bad_status),
     ("p2,accept", :bad_status),
+    ("p2,refuse", :bad_status),
     (" ,accepted", :no_id),
     ("p\u{200b}2,accepted", :hidden_char('\u{200b}')),
     ("\"p2,accepted\np3\",accepted", :open_quote),

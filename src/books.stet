@@ -2,7 +2,7 @@
 // change, so a save costs only what's new, and a later run makes the same changes again.
 import bytes { Bytes }
 import io
-import ./bank { Ack }
+import ./bank { Ack, Notice }
 import ./batch { Batch, Id, Item }
 import ./ledger { Ledger }
 import ./log_file { LogFile }
@@ -16,6 +16,7 @@ pub type Change =
   | sent(List<Id>)
   | refused(List<Id>)
   | answered(Ack)
+  | notified(List<Notice>)  // a whole answers file
 
 Change is Bytes { is_saved = true }
 
@@ -28,6 +29,7 @@ fn make_change(edit ledger: Ledger, change: Change) {
     :sent(ids) => ledger.mark_sent(ids)
     :refused(ids) => ledger.mark_refused(ids)
     :answered(ack) => ledger.apply(ack)
+    :notified(notices) => ledger.apply_notices(notices)
   }
 }
 

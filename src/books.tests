@@ -1,6 +1,6 @@
 import system { FakeDisk }
 import unix { FileControl, FileInfo }
-import ./bank { Answer, Verdict }
+import ./bank { Answer, Status, Verdict }
 import ./samples { ack_of, batch_of }
 
 with Fs, Disk, FileInfo, FileControl = FakeDisk.new()
@@ -18,7 +18,8 @@ type Step =
   | file(u8, List<Name>)
   | send(List<Name>)
   | refuse(List<Name>)
-  | answer(List<(Name, Verdict)>, is_from_clerk: Bool)
+  | answer(List<(Name, Verdict)>)
+  | tell(List<(Name, Status)>)
 
 fn ids_of(names: [Name]) -> List<Id> { names.map(name => copy name.name) }
 
@@ -27,11 +28,12 @@ fn take_step(edit books: Books, step: Step) {
     :file(number, names) => books.record(:filed(number, ids_of(names)))
     :send(names) => expect books.record_ahead(:sent(ids_of(names)))
     :refuse(names) => books.record(:refused(ids_of(names)))
-    :answer(lines, is_from_clerk) => {
+    :answer(lines) => {
       answers = lines.map(((name, verdict)) => Answer { id: name.name, verdict })
-      change = Change.answered(Ack { reference: "generated", answers })
-      if is_from_clerk { books.record_if_new(change) } else { books.record(change) }
+      books.record(:answered(Ack { reference: "generated", answers }))
     }
+    :tell(rows) =>
+      books.record_if_new(:notified(rows.map(((name, status)) => Notice { id: name.name, status })))
   }
 }
 

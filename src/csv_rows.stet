@@ -29,7 +29,7 @@ fn Problem.message(self) -> Text {
     :bad_amount => "the amount must be above zero, with at most two decimals, such as 1250.50"
     :repeated_id => "an earlier item has the same id"
     :total_too_large => "the batch's total is too large to add up"
-    :bad_status => "the status must be accepted or rejected"
+    :bad_status => "the status must be accepted, rejected or refused"
   }
 }
 

@@ -5,7 +5,7 @@ import sockets
 import system
 import tasks
 import ./answers_csv
-import ./bank { Ack, Bank }
+import ./bank { Bank, Notice }
 import ./batch { Amount, Batch, Item, Money, hides_nothing }
 import ./batch_csv
 import ./books { Books }
@@ -77,10 +77,9 @@ fn read_batch(options: Options) -> Batch {
   batch
 }
 
-fn read_answers(path: Path) -> Ack {
+fn read_answers(path: Path) -> List<Notice> {
   text = io.read_text(path) catch e { fail Refusal { message: "{e}" } }
-  answers = answers_csv.parse(text) catch e { fail Refusal { message: "{path.display()}: {e}" } }
-  Ack { reference: "--acks", answers }
+  answers_csv.parse(text) catch e { fail Refusal { message: "{path.display()}: {e}" } }
 }
 
 spec fn are_within_limits(files: [split.File], options: Options) -> Bool {
@@ -158,7 +157,7 @@ fn plan_later_run(batch: Batch, path: Path, options: Options) -> Plan {
   claim if fails { log_file.LogFile.append never returned _ }
 
   var resumed = books.resume(batch, path)
-  if options.acks is some(file) { resumed.record_if_new(:answered(read_answers(file.path()))) }
+  if options.acks is some(file) { resumed.record_if_new(:notified(read_answers(file.path()))) }
   files = if options.resend { file_again(batch, edit resumed, options) } else { [] }
 
   // This comes last, since a refusal has to leave the ledger as it was. A save that couldn't be

@@ -594,42 +594,42 @@ test "once a save fails, no file leaves and nothing is listed to resend" with sc
   })
 }
 
+const unanswered_report = """
+  file  item  state  amount  payee
+     1  p1    sent   400.00  Ann Lee
+     1  p2    sent   600.00  Bo Chen
+     2  p3    sent    12.75  Cy Diaz
+     2  p4    sent   250.50  Di Evans
+     3  p5    sent    80.00  Ed Ford
+
+  state     count   amount
+  unsent        0     0.00
+  sent          5  1343.25
+  accepted      0     0.00
+  rejected      0     0.00
+  all           5  1343.25
+  control       5  1343.25
+
+  Resend 5 items totaling 1343.25:
+  item  amount  payee     why
+  p1    400.00  Ann Lee   no answer, so it may have been paid
+  p2    600.00  Bo Chen   no answer, so it may have been paid
+  p3     12.75  Cy Diaz   no answer, so it may have been paid
+  p4    250.50  Di Evans  no answer, so it may have been paid
+  p5     80.00  Ed Ford   no answer, so it may have been paid
+
+  """
+
 test "late answers finish a batch, however its file is laid out, and a bad row applies none"
     with scenarios {
   with_june(() => {
-    expect run_june("--lose 100 --wait 0s") == CommandResult {
-      exit_code: 1,
-      stdout: """
-        file  item  state  amount  payee
-           1  p1    sent   400.00  Ann Lee
-           1  p2    sent   600.00  Bo Chen
-           2  p3    sent    12.75  Cy Diaz
-           2  p4    sent   250.50  Di Evans
-           3  p5    sent    80.00  Ed Ford
-
-        state     count   amount
-        unsent        0     0.00
-        sent          5  1343.25
-        accepted      0     0.00
-        rejected      0     0.00
-        all           5  1343.25
-        control       5  1343.25
-
-        Resend 5 items totaling 1343.25:
-        item  amount  payee     why
-        p1    400.00  Ann Lee   no answer, so it may have been paid
-        p2    600.00  Bo Chen   no answer, so it may have been paid
-        p3     12.75  Cy Diaz   no answer, so it may have been paid
-        p4    250.50  Di Evans  no answer, so it may have been paid
-        p5     80.00  Ed Ford   no answer, so it may have been paid
-
-        """,
-    }
+    expect run_june("--lose 100 --wait 0s")
+      == CommandResult { exit_code: 1, stdout: unanswered_report }
 
     write_file("bad.csv", "id,status\np1,accepted\np2,pending\n")
     expect_refusal(
       "{june_command} --acks bad.csv",
-      "bad.csv: line 3: the status must be accepted or rejected",
+      "bad.csv: line 3: the status must be accepted, rejected or refused",
     )
     expect_refusal("{june_command} --acks lost.csv", "\"lost.csv\": no such file or folder")
 
@@ -796,6 +796,148 @@ test "a refused batch is sent again, but for a file that was partly answered" wi
   })
 }
 
+const resend_and_accept = "--resend --reject 0 --delay 0s --wait 100ms"
+
+test "refused rows let a later run resend their items, but for a file that's partly answered"
+    with scenarios {
+  with_june(() => {
+    expect run_june("--lose 100 --wait 0s")
+      == CommandResult { exit_code: 1, stdout: unanswered_report }
+
+    write_file("monday.csv", "id,status\np2, Refused \np1,REFUSED\n")
+    expect run_june("--acks monday.csv --wait 0s") == CommandResult {
+      exit_code: 1,
+      stdout: """
+        file  item  state   amount  payee
+           1  p1    unsent  400.00  Ann Lee
+           1  p2    unsent  600.00  Bo Chen
+           2  p3    sent     12.75  Cy Diaz
+           2  p4    sent    250.50  Di Evans
+           3  p5    sent     80.00  Ed Ford
+
+        state     count   amount
+        unsent        2  1000.00
+        sent          3   343.25
+        accepted      0     0.00
+        rejected      0     0.00
+        all           5  1343.25
+        control       5  1343.25
+
+        Resend 5 items totaling 1343.25:
+        item  amount  payee     why
+        p1    400.00  Ann Lee   the bank refused its file
+        p2    600.00  Bo Chen   the bank refused its file
+        p3     12.75  Cy Diaz   no answer, so it may have been paid
+        p4    250.50  Di Evans  no answer, so it may have been paid
+        p5     80.00  Ed Ford   no answer, so it may have been paid
+
+        """,
+    }
+
+    expect run_june(resend_and_accept) == CommandResult {
+      exit_code: 1,
+      stdout: """
+        file  item  state     amount  payee
+           4  p1    accepted  400.00  Ann Lee
+           4  p2    accepted  600.00  Bo Chen
+           2  p3    sent       12.75  Cy Diaz
+           2  p4    sent      250.50  Di Evans
+           3  p5    sent       80.00  Ed Ford
+
+        state     count   amount
+        unsent        0     0.00
+        sent          3   343.25
+        accepted      2  1000.00
+        rejected      0     0.00
+        all           5  1343.25
+        control       5  1343.25
+
+        Resend 3 items totaling 343.25:
+        item  amount  payee     why
+        p3     12.75  Cy Diaz   no answer, so it may have been paid
+        p4    250.50  Di Evans  no answer, so it may have been paid
+        p5     80.00  Ed Ford   no answer, so it may have been paid
+
+        """,
+    }
+
+    write_file("bad.csv", "id,status\np5,refused\np4,refuse\n")
+    expect_refusal(
+      "{june_command} --acks bad.csv --resend",
+      "bad.csv: line 3: the status must be accepted, rejected or refused",
+    )
+
+    write_file("tuesday.csv", "id,status\np4,refused\np9,refused\np3,accepted\n")
+    expect run_june("--acks tuesday.csv {resend_and_accept}") == CommandResult {
+      exit_code: 1,
+      stdout: """
+        file  item  state     amount  payee
+           4  p1    accepted  400.00  Ann Lee
+           4  p2    accepted  600.00  Bo Chen
+           2  p3    accepted   12.75  Cy Diaz
+           2  p4    unsent    250.50  Di Evans
+           3  p5    sent       80.00  Ed Ford
+
+        state     count   amount
+        unsent        1   250.50
+        sent          1    80.00
+        accepted      3  1012.75
+        rejected      0     0.00
+        all           5  1343.25
+        control       5  1343.25
+
+        Resend 2 items totaling 330.50:
+        item  amount  payee     why
+        p4    250.50  Di Evans  its file was refused but partly answered, so it may have been paid
+        p5     80.00  Ed Ford   no answer, so it may have been paid
+
+        Check with the bank:
+        p9 was answered, but isn't in the batch
+
+        """,
+    }
+  })
+}
+
+test "refused rows' items are resent in the same run, and an answered one stays" with scenarios {
+  with_june(() => {
+    _ = run_june("--lose 100 --wait 0s")
+    write_file(
+      "late.csv",
+      "id,status\np3,rejected\np3,refused\np5,refused\np5,refused\np1,refused\n",
+    )
+    late = "batch.csv --ledger june.ledger --max-count 3 --max-amount 1000 --acks late.csv"
+    expect run_command("{late} {resend_and_accept}") == CommandResult {
+      exit_code: 1,
+      stdout: """
+        file  item  state     amount  payee
+           4  p1    accepted  400.00  Ann Lee
+           1  p2    sent      600.00  Bo Chen
+           2  p3    rejected   12.75  Cy Diaz
+           2  p4    sent      250.50  Di Evans
+           4  p5    accepted   80.00  Ed Ford
+
+        state     count   amount
+        unsent        0     0.00
+        sent          2   850.50
+        accepted      2   480.00
+        rejected      1    12.75
+        all           5  1343.25
+        control       5  1343.25
+
+        Resend 2 items totaling 850.50:
+        item  amount  payee     why
+        p2    600.00  Bo Chen   no answer, so it may have been paid
+        p4    250.50  Di Evans  no answer, so it may have been paid
+
+        Check with the bank:
+        p3 was answered while it was unsent
+
+        """,
+    }
+  })
+}
+
 // The first version with a ledger saved this, in three runs. It holds each of that version's
 // changes.
 const first_version_ledger = """
@@ -814,6 +956,17 @@ test "a ledger that the first version saved still shows what it did" with scenar
   with_june(() => {
     restore_first_version_ledger()
     expect run_june("--wait 0s") == CommandResult { exit_code: 1, stdout: tuesday_report }
+  })
+}
+
+test "a ledger that the first version saved takes refused rows" with scenarios {
+  with_june(() => {
+    restore_first_version_ledger()
+    write_file("late.csv", "id,status\np5,refused\n")
+    _ = run_june("--acks late.csv {resend_and_accept}")
+    report = run_june("").stdout
+    expect column(section(report, "file"), 0) == ["4", "4", "2", "2", "6"]
+    expect states_in(report) == ["accepted", "accepted", "accepted", "unsent", "accepted"]
   })
 }
 

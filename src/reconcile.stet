@@ -44,6 +44,7 @@ pub fn run(edit books: Books, files: [File], wait: Duration) -> Ending {
   claim never uses Ledger.mark_sent except [handle]
   claim never uses Ledger.mark_refused except [handle]
   claim never uses Ledger.apply except [handle]
+  claim never uses Ledger.apply_notices except [handle]
 
   // All that the report will show is saved, unless the ending says otherwise.
   claim result == :save_failed or books.are_saved()
