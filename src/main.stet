@@ -20,6 +20,11 @@ const needs_attention: u8 = 1
 const nothing_sent: u8 = 2
 const record_lost: u8 = 3  // The report couldn't be written, or the ledger saved.
 
+const repeated_refusal_warning = """
+  reconcile: these answers were applied before, so they change nothing. If the bank has
+  also refused the file that an item was resent in, add one more refused row for it.
+  """
+
 // The report may be the only record of who was paid. So signals are caught, without a break, from
 // before the first file leaves until the report has been written.
 claim before reconcile.run(_, _, _) inside sockets.until_signal { true }
@@ -157,7 +162,12 @@ fn plan_later_run(batch: Batch, path: Path, options: Options) -> Plan {
   claim if fails { log_file.LogFile.append never returned _ }
 
   var resumed = books.resume(batch, path)
-  if options.acks is some(file) { resumed.record_if_new(:notified(read_answers(file.path()))) }
+  if options.acks is some(file) {
+    notices = read_answers(file.path())
+    if resumed.ledger.is_repeated_refusal(notices) { io.print_error(repeated_refusal_warning) }
+    resumed.record_if_new(:notified(notices))
+  }
+
   files = if options.resend { file_again(batch, edit resumed, options) } else { [] }
 
   // This comes last, since a refusal has to leave the ledger as it was. A save that couldn't be

@@ -938,6 +938,39 @@ test "refused rows' items are resent in the same run, and an answered one stays"
   })
 }
 
+const repeat_warning = """
+  reconcile: these answers were applied before, so they change nothing. If the bank has
+  also refused the file that an item was resent in, add one more refused row for it.
+
+  """
+
+test "the same refusals again change nothing after a resend, however they're saved" with scenarios {
+  with_june(() => {
+    _ = run_june("{each("--lose 100", "--refuse 100")} --wait 0s")
+    write_file("late.csv", "id,status\np1,refused\n")
+    first = run_june("--acks late.csv --resend --delay 0s --wait 0s {each("--lose 100", "")}")
+    expect column(section(first.stdout, "file"), 0)[0] == "4" and first.stderr == ""
+
+    saved = read_file_bytes("june.ledger")
+    write_file("copy.csv", "Status,ID,note\r\nREFUSED,p1,again\r\n")
+    expect run_june("--acks {each("late.csv", "copy.csv")} --resend --wait 0s")
+      == CommandResult { ..first, stderr: repeat_warning }
+    expect read_file_bytes("june.ledger") == saved
+  })
+}
+
+test "one more row refuses the file that an item was resent in" with scenarios {
+  with_june(() => {
+    _ = run_june("--lose 100 --wait 0s")
+    for times in 1..=3 {
+      write_file("late.csv", "id,status\n{"p1,refused\n".repeat(times)}")
+      result = run_june("--acks late.csv --resend --lose 100 --wait 0s")
+      expect column(section(result.stdout, "file"), 0) == ["{3 + times}", "1", "2", "2", "3"]
+      expect result.stderr == ""
+    }
+  })
+}
+
 // The first version with a ledger saved this, in three runs. It holds each of that version's
 // changes.
 const first_version_ledger = """
