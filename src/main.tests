@@ -7,7 +7,7 @@ import server/scenarios {
   CommandResult, power_loss, read_file_bytes, run_command, set_disk_fault, start_command, wait,
   write_file,
 }
-import ./bank { Ack, Answer, Verdict }
+import ./bank { Ack, Answer, Status, Verdict }
 import ./samples { ack_of }
 import ./split { File }
 
@@ -1020,6 +1020,7 @@ test "the limits apply just to what's resent, and a refusal for them saves no an
 
 // Remembers every run. It refuses files 2 and 3, and accepts the first item of each other one.
 shared type WatchfulBank {
+  never_gets: Int? = none,  // a file that it seems to take, and doesn't
   holds: Set<Text> = Set(),
   offered: Set<Int> = Set(),
   acks: List<Ack> = [],
@@ -1031,6 +1032,7 @@ WatchfulBank is Bank {
     expect not file.items.any(item => @holds.has(item.id))  // Nobody is paid twice.
     @offered.add(file.number)
     if file.number is 2 | 3 { return :refused }
+    if @never_gets == file.number { return :received }
     @holds.extend(file.ids())
     @acks.push(ack_of(accepts: [file.items[0].id]))
     :received
@@ -1096,6 +1098,40 @@ test "however a resend ends, nothing saved is lost, and nobody is paid twice" wi
   })
 }
 
+const resend_lost_file = "--wait 0s --acks late.csv --resend"
+
+fn lose_first_file() {
+  _ = run_june("--wait 0s")
+  write_file("late.csv", "id,status\np1,refused\np2,refused\n")
+}
+
+test "however a resend of refused rows ends, the same command again pays nobody twice"
+    with scenarios, Bank = WatchfulBank { never_gets: 1 } {
+  set_time_limit(120s)
+  with_test_bank(june, () => {
+    lose_first_file()
+    _ = simulate(() => run_june(resend_lost_file))
+    if each(false, true) { power_loss() }
+    for _ in 0..2 { expect run_june(resend_lost_file).exit_code == 1 }
+
+    // Every item has been put in a new file, and none is left to send.
+    report = run_june("--wait 0s").stdout
+    expect column(section(report, "file"), 0).all(file => file is not "1" | "2" | "3")
+    expect not states_in(report).has("unsent")
+  })
+}
+
+test "several runs with the same refused rows resend them once, whether or not they overlap"
+    with scenarios, Bank = WatchfulBank { never_gets: 1 } {
+  set_time_limit(120s)
+  with_test_bank(june, () => {
+    lose_first_file()
+    _ = simulate(only: [], () => tasks.map_index(3, _ => run_june(resend_lost_file)))
+    expect run_june(resend_lost_file).stderr == repeat_warning
+    expect Bank.offered.size == 6 and Bank.holds == Set.of(all_ids)
+  })
+}
+
 // The run that gets the ledger waits a minute for p2, so the others can't just come after it.
 test "of several runs that start at once, one gets the ledger and the others are refused"
     with scenarios {
@@ -1140,6 +1176,7 @@ data Model {
   items: List<ModelItem>,
   offered: List<(Int, List<Text>)> = [],
   to_check: List<Text> = [],
+  applied: List<Text> = [],  // answers files
 }
 
 fn Model.is_partly_answered(self, file: Int) -> Bool {
@@ -1153,6 +1190,15 @@ fn Model.answer(edit self, id: Str, status: Str) {
   }
 
   was = copy @items[at].state
+  if status == "refused" {
+    if was == "sent" { @items[at].state = "unsent" }
+    if was is "accepted" | "rejected" {
+      @to_check.push_unique("{id} was answered while it was unsent")
+    }
+
+    return
+  }
+
   if was == "unsent" {
     @to_check.push_unique("{id} was answered while it was unsent")
   }
@@ -1192,7 +1238,14 @@ fn Model.to_resend(self) -> List<Text> {
 }
 
 type FileSize = Int where 1 <= it <= 3
-data LaterRun { answers: List<(Name, Verdict)>, resend: Bool, max_count: FileSize }
+
+data LaterRun {
+  answers: List<(Name, Status)>,
+  reuses_first_answers: Bool,  // in place of its own
+  resend: Bool,
+  max_count: FileSize,
+}
+
 type LaterRuns = List<LaterRun> where it.size <= 5
 
 test "over any series of runs, the files and the reports agree with a plain model" (
@@ -1206,10 +1259,12 @@ test "over any series of runs, the files and the reports agree with a plain mode
     _ = run_command("{command} 2")
     for run in runs {
       var answers = "id,status\n"
-      for (name, verdict) in run.answers {
-        status = if verdict == :accept { "accepted" } else { "rejected" }
-        answers.add("{name},{status}\n")
-        model.answer(name.name, status)
+      rows = if run.reuses_first_answers { runs[0].answers } else { run.answers }
+      for (name, status) in rows { answers.add("{name},{status}\n") }
+      is_repeat = model.applied.has(answers)
+      if not is_repeat {
+        for (name, status) in rows { model.answer(name.name, status.name) }
+        model.applied.push(answers)
       }
 
       if run.resend { model.send(run.max_count, takes) }
@@ -1227,9 +1282,13 @@ test "over any series of runs, the files and the reports agree with a plain mode
       expect result.exit_code
         == if model.to_resend().is_empty() and model.to_check.is_empty() { 0 } else { 1 }
 
+      warning = if answers.contains("refused") { repeat_warning } else { "" }
+      expect result.stderr == if is_repeat { warning } else { "" }
+
       // The same answers again change nothing.
       saved = read_file_bytes("june.ledger")
-      expect run_command(again) == result and read_file_bytes("june.ledger") == saved
+      expect run_command(again) == CommandResult { ..result, stderr: warning }
+      expect read_file_bytes("june.ledger") == saved
     }
   })
 }
