@@ -1122,13 +1122,13 @@ test "however a resend of refused rows ends, the same command again pays nobody 
 }
 
 test "several runs with the same refused rows resend them once, whether or not they overlap"
-    with scenarios, Bank = WatchfulBank { never_gets: 1 } {
+    with scenarios, Bank = SilentBank { takes: [1, 2, 3, 4] } {
   set_time_limit(120s)
   with_test_bank(june, () => {
     lose_first_file()
     _ = simulate(only: [], () => tasks.map_index(3, _ => run_june(resend_lost_file)))
     expect run_june(resend_lost_file).stderr == repeat_warning
-    expect Bank.offered.size == 6 and Bank.holds == Set.of(all_ids)
+    expect Bank.offered[3..] == [(4, ["p1", "p2"])]
   })
 }
 
@@ -1248,10 +1248,17 @@ data LaterRun {
 
 type LaterRuns = List<LaterRun> where it.size <= 5
 
+// A generated list names few of the files, so a bank that takes just those leaves little sent.
+fn files_taken(listed: [u8], takes_the_rest: Bool) -> List<u8> {
+  List.filled_by(256, number => u8(number)).filter(number => listed.has(number) != takes_the_rest)
+}
+
 test "over any series of runs, the files and the reports agree with a plain model" (
   runs: LaterRuns,
-  takes: List<u8>,
-) with scenarios, Bank = SilentBank { takes } {
+  listed: List<u8>,
+  takes_the_rest: Bool,
+) with scenarios, Bank = SilentBank { takes: files_taken(listed, takes_the_rest) } {
+  takes = files_taken(listed, takes_the_rest)
   with_test_bank(payouts, () => {
     command = "batch.csv --ledger june.ledger --max-amount 1000 --wait 0s --max-count"
     var model = Model { items: all_ids.map(id => ModelItem { id }) }
