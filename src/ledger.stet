@@ -1,6 +1,6 @@
 // Where every item of a batch stands. Nothing here waits or uses a port.
 import maps
-import ./bank { Ack, Answer, Notice, Verdict }
+import ./bank { Ack, Answer, Notice, Status, Verdict }
 import ./batch { Amount, Batch, Id, Money, Totals }
 
 pub type State = unsent | sent | accepted | rejected
@@ -38,6 +38,7 @@ pub type Ledger {
   claim every _, entry in @entries {
     if entry.file is some(file) { file <= @highest_file }
   }
+  claim every notices in @refusals_applied { has_refusal(notices) }
   // No item is ever added, dropped or given another amount.
   claim every method {
     @control == old @control
@@ -51,6 +52,12 @@ pub type Ledger {
   claim every method {
     every ack: Ack {
       if (old self).reflects(ack) { @reflects(ack) }
+    }
+  }
+  // The same goes for an answers file.
+  claim every method {
+    every notices: List<Notice> {
+      if (old self).has_taken(notices) { @has_taken(notices) }
     }
   }
   // Nothing that the clerk should check with the bank is ever taken off the list.
@@ -345,6 +352,45 @@ fn Ledger.apply_verdict(edit self, id: Id, verdict: Verdict) {
   }
 }
 
+spec fn tells(notices: [Notice], id: Id, status: Status) -> Bool {
+  notices.any(notice => notice.id == id and notice.status == status)
+}
+
+spec fn has_refusal(notices: [Notice]) -> Bool { notices.any(notice => notice.status == :refused) }
+
+// Where an item should stand after an answers file. It's none if the batch has no such item.
+spec fn after_notices(was: State?, id: Id, notices: [Notice]) -> State? {
+  if was is none or was == :accepted { return was }
+  if tells(notices, id, :accepted) { return :accepted }
+  if tells(notices, id, :rejected) { return :rejected }
+  if tells(notices, id, :refused) and was == :sent { :unsent } else { was }
+}
+
+// Whether an answers file gives cause to check with the bank, about an item whose state was `was`.
+spec fn notices_reveal(notices: [Notice], found: Discrepancy, was: State?) -> Bool {
+  accepts = tells(notices, found.id, :accepted)
+  rejects = tells(notices, found.id, :rejected)
+  refuses = tells(notices, found.id, :refused)
+  is_accepted = accepts or was == :accepted
+  is_rejected = rejects or was == :rejected
+  match found.oddity {
+    :unknown_id => was is none and (accepts or rejects or refuses)
+    :not_sent => was is not none and (was == :unsent or refuses) and (is_accepted or is_rejected)
+    :contradicted => was is not none and is_accepted and is_rejected
+  }
+}
+
+// Whether an answers file can no longer move anything.
+spec fn Ledger.has_taken(self, notices: [Notice]) -> Bool {
+  @refusals_applied.has(notices) or every notice in notices {
+    state = @state_of(notice.id)
+    notice.status != :refused
+      and (state is none
+        or state == :accepted
+        or (state == :rejected and notice.status == :rejected))
+  }
+}
+
 // Whether an answers file has a refused row, and has been applied before. The row names no file, so
 // if it counted again it could take back the one that its item was resent in, and pay that twice.
 pub fn Ledger.is_repeated_refusal(self, notices: [Notice]) -> Bool {
@@ -353,11 +399,67 @@ pub fn Ledger.is_repeated_refusal(self, notices: [Notice]) -> Bool {
 
 // Applies an answers file's rows in order. A refusal counts only for the item that it names.
 pub fn Ledger.apply_notices(edit self, notices: [Notice]) {
+  spec is_repeat = (old @refusals_applied).has(notices)
+  claim if is_repeat { identical(self, old self) }
+  claim if not is_repeat {
+    every id: Id {
+      @state_of(id) == after_notices((old self).state_of(id), id, notices)
+    }
+  }
+
+  claim if not is_repeat {
+    every found: Discrepancy {
+      @discrepancies.has(found)
+        == ((old @discrepancies).has(found)
+          or notices_reveal(notices, found, (old self).state_of(found.id)))
+    }
+  }
+
+  // No other answers file comes to count as a repeat, and no item changes its file.
+  claim every other: List<Notice> {
+    @refusals_applied.has(other)
+      == ((old @refusals_applied).has(other) or (other == notices and has_refusal(notices)))
+  }
+
+  claim every id: Id {
+    was = (old @entries).get(id)
+    @entries.get(id)?.file == was?.file and @entries.get(id)?.offered_in == was?.offered_in
+  }
+
+  // Nobody is paid twice: an item becomes unsent only if it had no answer, a row refuses it, and
+  // this is the first time that the file is applied.
+  claim every id: Id {
+    was = (old self).state_of(id)
+    if @state_of(id) == :unsent and was != :unsent {
+      was == :sent and tells(notices, id, :refused) and not (old self).has_taken(notices)
+    }
+  }
+
+  claim @has_taken(notices)
+  claim if (old self).has_taken(notices) {
+    every id: Id { @state_of(id) == (old self).state_of(id) }
+  }
+
   if @is_repeated_refusal(notices) { return }
 
   // Even a refusal that moves nothing is remembered, since its item may be sent afterwards.
   if notices.any(notice => notice.status == :refused) { @refusals_applied.add(notices) }
-  for notice in notices {
+  for done, notice in notices {
+    invariant every id: Id {
+      @state_of(id) == after_notices((old self).state_of(id), id, notices[..done])
+    }
+
+    invariant every found: Discrepancy {
+      @discrepancies.has(found)
+        == ((old @discrepancies).has(found)
+          or notices_reveal(notices[..done], found, (old self).state_of(found.id)))
+    }
+
+    invariant every id: Id {
+      was = (old @entries).get(id)
+      @entries.get(id)?.file == was?.file and @entries.get(id)?.offered_in == was?.offered_in
+    }
+
     id = notice.id
     match notice.status {
       :accepted => @apply_verdict(id, :accept)

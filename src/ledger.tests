@@ -1,4 +1,3 @@
-import ./bank { Status }
 import ./samples { ack_of, batch_of }
 
 fn Ledger.states(self) -> List<State> { @entries.map((_, entry) => entry.state) }
