@@ -67,7 +67,7 @@ A later run goes on from the ledger, and sends nothing unless you ask. `--resend
     item  amount  payee    why
     p2    600.00  Bo Chen  no answer, so it may have been paid
 
-When the bank tells you what became of p2, put that in a CSV file with the columns id and status. A status is `accepted` or `rejected`. `--acks` applies the file before anything is sent, and applying it again changes nothing.
+When the bank tells you what became of p2, put that in a CSV file with the columns id and status. A status is `accepted`, `rejected` or `refused`. `--acks` applies the file before anything is sent, and applying it again changes nothing.
 
     $ printf 'id,status\np2,accepted\n' > late.csv
     $ tmp/main sample.csv --max-count 3 --max-amount 1000 --ledger june.ledger --acks late.csv
@@ -79,8 +79,24 @@ When the bank tells you what became of p2, put that in a CSV file with the colum
        2  p5    accepted   80.00  Ed Ford
        4  p6    accepted  999.99  Flo Gray
 
+If the bank says later that it refused a file, or never got it, give each of that file's items the status `refused`. That can happen to a file that was just leaving when a run was killed. The items become unsent, and `--resend` sends them, in the same run or a later one. Here, with a new ledger, nothing is answered, and the bank then says that it never got file 1. The report leaves out the items to resend too.
+
+    $ tmp/main sample.csv --max-count 3 --max-amount 1000 --ledger july.ledger --lose 100 > /dev/null
+    $ printf 'id,status\np1,refused\np2,refused\n' > lost.csv
+    $ tmp/main sample.csv --max-count 3 --max-amount 1000 --ledger july.ledger --acks lost.csv --resend
+    file  item  state     amount  payee
+       4  p1    accepted  400.00  Ann Lee
+       4  p2    accepted  600.00  Bo Chen
+       2  p3    sent       12.75  Cy Diaz
+       2  p4    sent      250.50  Di Evans
+       2  p5    sent       80.00  Ed Ford
+       3  p6    sent      999.99  Flo Gray
+
+A `refused` row counts only for its own item. If any item of that file is accepted or rejected, the row's item gets the warning that it may have been paid, and isn't sent. An item that's itself accepted or rejected stays so, and is listed to check with the bank.
+
 - **A new path or an old copy of a ledger can pay twice.** Only the ledger knows what was sent, so keep one for each batch, and don't restore it from a backup.
-- **An item that the bank says it never got has to be answered as rejected, and put in a new batch.** That can happen to a file that was just leaving when a run was killed.
+- **An old `refused` row in an edited answers file can pay twice,** since it then refuses the file that its item was resent in. So start a new answers file each time, and don't add to an old one.
+- The same rows in the same order count as the same answers file, under any name, so it's safe to run a command again. If the bank also refuses the file that they were resent in, repeat one of the `refused` rows to make the answers new.
 - A run is refused if the batch isn't the ledger's, if the ledger is damaged, in use or can't be saved, if the answers file has a bad row, or if `--acks` or `--resend` finds no ledger.
 - After a kill or a power cut, the ledger needs no repair, and `--resend` sends the files that were still to go. That relies on a disk that keeps what it has synced, and writes a sector whole or not at all.
 - If a save fails midway, no more files leave, and the report may show answers that the ledger doesn't have. Give those again with `--acks`.
@@ -95,7 +111,9 @@ When the bank tells you what became of p2, put that in a CSV file with the colum
 - The ledger holds each item once, with one state, and never drops one or changes its amount. The four states' counts and amounts always add up to the control totals, which are the batch's in a later run too.
 - An acknowledgment moves just the items that it names, to the state that it gives them, except that an accepted item stays accepted.
 - An acknowledgment that comes again moves nothing, whatever happened in between. Two acknowledgments leave the same states in either order.
-- The list to check with the bank gains an entry just when an answer names an unknown id or an unsent item, when the bank refuses the file of an item that it has answered, or when an item has been both accepted and rejected. It never loses one. A refusal and an acknowledgment leave the same states and the same entries in either order.
+- An answers file's `accepted` and `rejected` rows move items as an acknowledgment does. Its `refused` rows make unsent just the sent items that they name and that no row accepts or rejects. No row changes an item's file.
+- An answers file that's applied again moves nothing, whatever happened in between, even a resend. That the command gives the ledger the rows that it read is only tested.
+- The list to check with the bank gains an entry just when an answer or a `refused` row names an unknown id, when an unsent item is accepted or rejected, when the bank or a `refused` row refuses the file of an item that's answered, or when an item has been both accepted and rejected. A repeated answers file with a `refused` row adds none, and the list never loses one. A refusal and an acknowledgment leave the same states and the same entries in either order.
 - The task that owns the ledger makes just the right move for each event. Sending a file moves its unsent items to sent, unless the owner declines it, a refusal moves its sent items back, and an acknowledgment is applied as above.
 - A first run's files are the whole batch, and it's refused with `--acks` or `--resend`. A later run has no files without `--resend`. With it, they hold just the unsent items that have no warning once the answers are applied, in batch order, and are numbered on from the ledger's highest.
 - In a later run, the owner lets a file leave only if each of its items is unsent at that moment, and nothing is answered in the last file that the item was offered in. An item that was sent becomes unsent only by a refusal.
@@ -114,6 +132,7 @@ The proofs stop at the mailbox between the tasks, at the bank's endpoint, at the
 ## What's only tested
 - That the tasks fit together: the mailbox gives the owner each event once and brings back its reply, the report gets the owner's ledger, and the receiver keeps its position from one fetch to the next. So it's only tested that, over a whole run, an item that the bank holds is never shown as unsent (unless it said that it refused the file), one that it answered in time is never listed to resend, and a run ends early only with nothing waiting. Simulated runs reorder the tasks, lose and delay calls, and cancel the work, and compare the totals with the control totals and the states with the bank's records after every step.
 - That a later run finds all that an earlier one saved, and so that nobody is paid twice across runs. Simulated runs are killed, lose power, meet a failing disk and overlap, against a bank that fails the test if it gets an item twice. Generated series of runs are compared with a plain model, and each answers file is applied twice.
+- That a ledger from before `refused` was added still opens, and shows what it did.
 - That a ledger is refused if it's damaged, in use or for another batch, and that a refusal leaves its bytes as they were. Damage is found by a 32-bit checksum.
 - That every file is offered unless a signal comes, a save fails or an answer puts it in doubt, that the deadline is `--wait` after the last file, and that the run ends then, or a minute later if the bank is out of reach.
 - That the report prints the states, the items to resend, their reasons and the things to check as they were worked out, and that one long id or payee doesn't lengthen its other rows. The command is run against a bank that gives generated answers, with contradictions and unknown ids, and its report and exit code are compared with a plain model's.
