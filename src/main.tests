@@ -1157,6 +1157,17 @@ test "two runs that overlap at any step end as if they had taken turns" with sce
   })
 }
 
+test "two runs with the same refused rows that overlap at any step end as if they had taken turns"
+    with scenarios {
+  with_june(() => {
+    command = "{june_command} --lose 100 --wait 0s"
+    _ = run_command(command)
+    write_file("late.csv", "id,status\np1,refused\n")
+    resend = "{command} --acks late.csv --resend"
+    scenarios.check_concurrent(resend, resend, reads: [command], busy: ["another run"])
+  })
+}
+
 // Takes or refuses each file as a test says, and leaves the answers to --acks.
 shared type SilentBank { takes: List<u8>, offered: List<(Int, List<Text>)> = [] }
 
