@@ -103,35 +103,51 @@ A `refused` row counts only for its own item. If any item of that file is accept
 - The fake bank remembers nothing between runs.
 
 ## What's proved
-- In a batch that's sent, each line below the header that isn't a blank row is exactly one item, in order, whose id, payee and amount come from that line's cells in those columns. Cutting one line into cells, and reading an amount from its digits, are only tested.
-- In the same way, each row of an answers file is exactly one answer, in order, with that row's id and status.
+Reading and splitting:
+- In a batch that's sent, each line below the header that isn't a blank row is exactly one item, in order, with that line's id, payee and amount. In the same way, each row of an answers file is exactly one answer, with that row's id and status. Cutting a line into cells, and reading an amount from its digits, are only tested.
 - A batch's control totals are the count and the sum of its items, and no two items share an id.
-- No id in a batch, or in a file that's sent, holds an invisible character: each character is a letter, mark, number, punctuation, symbol or ordinary space, and none is default ignorable. Which characters those are comes from Stet's Unicode tables.
+- No id in a batch, or in a file that's sent, holds an invisible character, as Stet's Unicode tables define those.
 - Splitting puts every item in exactly one file, and no file is over the count or amount limit. It fails only if one item alone is over the amount limit.
-- The ledger holds each item once, with one state, and never drops one or changes its amount. The four states' counts and amounts always add up to the control totals, which are the batch's in a later run too.
+
+Where each item stands:
+- The ledger holds each item once, with one state, and never drops one or changes its amount. The four states' counts and amounts always add up to the batch's control totals, in a later run too.
+- Sending a file makes its unsent items sent. The bank's refusal of it makes its sent items unsent again, and nothing but a refusal does that.
 - An acknowledgment moves just the items that it names, to the state that it gives them, except that an accepted item stays accepted.
 - An acknowledgment that comes again moves nothing, whatever happened in between. Two acknowledgments leave the same states in either order.
-- An answers file's `accepted` and `rejected` rows move items as an acknowledgment does. Its `refused` rows make unsent just the sent items that they name and that no row accepts or rejects. No row changes an item's file.
-- An answers file that's applied again moves nothing, whatever happened in between, even a resend. That the command gives the ledger the rows that it read is only tested.
-- The list to check with the bank gains an entry just when an answer or a `refused` row names an unknown id, when an unsent item is accepted or rejected, when the bank or a `refused` row refuses the file of an item that's answered, or when an item has been both accepted and rejected. A repeated answers file with a `refused` row adds none, and the list never loses one. A refusal and an acknowledgment leave the same states and the same entries in either order.
-- The task that owns the ledger makes just the right move for each event. Sending a file moves its unsent items to sent, unless the owner declines it, a refusal moves its sent items back, and an acknowledgment is applied as above.
-- A first run's files are the whole batch, and it's refused with `--acks` or `--resend`. A later run has no files without `--resend`. With it, they hold just the unsent items that have no warning once the answers are applied, in batch order, and are numbered on from the ledger's highest.
-- In a later run, the owner lets a file leave only if each of its items is unsent at that moment, and nothing is answered in the last file that the item was offered in. An item that was sent becomes unsent only by a refusal.
-- The owner lets a file leave only once a save of it as sent has succeeded, and declines every file after a save has failed. A run that doesn't end with a failed save has no save still due. New bytes are synced before the ledger's header counts them, and the header is synced too. The batch and each change read back as they were written.
-- Without `--ledger`, no ledger is opened or made. A refusal never follows a save that worked.
-- A run offers the bank only its own files, each at most once, and only if the batch matches any control totals that you gave. The owner agrees to a file before it leaves, and is told to take it back just when the bank says that it refused it.
-- Each fetch hands the owner all the acknowledgments that it got, and no others, and moves the receiver's position past just those. A failed fetch leaves the position alone.
-- The wait expires only after a fetch that began at the deadline or later, and that worked.
-- No item is picked twice to resend, and an accepted or rejected one is never picked. A sent one is picked just when the wait has expired. An unsent one is always picked, unless a signal or a failed save stopped the run, when nothing is.
-- An item is picked for the warning that its file was partly answered just when it's unsent, and an item of its file is accepted or rejected. If its latest file was never offered, the last one that was counts too. That the report prints the warning is only tested.
-- A batch counts as reconciled just when no item is unsent or sent and there's nothing to check with the bank. Unless a signal ends the program, a save fails or the report can't be written, a run exits with 0 if it's reconciled and with 1 if not. Once the options are read, 2 means that nothing was sent.
-- The files are sent and the report is written within one stretch of catching signals. Which signals are caught, and that the report outlasts one, is only tested.
+- An answers file's `accepted` and `rejected` rows move items as an acknowledgment does. A `refused` row makes its item unsent if it's sent and no row accepts or rejects it, and moves nothing else. No row changes an item's file.
+- Once the ledger has taken an answers file, the same rows in the same order move nothing, even after a resend. Handing the rows to the ledger, and remembering them for the next run, are only tested.
+- An id is listed to check with the bank in just four cases, and is never taken off the list:
+  - It isn't in the batch, but an acknowledgment or an answers file names it.
+  - Its item is accepted or rejected while it's unsent.
+  - Its item is accepted or rejected, and the bank or a `refused` row refuses its file.
+  - Its item is both accepted and rejected.
+- A repeated answers file with a `refused` row adds nothing to that list. A refusal and an acknowledgment leave the same states and the same list entries in either order.
 
-The proofs stop at the mailbox between the tasks, at the bank's endpoint, at the disk, at the cells of each line of the input, and at the text of the report. They don't say that a run ends, or that it can't panic.
+Sending and waiting:
+- A first run's files are the whole batch, and `--acks` or `--resend` refuses that run.
+- A later run sends nothing without `--resend`. With it, the files hold just the unsent items that have no warning once the answers are applied. They're in batch order, and numbered on from the ledger's highest.
+- In a later run, a file leaves only if each of its items is still unsent, and nothing is answered in the last file that the item was offered in.
+- A run offers the bank only its own files, each at most once, and only if the batch matches any control totals that you gave.
+- A file is marked as sent before it leaves, and that's taken back just when the bank says that it refused it.
+- Each fetch from the bank passes on all the acknowledgments that it got, and no others. A fetch that fails skips none.
+- The wait expires only after a fetch that began at the deadline or later, and that worked.
+
+Saving:
+- No file leaves while a save is due, or after one has failed. A run ends with no save due, unless one failed. That the saves hold every change, such as a file being sent, is only tested.
+- New bytes are synced before the ledger counts them as saved, and that count is synced too. The format for the batch and its changes loses nothing. Putting the right bytes in the right place, and reading them back in a later run, are only tested.
+- Without `--ledger`, no ledger is opened or made. A run that's refused has completed no save.
+
+The report and the exit code:
+- No item is picked twice to resend, and an accepted or rejected one is never picked. A sent one is picked just when the wait has expired. An unsent one is always picked, unless a signal or a failed save stopped the run, when nothing is.
+- An item gets the warning that its file was partly answered just when it's unsent, and an item of its file is accepted or rejected. If its latest file was never offered, the last one that was counts too.
+- A batch counts as reconciled just when no item is unsent or sent and there's nothing to check with the bank. Unless a signal ends the program, a save fails or the report can't be written, a run exits with 0 if it's reconciled and with 1 if not. Once the options are read, 2 means that nothing was sent.
+- Signals are caught without a break, from before the first file leaves until the report is written. Which signals are caught, and that the report outlasts one, is only tested.
+
+Each rule is proved for its own part of one run. The proofs don't cover the messages between the program's tasks, what one run leaves on the disk for the next, the bank, or the text of the report. So it's tested, and not proved, that nobody is paid twice across runs. Nor do the proofs say that a run ends, or that it can't panic.
 
 ## What's only tested
-- That the tasks fit together: the mailbox gives the owner each event once and brings back its reply, the report gets the owner's ledger, and the receiver keeps its position from one fetch to the next. So it's only tested that, over a whole run, an item that the bank holds is never shown as unsent (unless it said that it refused the file), one that it answered in time is never listed to resend, and a run ends early only with nothing waiting. Simulated runs reorder the tasks, lose and delay calls, and cancel the work, and compare the totals with the control totals and the states with the bank's records after every step.
-- That a later run finds all that an earlier one saved, and so that nobody is paid twice across runs. Simulated runs are killed, lose power, meet a failing disk and overlap, against a bank that fails the test if it gets an item twice. Generated series of runs are compared with a plain model, and each answers file is applied twice.
+- That the tasks fit together: the one that owns the ledger gets each event once and its reply comes back, the report gets that ledger, and each fetch goes on from where the last one stopped. So it's only tested that, over a whole run, an item that the bank holds is never shown as unsent (unless it said that it refused the file), one that it answered in time is never listed to resend, and a run ends early only with nothing waiting. Simulated runs reorder the tasks, lose and delay calls, and cancel the work, and compare the totals with the control totals and the states with the bank's records after every step.
+- That every change is saved, a file's sending before the file leaves, and that a later run finds them all, so that nobody is paid twice across runs. Simulated runs are killed, lose power, meet a failing disk and overlap, against a bank that fails the test if it gets an item twice. Generated series of runs are compared with a plain model, and each answers file is applied twice.
 - That a ledger from before `refused` was added still opens, and shows what it did.
 - That a ledger is refused if it's damaged, in use or for another batch, and that a refusal leaves its bytes as they were. Damage is found by a 32-bit checksum.
 - That every file is offered unless a signal comes, a save fails or an answer puts it in doubt, that the deadline is `--wait` after the last file, and that the run ends then, or a minute later if the bank is out of reach.
@@ -140,4 +156,4 @@ The proofs stop at the mailbox between the tasks, at the bank's endpoint, at the
 - Reading the options, the fake bank, and signals.
 
 ## What's checked at run time
-The program panics if the owner stops before the other tasks, if the report meets an item that has no file or isn't at its place in the ledger, or if a sum in the report or a file's number overflows. Only a bug could cause these.
+The program panics if the task that owns the ledger stops before the others, if the report meets an item that has no file or isn't at its place in the ledger, or if a sum in the report or a file's number overflows. Only a bug could cause these.
