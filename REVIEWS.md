@@ -38,3 +38,38 @@ Each was seen, and follows a rule or a gap that's written down.
 
 ### What's called proved
 README.md said more about saving than the claims do. In a scratch copy, all 156 claims were still proved with each of these slips: a file's sending is never saved, an answers file is never saved, a later run skips the bank's saved refusals, and new bytes go to the wrong place in the ledger. README.md now calls that part only tested.
+
+## 2027-01-07, second review, at 66deb8d
+The code is the same as in the review above, so its bug is still open.
+
+### Bug: with `--acks` given twice, the first file is dropped in silence, and a payout can be paid twice
+The first run is README.md's: p2 is left sent, and p6 unsent. The bank then tells the clerk, in two files, that it paid both.
+
+    $ run() { tmp/main sample.csv --max-count 3 --max-amount 1000 --ledger j "$@"; }
+    $ run --refuse 30 --lose 25 --seed 4
+    $ printf 'id,status\np6,accepted\n' > mon.csv
+    $ printf 'id,status\np2,accepted\n' > tue.csv
+    $ run --acks mon.csv --acks tue.csv --resend
+
+- **Right:** p6 isn't sent. Either both files are applied, or the run is refused with 2, as `--acks mon.csv tue.csv` is. README.md says that `--acks` applies its file before anything is sent, and NOTES.md's rule 6 that nobody is paid twice on our word. With one file in each run, p6 stays in file 3 and is listed to check with the bank.
+- **Seen:** mon.csv has no effect. p6 leaves again in file 4, so 999.99 is paid twice. Standard error is empty, nothing is listed to check, and the run exits with 0.
+
+The first file needn't even exist. The last value wins for other options too: `--control-count 5 --control-count 6` sends the six items, and `--ledger j --ledger k` starts k and sends the whole batch again.
+
+### For the owner to decide
+Each was seen, and follows a rule or a gap that's written down.
+1. **Mending a mistyped id in an answers file pays its other items twice.** Give `p1,refused` and `P2,refused` with `--resend`. p1 leaves in file 4, and P2 is listed as unknown. Correct it to `p2` and run the same command before p1 is answered: p1 leaves again in file 5, with no warning. It's NOTES.md's open question again, and likelier than sorting the file.
+2. **A batch that's cut short in its last amount pays the wrong amount.** Without its last 6 bytes, sample.csv pays Flo Gray 9.00 for 999.99, and exits with 0. `--control-total` catches that, but `--control-count` doesn't. A totals row with an id and a payee, such as `Total,Total,30`, is sent as a payout too. Should `--control-total` be required?
+3. **A mistyped `--ledger` path sends the whole batch again,** when the clerk only meant to look at the report. README.md warns of it, but the run doesn't say that it's starting a ledger. Should starting one take a flag?
+4. **An item with the "partly answered" warning keeps its ledger from ever reconciling.** With p1 and p2 sent in file 1, give `p1,accepted` and `p2,refused`. If the bank confirms that it didn't pay p2, nothing makes `--resend` send it. If it did pay, `p2,accepted` lists it to check with the bank for good. Every later run exits with 1.
+
+### Tried, with nothing else found
+- About 1,300 runs on a real disk, first ones and resends, with an error, SIGKILL or SIGTERM injected at one of the file system calls after another, each followed by a later run. Nothing left twice, and no draft file outlasted the later run. When the disk refused to open anything just after a new ledger got its name, the run exited with 2 and left that ledger there, with nothing sent. `--resend` then sent it all.
+- Pauses of a minute or more: a suspended process, one slow sync, and `-v` into a pipe that nobody reads. Two signals in a row, a non-blocking output, and few file handles.
+- 100 races of 12 runs for one new ledger. Each sent the batch just once.
+- A ledger that's removed or renamed while in use, or whose folder is renamed. Emptying it goes unnoticed by that run, like case 6 above. Dangling links, odd names, and the report appended to the ledger.
+- A batch and an answers file from a pipe, the report or the ledger as input, UTF-16 and Latin-1, and odd numbers and times in the options.
+- 20,000 random batches with quotes, long cells and amounts of up to 22 digits, against a separate reader.
+- A million files of one item (7 to 9 s), 200,000 columns (0.3 s), and the 30th resend of 100,000 items (0.9 s).
+
+I didn't try a real power cut, or files that the user has no permission for.
