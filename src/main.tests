@@ -971,6 +971,50 @@ test "one more row refuses the file that an item was resent in" with scenarios {
   })
 }
 
+test "a second --acks or --ledger is refused, and drops no earlier one" with scenarios {
+  with_june(() => {
+    _ = run_june("--refuse 100")
+    write_file("mon.csv", "id,status\np1,accepted\n")
+    write_file("tue.csv", "id,status\np3,accepted\n")
+    expect_repeat_refused("{june_command} --acks mon.csv --acks tue.csv --resend", "--acks")
+    expect_repeat_refused("{june_command} --ledger=july.ledger", "--ledger")
+    expect read_file_bytes("july.ledger") is none
+  })
+}
+
+fn expect_repeat_refused(command: Str, option: Str) {
+  expect_refusal(command, "{option} was given twice (see --help)")
+}
+
+test "no option's value may be given twice, even the same one, in either form" with scenarios {
+  options: List<(Text, Text)> = [
+    ("--max-count", "2"),
+    ("--max-amount", "1000"),
+    ("--control-count", "5"),
+    ("--control-total", "1343.25"),
+    ("--ledger", "june.ledger"),
+    ("--acks", "late.csv"),
+    ("--wait", "0s"),
+    ("--seed", "1"),
+    ("--delay", "0s"),
+    ("--refuse", "0"),
+    ("--reject", "0"),
+    ("--repeat", "0"),
+    ("--lose", "0"),
+  ]
+  with_june(() => {
+    _ = run_june("--refuse 100")
+    write_file("late.csv", "id,status\n")
+    once = "batch.csv --resend {options.map(((name, value)) => "{name} {value}").join(" ")}"
+    for (name, value) in options {
+      expect_repeat_refused("{once} {name} {value}", name)
+      expect_repeat_refused("{once} {name}={value}", name)
+    }
+
+    expect run_command(once).exit_code == 0
+  })
+}
+
 // The first version with a ledger saved this, in three runs. It holds each of that version's
 // changes.
 const first_version_ledger = """
