@@ -21,6 +21,7 @@
 15. A ledger that an earlier version saved still opens, and shows what it did.
 
 ## Other rules
+- A run that gives an option with a value more than once is refused, even with the same value, and the message names the option. `--resend` and `-v` may be repeated.
 - A batch with any bad row is refused whole, and the message names the first one's line. A row needs an id that no other has, a payee, and an amount above zero, in plain digits with at most two decimals.
 - A line break (LF or CR) anywhere in a cell makes a bad row, even in the header, an unused column or a row that's otherwise blank. The message names the line on which the row begins, and says to look for a stray quote or a cell with several lines. A quote that's never closed gets the same message.
 - Once the spaces around it are dropped, an id may hold only letters, marks, numbers, punctuation, symbols and the ordinary space, in any script, and nothing that Unicode calls default ignorable. The message for any other id gives its first such character, in the form U+200B. A symbol that's drawn as a blank, such as U+2800, is allowed. Payees and unused columns aren't held to this.

@@ -31,6 +31,7 @@ Splits a batch of payouts into files within a bank's limits, sends them to a fak
 - `--wait 2s` is how long to wait for answers after the last file is sent, and `-v` shows each file and acknowledgment as it's recorded.
 - If the bank can't be reached at the end of the wait, it's tried for another minute. After that, the report tells you to ask the bank about the sent items, and doesn't list them to resend.
 - The control totals are worked out from the batch. With `--control-count` or `--control-total`, nothing is sent unless they match yours.
+- A run is refused if it gives an option with a value twice. To apply two answers files, use two runs, and leave `--resend` for the second.
 - The fake bank is inside the program. `--seed`, `--delay`, `--refuse`, `--reject`, `--repeat` and `--lose` set its habits, as `--help` describes.
 
 It exits with 0 if every item was accepted or rejected, 1 if there's something to resend or to check with the bank, 2 if the run was refused and nothing was sent, and 3 if the report couldn't be written or a save failed midway. Without `--ledger` nothing is saved, so a second run sends the whole batch again.

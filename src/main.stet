@@ -294,7 +294,7 @@ fn main() -> u8 {
   claim reconcile_batch called or cli.read failed _
   claim every reconcile_batch(_) returned code { result == code }
 
-  options = cli.read<Options>("reconcile") catch e { return cli.report(e) }
+  options = cli.read<Options>("reconcile", reject_repeats: true) catch e { return cli.report(e) }
   habits = Habits {
     seed: options.seed,
     delay: options.delay,
