@@ -1047,6 +1047,53 @@ test "a ledger that the first version saved takes refused rows" with scenarios {
   })
 }
 
+// The first version with refused rows saved this, and took each row to be about its item's latest
+// file. p1 and p5 were refused twice, and resent in files 4 and 5. The last answers were p9
+// refused, p1 refused, p2 accepted, p3 rejected and p3 refused.
+const second_version_ledger = """
+  cmVjb25jaWxlIGxlZGdlciAxCgAAAAAAAAEGu5E8VIH2CaUDzDnYXV7CGUCcQnAxR0FubiBMZWUZYOpCcDJHQm8g
+  Q2hlbhn7BEJwM0dDeSBEaWF6GdphQnA0SERpIEV2YW5zGUAfQnA1R0VkIEZvcmTCggcBYkJwMUJwMsKCBwJiQnAz
+  QnA0woIHA2FCcDXBHs1iQnAxQnAywR7NYkJwM0JwNMEezWFCcDXB+dGiAthdpM1CcDHAT7FCcDXAT7HCggcEYkJw
+  MUJwNcEezWJCcDFCcDXB+dGiAthdpM1CcDXAT7FCcDHAT7HCggcFYkJwMUJwNcEezWJCcDFCcDXB+dGlAthdpM1C
+  cDnAT7FCcDHAT7FCcDLAgCpCcDPAOJ5CcDPAT7E=
+  """
+
+test "a ledger whose refused rows named no file still shows what it did" with scenarios {
+  with_june(() => {
+    write_file("june.ledger", codec.from_base64(second_version_ledger) else panic("it's base64"))
+    expect run_june("--wait 0s") == CommandResult {
+      exit_code: 1,
+      stdout: """
+        file  item  state     amount  payee
+           5  p1    unsent    400.00  Ann Lee
+           1  p2    accepted  600.00  Bo Chen
+           2  p3    rejected   12.75  Cy Diaz
+           2  p4    sent      250.50  Di Evans
+           5  p5    sent       80.00  Ed Ford
+
+        state     count   amount
+        unsent        1   400.00
+        sent          2   330.50
+        accepted      1   600.00
+        rejected      1    12.75
+        all           5  1343.25
+        control       5  1343.25
+
+        Resend 3 items totaling 730.50:
+        item  amount  payee     why
+        p1    400.00  Ann Lee   the bank refused its file
+        p4    250.50  Di Evans  no answer, so it may have been paid
+        p5     80.00  Ed Ford   no answer, so it may have been paid
+
+        Check with the bank:
+        p9 was answered, but isn't in the batch
+        p3 was answered while it was unsent
+
+        """,
+    }
+  })
+}
+
 test "the limits apply just to what's resent, and a refusal for them saves no answer"
     with scenarios {
   with_june(() => {
