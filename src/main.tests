@@ -971,6 +971,38 @@ test "one more row refuses the file that an item was resent in" with scenarios {
   })
 }
 
+fn files_in(report: Str) -> List<Text> { column(section(report, "file"), 0) }
+
+// Applies an answers file and resends, to a bank that answers nothing.
+fn resend_after(answers: Str) -> CommandResult {
+  write_file("late.csv", answers)
+  run_june("--acks late.csv --resend --lose 100 --wait 0s")
+}
+
+test "an old answers file that's added to, sorted or mended doesn't resend its items again"
+    with scenarios {
+  (rows, files) = each(
+    ("p2,refused\np1,refused\nP5,refused\np3,refused\n", "4 4 5 2 3"),
+    ("p1,refused\np2,refused\nP5,refused\n", "4 4 2 2 3"),
+    ("p2,refused\np1,refused\np5,refused\n", "4 4 2 2 5"),
+  )
+  with_june(() => {
+    _ = run_june("--lose 100 --wait 0s")
+    _ = resend_after("id,status\np2,refused\np1,refused\nP5,refused\n")
+    expect files_in(resend_after("id,status\n{rows}").stdout).join(" ") == files
+  })
+}
+
+test "each new refusal resends an item, if its row gives the file's number" with scenarios {
+  with_june(() => {
+    _ = run_june("--lose 100 --wait 0s")
+    for (refused_file, next_file) in [(1, 4), (4, 5), (5, 6)] {
+      result = resend_after("id,status,file\np1,refused,{refused_file}\n")
+      expect files_in(result.stdout) == ["{next_file}", "1", "2", "2", "3"] and result.stderr == ""
+    }
+  })
+}
+
 test "a second --acks or --ledger is refused, and drops no earlier one" with scenarios {
   with_june(() => {
     _ = run_june("--refuse 100")
