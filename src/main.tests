@@ -1433,3 +1433,51 @@ test "over any series of runs, the files and the reports agree with a plain mode
     }
   })
 }
+
+// A row that was true when the clerk wrote it down: the bank had refused this file.
+data TrueRow { id: Text, file: Int }
+
+data ClerksDay {
+  refusals: List<u8>,      // picks among the files so far, which the bank now says it refused
+  rows: List<(u8, Bool)>,  // picks among all true rows, and whether to number a first file
+  max_count: FileSize,
+}
+
+type ClerksDays = List<ClerksDay> where it.size <= 6
+
+fn SilentBank.files_that_carried(self, id: Str) -> List<Int> {
+  @offered.filter(((_, ids)) => ids.has(id)).map(((file, _)) => file)
+}
+
+// This knows only what the bank got and what it refused, and nothing of the ledger's rules.
+test "whatever old rows the clerk gives, an item is sent again just if its last file was refused" (
+  days: ClerksDays,
+) with scenarios, Bank = SilentBank { takes: files_taken([], true) } {
+  with_test_bank(payouts, () => {
+    command = "batch.csv --ledger june.ledger --max-amount 1000 --wait 0s --max-count"
+    _ = run_command("{command} 2")
+    var true_rows = List<TrueRow>()
+    for day in days {
+      for pick in day.refusals {
+        (file, ids) = Bank.offered[Int(pick) % Bank.offered.size]
+        for id in ids { true_rows.push_unique(TrueRow { id, file }) }
+      }
+
+      if true_rows.is_empty() { continue }
+      var answers = "id,status,file\n", to_resend = Set<Text>()
+      for (pick, is_numbered) in day.rows {
+        row = true_rows[Int(pick) % true_rows.size]
+        carriers = Bank.files_that_carried(row.id)
+        cell = if row.file == carriers.first() and not is_numbered { "" } else { "{row.file}" }
+        answers.add("{row.id},refused,{cell}\n")
+        if row.file == carriers.last() { to_resend.add(row.id) }
+      }
+
+      write_file("late.csv", answers)
+      offered_before = Bank.offered.size
+      expect run_command("{command} {day.max_count} --acks late.csv --resend").exit_code == 1
+      expect Bank.offered[offered_before..].flat_map(((_, ids)) => ids).sorted()
+        == to_resend.keys().sorted()
+    }
+  })
+}
