@@ -1,7 +1,7 @@
 # Notes
 
 ## Open questions
-- **Which file does a `refused` row mean, once its item has been resent?** The row names no file, so an old row looks just like a new refusal, and believing it would pay twice. Rule 4 decides one case: an answers file with the same rows as an earlier one changes nothing, even if its items are sent again by then. In any other answers file the row refuses the item's latest file, so an old row that's left in a file that has since been edited can still pay twice. Should a `refused` row have to give the file's number? That would settle both.
+None.
 
 ## Rules that must always hold
 1. Every payout is in exactly one file, its latest, and no file is over the count or amount limit of the run that made it.
@@ -13,12 +13,13 @@
 7. No payout is forgotten: once the wait has expired, each one has an answer or is listed to resend.
 8. In a batch that's sent, every line below the header that isn't a blank row is exactly one payout, with that line's id, payee and amount.
 9. No id that's sent holds an invisible character.
-10. Across all runs with one ledger, however they end or overlap, a payout is sent again only if the bank refused every file that carried it, and has answered nothing in its latest one. A `refused` row counts as the bank's refusal, for its item alone.
+10. Across all runs with one ledger, however they end or overlap, a payout is sent again only if the bank refused every file that carried it, and has answered nothing in its latest one. A `refused` row counts as the bank's refusal of one numbered file, for its item alone.
 11. A later run loses nothing that an earlier one saved. All that a report shows has been saved, unless a save failed midway.
 12. After a kill or a power cut, the next run needs no repair by hand, and no payout whose file may have left is unsent, unless the bank refused it.
 13. A run that exits with 2 has sent nothing, prints nothing on standard output, and leaves the ledger as it was.
 14. A `refused` row never moves an accepted or rejected payout, or one that it doesn't name.
 15. A ledger that an earlier version saved still opens, and shows what it did.
+16. No answers file, however it's edited, sorted or repeated, has an item sent again unless the bank refused the file that it last left in.
 
 ## Other rules
 - A run that gives an option with a value more than once is refused, even with the same value, and the message names the option. `--resend` and `-v` may be repeated.
@@ -42,7 +43,8 @@
 - With nothing at `--ledger`'s path, a run starts a ledger there and sends the batch. Otherwise it goes on from the ledger, and sends nothing without `--resend`. Either way it waits, reports and exits for the whole batch, with rows in batch order and things to check in the order found.
 - A run is refused if the batch's ids, payees, amounts or order differ from the ledger's ("another batch"), or if `--acks` or `--resend` has no ledger to go on from ("no ledger"). So is one whose ledger is empty, damaged, not a ledger, in use by another run, or can't be saved at the start. A ledger that has lost its end is damaged. Bytes after its last save, as a crash leaves, are dropped.
 - An answers file is read by the batch's rules for lines, columns, blank rows and ids, except that an id may repeat. A status is `accepted`, `rejected` or `refused`, in any case, with the spaces around it dropped. A bad row refuses the run, and the message names the file and the line. The rows are applied in order, before anything is sent.
-- A `refused` row makes a sent item unsent, in the same file, with the reason "the bank refused its file" or the warning. It leaves an unsent item as it is, with nothing to check. An accepted or rejected item is listed as "answered while it was unsent", and an unknown id as for any other status.
-- Two answers files are the same if they have the same ids and statuses in the same order, whatever their names, layout and other columns. If one with a `refused` row comes again, standard error says that it changes nothing.
+- An answers file may have one `file` column, whose cell is ignored except on `refused` rows. There, without the spaces around it, it has to be blank or plain digits above zero, and no higher than its item's latest file when the run begins. Leading zeros are allowed, and an unknown id may have any such number. A blank cell, or no such column, means the first file that the item was ever put in, even one that was never offered.
+- A `refused` row about its item's latest file makes a sent item unsent, in the same file, with the reason "the bank refused its file" or the warning. It leaves an unsent item as it is, with nothing to check. An accepted or rejected item is listed as "answered while it was unsent", and an unknown id as for any other status.
+- A `refused` row about a lower number changes nothing and lists nothing, whatever its item's state, and even if the item was never in that file. Standard error says once how many rows were about an "earlier file", and that a new refusal needs the number of the file that the bank refused.
 - `--resend` sends the unsent items that have no warning, split afresh in batch order, in files numbered on from the ledger's highest. If the bank answers an item or its file while it's waiting to be resent, its new file is held back whole.
 - Once a save fails midway, no more files leave and the run doesn't wait for answers. The report lists nothing to resend, standard error says why, and the exit code is 3. A later run's first save counts as midway if the disk won't let it be taken back.

@@ -93,11 +93,16 @@ If the bank says later that it refused a file, or never got it, give each of tha
        2  p5    sent       80.00  Ed Ford
        3  p6    sent      999.99  Flo Gray
 
+A `refused` row is about one file. Give that file's number, as the report shows it, in a column named `file`. With a blank cell or no such column, the row is about the first file that its item was ever put in. A row about an earlier file than its item's latest changes nothing, and standard error counts such rows. So it's safe to add to an answers file, sort it or run it again. Had the bank not answered file 4, but refused it too, these rows would say so:
+
+    id,status,file
+    p1,refused,4
+    p2,refused,4
+
 A `refused` row counts only for its own item. If any item of that file is accepted or rejected, the row's item gets the warning that it may have been paid, and isn't sent. An item that's itself accepted or rejected stays so, and is listed to check with the bank.
 
 - **A new path or an old copy of a ledger can pay twice.** Only the ledger knows what was sent, so keep one for each batch, and don't restore it from a backup.
-- **An old `refused` row in an edited answers file can pay twice,** since it then refuses the file that its item was resent in. So start a new answers file each time, and don't add to an old one.
-- The same rows in the same order count as the same answers file, under any name, so it's safe to run a command again. If the bank also refuses the file that they were resent in, repeat one of the `refused` rows to make the answers new.
+- A `refused` row is believed, so give only a file that the bank did refuse. A number that's higher than the item's latest file makes a bad row.
 - A run is refused if the batch isn't the ledger's, if the ledger is damaged, in use or can't be saved, if the answers file has a bad row, or if `--acks` or `--resend` finds no ledger.
 - After a kill or a power cut, the ledger needs no repair, and `--resend` sends the files that were still to go. That relies on a disk that keeps what it has synced, and writes a sector whole or not at all.
 - If a save fails midway, no more files leave, and the report may show answers that the ledger doesn't have. Give those again with `--acks`.

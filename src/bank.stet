@@ -11,7 +11,11 @@ pub data Ack { reference: Text, answers: List<Answer> }
 pub type Status = accepted | rejected | refused
 
 // What the bank has told the clerk about an item, or about its file. It's a row of an answers file.
-pub data Notice { id: Id, status: Status }
+pub data Notice {
+  id: Id,
+  status: Status,
+  file: Int? = none,  // the file that was refused, or none for the first that the item was put in
+}
 
 pub port Bank {
   // Only `:refused` means that the bank doesn't have the file. A call that timed out may arrive.

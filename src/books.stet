@@ -16,7 +16,8 @@ pub type Change =
   | sent(List<Id>)
   | refused(List<Id>)
   | answered(Ack)
-  | notified(List<Notice>)  // a whole answers file
+  | notified(List<Notice>)  // an answers file, as versions before the file column saved it
+  | told(List<Notice>)      // a whole answers file
 
 Change is Bytes { is_saved = true }
 
@@ -29,8 +30,14 @@ fn make_change(edit ledger: Ledger, change: Change) {
     :sent(ids) => ledger.mark_sent(ids)
     :refused(ids) => ledger.mark_refused(ids)
     :answered(ack) => ledger.apply(ack)
-    :notified(notices) => ledger.apply_notices(notices)
+    :notified(notices) => ledger.apply_notices(about_latest_files(notices, ledger))
+    :told(notices) => ledger.apply_notices(notices)
   }
+}
+
+// The earlier versions took a refused row to be about its item's latest file, and saved no repeat.
+fn about_latest_files(notices: [Notice], ledger: Ledger) -> List<Notice> {
+  notices.map(notice => Notice { ..notice, file: ledger.entries.get(notice.id)?.file })
 }
 
 // Other modules can change the ledger only through these methods, so the file misses nothing.

@@ -19,7 +19,7 @@ type Step =
   | send(List<Name>)
   | refuse(List<Name>)
   | answer(List<(Name, Verdict)>)
-  | tell(List<(Name, Status)>)
+  | tell(List<(Name, Status, u8?)>)
 
 fn ids_of(names: [Name]) -> List<Id> { names.map(name => copy name.name) }
 
@@ -32,8 +32,13 @@ fn take_step(edit books: Books, step: Step) {
       answers = lines.map(((name, verdict)) => Answer { id: name.name, verdict })
       books.record(:answered(Ack { reference: "generated", answers }))
     }
-    :tell(rows) =>
-      books.record_if_new(:notified(rows.map(((name, status)) => Notice { id: name.name, status })))
+    :tell(rows) => {
+      notices = rows.map(((name, status, file)) => {
+        Notice { id: name.name, status, file: file.map(number => Int(number)) }
+      })
+
+      books.record_if_new(:told(notices))
+    }
   }
 }
 

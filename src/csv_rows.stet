@@ -14,6 +14,8 @@ pub type Problem =
   | repeated_id
   | total_too_large
   | bad_status
+  | bad_file
+  | file_too_high(latest: Int)
 
 const advice = "so look for a stray quote or a cell with several lines"
 
@@ -30,6 +32,8 @@ fn Problem.message(self) -> Text {
     :repeated_id => "an earlier item has the same id"
     :total_too_large => "the batch's total is too large to add up"
     :bad_status => "the status must be accepted, rejected or refused"
+    :bad_file => "the file must be blank or a number above zero, in plain digits"
+    :file_too_high(latest) => "the file is higher than the item's latest, which is {latest}"
   }
 }
 

@@ -8,7 +8,8 @@ pub type State = unsent | sent | accepted | rejected
 pub data Entry {
   amount: Amount,
   state: State,
-  file: Int? = none,        // the latest file that it was put in
+  first_file: Int? = none,  // the first file that it was put in
+  file: Int? = none,        // the latest one
   offered_in: Int? = none,  // the latest one that it was sent in, whatever the bank then said
 }
 
@@ -28,7 +29,6 @@ pub type Ledger {
   pub readonly discrepancies: Set<Discrepancy> = Set(),
   pub readonly highest_file: Int = 0,
   answered_files: Set<Int> = Set(),
-  refusals_applied: Set<List<Notice>> = Set(),  // each answers file that had a refused row
 }
   claim adds_up(@entries, @control)
   claim @waiting == count_in(@entries, :sent)
@@ -38,7 +38,9 @@ pub type Ledger {
   claim every _, entry in @entries {
     if entry.file is some(file) { file <= @highest_file }
   }
-  claim every notices in @refusals_applied { has_refusal(notices) }
+  claim every _, entry in @entries {
+    if entry.state == :sent { entry.offered_in == entry.file }
+  }
   // No item is ever added, dropped or given another amount.
   claim every method {
     @control == old @control
@@ -54,10 +56,14 @@ pub type Ledger {
       if (old self).reflects(ack) { @reflects(ack) }
     }
   }
-  // The same goes for an answers file.
+  // The same goes for an answers file's row, unless its item then leaves in the file that it names.
   claim every method {
-    every notices: List<Notice> {
-      if (old self).has_taken(notices) { @has_taken(notices) }
+    every notice: Notice {
+      if (old self).has_taken(notice) and not @has_taken(notice) {
+        (old self).state_of(notice.id) == :unsent
+          and @state_of(notice.id) == :sent
+          and refuses_file(notice, @entries[notice.id], @entries[notice.id].file)
+      }
     }
   }
   // Nothing that the clerk should check with the bank is ever taken off the list.
@@ -77,6 +83,7 @@ spec fn follows(before: Entry?, after: Entry?) -> Bool {
   was = before else return after is none
   now = after else return false
   (now.file == was.file or now.state == :unsent)
+    and now.first_file == if was.file is none { now.file } else { was.first_file }
     and now.offered_in
       == if was.state == :unsent and now.state == :sent { was.file } else { was.offered_in }
 }
@@ -193,7 +200,11 @@ pub fn Ledger.put_in_file(edit self, number: Int, ids: [Id]) {
     was = (old @entries).get(id)
     @entries.get(id)
       == if was is some(entry) and entry.state == :unsent and ids.has(id) {
-        Entry { ..entry, file: number }
+        Entry {
+          ..entry,
+          first_file: if entry.file is none { number } else { entry.first_file },
+          file: number,
+        }
       } else {
         was
       }
@@ -204,7 +215,10 @@ pub fn Ledger.put_in_file(edit self, number: Int, ids: [Id]) {
 
   @highest_file = max(@highest_file, number)
   for id in ids {
-    if edit @entries.get(id) is some(entry) and entry.state == :unsent { entry.file = number }
+    if edit @entries.get(id) is some(entry) and entry.state == :unsent {
+      if entry.file is none { entry.first_file = number }
+      entry.file = number
+    }
   }
 }
 
@@ -356,118 +370,121 @@ spec fn tells(notices: [Notice], id: Id, status: Status) -> Bool {
   notices.any(notice => notice.id == id and notice.status == status)
 }
 
-spec fn has_refusal(notices: [Notice]) -> Bool { notices.any(notice => notice.status == :refused) }
+// Whether a row says that the bank refused this file of an item's.
+spec fn refuses_file(notice: Notice, entry: Entry, file: Int?) -> Bool {
+  notice.status == :refused
+    and file == if notice.file is none { entry.first_file } else { notice.file }
+}
+
+spec fn refuses_latest_file(notices: [Notice], id: Id, entry: Entry) -> Bool {
+  notices.any(notice => notice.id == id and refuses_file(notice, entry, entry.file))
+}
 
 // Where an item should stand after an answers file. It's none if the batch has no such item.
-spec fn after_notices(was: State?, id: Id, notices: [Notice]) -> State? {
-  if was is none or was == :accepted { return was }
-  if tells(notices, id, :accepted) { return :accepted }
+spec fn after_notices(before: Entry?, id: Id, notices: [Notice]) -> State? {
+  was = try before
+  if was.state == :accepted or tells(notices, id, :accepted) { return :accepted }
   if tells(notices, id, :rejected) { return :rejected }
-  if tells(notices, id, :refused) and was == :sent { :unsent } else { was }
+  if refuses_latest_file(notices, id, was) and was.state == :sent { :unsent } else { was.state }
 }
 
-// Whether an answers file gives cause to check with the bank, about an item whose state was `was`.
-spec fn notices_reveal(notices: [Notice], found: Discrepancy, was: State?) -> Bool {
+// Whether an answers file gives cause to check with the bank, about an item that stood at `before`.
+spec fn notices_reveal(notices: [Notice], found: Discrepancy, before: Entry?) -> Bool {
   accepts = tells(notices, found.id, :accepted)
   rejects = tells(notices, found.id, :rejected)
-  refuses = tells(notices, found.id, :refused)
-  is_accepted = accepts or was == :accepted
-  is_rejected = rejects or was == :rejected
+  was = before
+    else return found.oddity == :unknown_id
+      and (accepts or rejects or tells(notices, found.id, :refused))
+
+  is_accepted = accepts or was.state == :accepted
+  is_rejected = rejects or was.state == :rejected
   match found.oddity {
-    :unknown_id => was is none and (accepts or rejects or refuses)
-    :not_sent => was is not none and (was == :unsent or refuses) and (is_accepted or is_rejected)
-    :contradicted => was is not none and is_accepted and is_rejected
+    :unknown_id => false
+    :not_sent => (was.state == :unsent or refuses_latest_file(notices, found.id, was))
+      and (is_accepted or is_rejected)
+    :contradicted => is_accepted and is_rejected
   }
 }
 
-// Whether an answers file can no longer move anything.
-spec fn Ledger.has_taken(self, notices: [Notice]) -> Bool {
-  @refusals_applied.has(notices) or every notice in notices {
-    state = @state_of(notice.id)
-    notice.status != :refused
-      and (state is none
-        or state == :accepted
-        or (state == :rejected and notice.status == :rejected))
+// Whether an answers file's row would move nothing.
+spec fn Ledger.has_taken(self, notice: Notice) -> Bool {
+  entry = @entries.get(notice.id) else return true
+  match notice.status {
+    :accepted => entry.state == :accepted
+    :rejected => entry.state is :accepted | :rejected
+    :refused => entry.state != :sent or not refuses_file(notice, entry, entry.file)
   }
 }
 
-// Whether an answers file has a refused row, and has been applied before. The row names no file, so
-// if it counted again it could take back the one that its item was resent in, and pay that twice.
-pub fn Ledger.is_repeated_refusal(self, notices: [Notice]) -> Bool {
-  @refusals_applied.has(notices)
+// Whether a row refuses a file that isn't its item's latest. If such a row counted, it could take
+// back the file that the item was resent in, and pay that twice.
+pub fn Ledger.is_outdated(self, notice: Notice) -> Bool {
+  claim result
+    == (notice.status == :refused
+      and @entries.get(notice.id) is some(listed)
+      and not refuses_file(notice, listed, listed.file))
+
+  if notice.status != :refused { return false }
+  entry = @entries.get(notice.id) else return false
+  (notice.file else entry.first_file) != entry.file
 }
 
 // Applies an answers file's rows in order. A refusal counts only for the item that it names.
 pub fn Ledger.apply_notices(edit self, notices: [Notice]) {
-  spec is_repeat = (old @refusals_applied).has(notices)
-  claim if is_repeat { identical(self, old self) }
-  claim if not is_repeat {
-    every id: Id {
-      @state_of(id) == after_notices((old self).state_of(id), id, notices)
-    }
-  }
-
-  claim if not is_repeat {
-    every found: Discrepancy {
-      @discrepancies.has(found)
-        == ((old @discrepancies).has(found)
-          or notices_reveal(notices, found, (old self).state_of(found.id)))
-    }
-  }
-
-  // No other answers file comes to count as a repeat, and no item changes its file.
-  claim every other: List<Notice> {
-    @refusals_applied.has(other)
-      == ((old @refusals_applied).has(other) or (other == notices and has_refusal(notices)))
-  }
-
   claim every id: Id {
-    was = (old @entries).get(id)
-    @entries.get(id)?.file == was?.file and @entries.get(id)?.offered_in == was?.offered_in
+    @state_of(id) == after_notices((old @entries).get(id), id, notices)
   }
 
-  // Nobody is paid twice: an item becomes unsent only if it had no answer, a row refuses it, and
-  // this is the first time that the file is applied.
-  claim every id: Id {
-    was = (old self).state_of(id)
-    if @state_of(id) == :unsent and was != :unsent {
-      was == :sent and tells(notices, id, :refused) and not (old self).has_taken(notices)
+  claim every found: Discrepancy {
+    @discrepancies.has(found)
+      == ((old @discrepancies).has(found)
+        or notices_reveal(notices, found, (old @entries).get(found.id)))
+  }
+
+  claim every id: Id { has_same_files((old @entries).get(id), @entries.get(id)) }
+
+  // Nobody is paid twice: an item becomes unsent only if it had no answer, and a row refuses the
+  // file that it last left in.
+  claim every id, was in old @entries {
+    if @state_of(id) == :unsent and was.state != :unsent {
+      was.state == :sent
+        and notices.any(notice => notice.id == id and refuses_file(notice, was, was.offered_in))
     }
   }
 
-  claim @has_taken(notices)
-  claim if (old self).has_taken(notices) {
+  claim every notice in notices { @has_taken(notice) }
+  claim if every notice in notices { (old self).has_taken(notice) } {
     every id: Id { @state_of(id) == (old self).state_of(id) }
   }
 
-  if @is_repeated_refusal(notices) { return }
-
-  // Even a refusal that moves nothing is remembered, since its item may be sent afterwards.
-  if notices.any(notice => notice.status == :refused) { @refusals_applied.add(notices) }
   for done, notice in notices {
     invariant every id: Id {
-      @state_of(id) == after_notices((old self).state_of(id), id, notices[..done])
+      @state_of(id) == after_notices((old @entries).get(id), id, notices[..done])
     }
 
     invariant every found: Discrepancy {
       @discrepancies.has(found)
         == ((old @discrepancies).has(found)
-          or notices_reveal(notices[..done], found, (old self).state_of(found.id)))
+          or notices_reveal(notices[..done], found, (old @entries).get(found.id)))
     }
 
-    invariant every id: Id {
-      was = (old @entries).get(id)
-      @entries.get(id)?.file == was?.file and @entries.get(id)?.offered_in == was?.offered_in
-    }
+    invariant every id: Id { has_same_files((old @entries).get(id), @entries.get(id)) }
 
     id = notice.id
     match notice.status {
       :accepted => @apply_verdict(id, :accept)
       :rejected => @apply_verdict(id, :reject)
+      :refused if @is_outdated(notice) => {}
       :refused if @entries.has(id) => @mark_refused([id])
       :refused => @discrepancies.add(Discrepancy { id, oddity: :unknown_id })
     }
   }
+}
+
+spec fn has_same_files(was: Entry?, now: Entry?) -> Bool {
+  now?.first_file == was?.first_file
+    and now?.file == was?.file
+    and now?.offered_in == was?.offered_in
 }
 
 // Two acknowledgments leave every item in the same state, whichever comes first.

@@ -123,7 +123,8 @@ fn one_file_sent() -> Ledger {
 test "a refused row makes just its own item unsent, in the same file" {
   var ledger = one_file_sent()
   ledger.tell([("p1", :refused), ("p1", :refused)])
-  expect ledger.entries["p1"] == Entry { amount: 1, state: :unsent, file: 1, offered_in: 1 }
+  expect ledger.entries["p1"]
+    == Entry { amount: 1, state: :unsent, first_file: 1, file: 1, offered_in: 1 }
   expect ledger.states() == [:unsent, :sent, :unsent] and ledger.waiting == 1
   expect ledger.is_safe_to_send("p1") and ledger.discrepancies.is_empty()
 }
@@ -161,29 +162,48 @@ test "rows of every status are noted in their order, unknown ids among them" {
   ]
 }
 
-test "a refused row takes back a resent item only if its answers file is a new one" {
+test "a refused row takes back a resent item only if it names the new file" {
   var ledger = one_file_sent()
   id = each("p1", "p3")
   ledger.tell([(id, :refused)])
   ledger.put_in_file(3, [id])
   ledger.mark_sent([id])
-  ledger.tell([(id, :refused)])
+  ledger.apply_notices([Notice { id, status: :refused, file: each(none, some(1), some(2)) }])
   expect ledger.state_of(id) == :sent
-  ledger.tell([(id, :refused), (id, :refused)])
+  ledger.apply_notices([Notice { id, status: :refused, file: 3 }])
   expect ledger.state_of(id) == :unsent and ledger.entries[id].file == 3
+}
+
+test "a refused row about an earlier file changes and lists nothing, whatever its item's state" {
+  var ledger = refiled()
+  if each(false, true) { ledger.mark_sent(["p1"]) }
+  ledger.apply(each(ack_of(), ack_of(accepts: ["p1"]), ack_of(rejects: ["p1"])))
+  before = copy ledger
+  ledger.apply_notices([Notice { id: "p1", status: :refused, file: each(none, some(1)) }])
+  expect ledger == before
 }
 
 // There are few names, so that steps often meet. The batch has no p4.
 type Name = p1 | p2 | p3 | p4
-type Step = send(Name) | refuse(Name) | answer(List<(Name, Verdict)>) | tell(List<(Name, Status)>)
+
+// A row says whether it gives the number of its item's latest file.
+type Step =
+  | send(Name)
+  | refuse(Name)
+  | answer(List<(Name, Verdict)>)
+  | tell(List<(Name, Status, Bool)>)
 
 test "after any history, its acknowledgments and answers files change nothing when they come again" (
   steps: List<Step>,
 ) {
   var ledger = Ledger(batch_of([1, 2, 4])), acks = List<Ack>(), files = List<List<Notice>>()
+  ledger.put_in_file(1, ["p1", "p2", "p3"])
   for step in steps {
     match step {
-      :send(name) => ledger.mark_sent([name.name])
+      :send(name) => {
+        ledger.put_in_file(ledger.highest_file + 1, [name.name])
+        ledger.mark_sent([name.name])
+      }
       :refuse(name) => ledger.mark_refused([name.name])
       :answer(lines) => {
         answers = lines.map(((name, verdict)) => Answer { id: name.name, verdict })
@@ -191,7 +211,11 @@ test "after any history, its acknowledgments and answers files change nothing wh
         ledger.apply(acks[acks.size - 1])
       }
       :tell(rows) => {
-        files.push(rows.map(((name, status)) => Notice { id: name.name, status }))
+        files.push(rows.map(((name, status, is_numbered)) => {
+          latest = ledger.entries.get(name.name)?.file
+          Notice { id: name.name, status, file: if is_numbered { latest } else { none } }
+        }))
+
         ledger.apply_notices(files[files.size - 1])
       }
     }

@@ -20,11 +20,6 @@ const needs_attention: u8 = 1
 const nothing_sent: u8 = 2
 const record_lost: u8 = 3  // The report couldn't be written, or the ledger saved.
 
-const repeated_refusal_warning = """
-  reconcile: these answers were applied before, so they change nothing. If the bank has
-  also refused the file that an item was resent in, add one more refused row for it.
-  """
-
 // The report may be the only record of who was paid. So signals are caught, without a break, from
 // before the first file leaves until the report has been written.
 claim before reconcile.run(_, _, _) inside sockets.until_signal { true }
@@ -82,9 +77,16 @@ fn read_batch(options: Options) -> Batch {
   batch
 }
 
-fn read_answers(path: Path) -> List<Notice> {
+fn read_answers(path: Path, ledger: Ledger) -> List<Notice> {
   text = io.read_text(path) catch e { fail Refusal { message: "{e}" } }
-  answers_csv.parse(text) catch e { fail Refusal { message: "{path.display()}: {e}" } }
+  answers_csv.parse(text, ledger) catch e { fail Refusal { message: "{path.display()}: {e}" } }
+}
+
+fn outdated_warning(count: Int) -> Text {
+  """
+    reconcile: skipped {count.with_noun("refused row", "refused rows")} about an earlier file.
+    A new refusal needs the number of the file that the bank refused, in a column named file.
+    """
 }
 
 spec fn are_within_limits(files: [split.File], options: Options) -> Bool {
@@ -163,9 +165,10 @@ fn plan_later_run(batch: Batch, path: Path, options: Options) -> Plan {
 
   var resumed = books.resume(batch, path)
   if options.acks is some(file) {
-    notices = read_answers(file.path())
-    if resumed.ledger.is_repeated_refusal(notices) { io.print_error(repeated_refusal_warning) }
-    resumed.record_if_new(:notified(notices))
+    notices = read_answers(file.path(), resumed.ledger)
+    outdated = notices.count(notice => resumed.ledger.is_outdated(notice))
+    if outdated > 0 { io.print_error(outdated_warning(outdated)) }
+    resumed.record_if_new(:told(notices))
   }
 
   files = if options.resend { file_again(batch, edit resumed, options) } else { [] }

@@ -938,11 +938,14 @@ test "refused rows' items are resent in the same run, and an answered one stays"
   })
 }
 
-const repeat_warning = """
-  reconcile: these answers were applied before, so they change nothing. If the bank has
-  also refused the file that an item was resent in, add one more refused row for it.
-
+fn skipped(rows: Int) -> Text {
+  if rows == 0 { return "" }
   """
+    reconcile: skipped {rows} refused {if rows == 1 { "row" } else { "rows" }} about an earlier file.
+    A new refusal needs the number of the file that the bank refused, in a column named file.
+
+    """
+}
 
 test "the same refusals again change nothing after a resend, however they're saved" with scenarios {
   with_june(() => {
@@ -954,20 +957,8 @@ test "the same refusals again change nothing after a resend, however they're sav
     saved = read_file_bytes("june.ledger")
     write_file("copy.csv", "Status,ID,note\r\nREFUSED,p1,again\r\n")
     expect run_june("--acks {each("late.csv", "copy.csv")} --resend --wait 0s")
-      == CommandResult { ..first, stderr: repeat_warning }
+      == CommandResult { ..first, stderr: skipped(1) }
     expect read_file_bytes("june.ledger") == saved
-  })
-}
-
-test "one more row refuses the file that an item was resent in" with scenarios {
-  with_june(() => {
-    _ = run_june("--lose 100 --wait 0s")
-    for times in 1..=3 {
-      write_file("late.csv", "id,status\n{"p1,refused\n".repeat(times)}")
-      result = run_june("--acks late.csv --resend --lose 100 --wait 0s")
-      expect column(section(result.stdout, "file"), 0) == ["{3 + times}", "1", "2", "2", "3"]
-      expect result.stderr == ""
-    }
   })
 }
 
@@ -1000,6 +991,17 @@ test "each new refusal resends an item, if its row gives the file's number" with
       result = resend_after("id,status,file\np1,refused,{refused_file}\n")
       expect files_in(result.stdout) == ["{next_file}", "1", "2", "2", "3"] and result.stderr == ""
     }
+  })
+}
+
+test "a refused row can't name the file that its own run would resend it in" with scenarios {
+  with_june(() => {
+    _ = run_june("--refuse 100")
+    write_file("late.csv", "id,status,file\np2,refused,1\np1,refused,4\n")
+    expect_refusal(
+      "{june_command} --acks late.csv --resend",
+      "late.csv: line 3: the file is higher than the item's latest, which is 1",
+    )
   })
 }
 
@@ -1071,7 +1073,7 @@ test "a ledger that the first version saved still shows what it did" with scenar
 test "a ledger that the first version saved takes refused rows" with scenarios {
   with_june(() => {
     restore_first_version_ledger()
-    write_file("late.csv", "id,status\np5,refused\n")
+    write_file("late.csv", "id,status,file\np5,refused,5\n")
     _ = run_june("--acks late.csv {resend_and_accept}")
     report = run_june("").stdout
     expect column(section(report, "file"), 0) == ["4", "4", "2", "2", "6"]
@@ -1250,7 +1252,7 @@ test "several runs with the same refused rows resend them once, whether or not t
   with_test_bank(june, () => {
     lose_first_file()
     _ = simulate(only: [], () => tasks.map_index(3, _ => run_june(resend_lost_file)))
-    expect run_june(resend_lost_file).stderr == repeat_warning
+    expect run_june(resend_lost_file).stderr == skipped(2)
     expect Bank.offered[3..] == [(4, ["p1", "p2"])]
   })
 }
@@ -1305,16 +1307,27 @@ SilentBank is Bank {
 
 // A batch over several runs, worked out from the ticket's words.
 data ModelItem { id: Text, file: Int = 0, state: Text = "unsent" }
+data ModelRow { id: Text, status: Text, file: Int? }
 
 data Model {
   items: List<ModelItem>,
   offered: List<(Int, List<Text>)> = [],
   to_check: List<Text> = [],
-  applied: List<Text> = [],  // answers files
 }
 
 fn Model.is_partly_answered(self, file: Int) -> Bool {
   @items.any(item => item.file == file and item.state is "accepted" | "rejected")
+}
+
+fn Model.files_of(self, id: Str) -> List<Int> {
+  @offered.filter(((_, ids)) => ids.has(id)).map(((file, _)) => file)
+}
+
+fn Model.is_about_earlier_file(self, row: ModelRow) -> Bool {
+  files = @files_of(row.id)
+  row.status == "refused"
+    and not files.is_empty()
+    and (row.file else files[0]) < files[files.size - 1]
 }
 
 fn Model.answer(edit self, id: Str, status: Str) {
@@ -1373,8 +1386,21 @@ fn Model.to_resend(self) -> List<Text> {
 
 type FileSize = Int where 1 <= it <= 3
 
+type FileCell = blank | latest | lower
+
+fn Model.row(self, name: Name, status: Status, cell: FileCell) -> ModelRow {
+  latest = @files_of(name.name).last() else 1
+  file: Int? = match cell {
+    :blank => none
+    :latest => latest
+    :lower => max(latest - 1, 1)
+  }
+
+  ModelRow { id: name.name, status: status.name, file }
+}
+
 data LaterRun {
-  answers: List<(Name, Status)>,
+  answers: List<(Name, Status, FileCell)>,
   reuses_first_answers: Bool,  // in place of its own
   resend: Bool,
   max_count: FileSize,
@@ -1398,16 +1424,18 @@ test "over any series of runs, the files and the reports agree with a plain mode
     var model = Model { items: all_ids.map(id => ModelItem { id }) }
     model.send(2, takes)
     _ = run_command("{command} 2")
+    var first_rows: List<ModelRow>? = none
     for run in runs {
-      var answers = "id,status\n"
-      rows = if run.reuses_first_answers { runs[0].answers } else { run.answers }
-      for (name, status) in rows { answers.add("{name},{status}\n") }
-      is_repeat = model.applied.has(answers)
-      if not is_repeat {
-        for (name, status) in rows { model.answer(name.name, status.name) }
-        model.applied.push(answers)
+      own_rows = run.answers.map(((name, status, cell)) => model.row(name, status, cell))
+      if first_rows is none { first_rows = own_rows }
+      rows = if run.reuses_first_answers and first_rows is some(first) { first } else { own_rows }
+      var answers = "id,status,file\n"
+      for row in rows {
+        answers.add("{row.id},{row.status},{row.file.map(file => "{file}") else ""}\n")
+        if not model.is_about_earlier_file(row) { model.answer(row.id, row.status) }
       }
 
+      warning = skipped(rows.count(row => model.is_about_earlier_file(row)))
       if run.resend { model.send(run.max_count, takes) }
       write_file("late.csv", answers)
       again = "{command} {run.max_count} --acks late.csv"
@@ -1423,12 +1451,12 @@ test "over any series of runs, the files and the reports agree with a plain mode
       expect result.exit_code
         == if model.to_resend().is_empty() and model.to_check.is_empty() { 0 } else { 1 }
 
-      warning = if answers.contains("refused") { repeat_warning } else { "" }
-      expect result.stderr == if is_repeat { warning } else { "" }
+      expect result.stderr == warning
 
       // The same answers again change nothing.
       saved = read_file_bytes("june.ledger")
-      expect run_command(again) == CommandResult { ..result, stderr: warning }
+      stderr = skipped(rows.count(row => model.is_about_earlier_file(row)))
+      expect run_command(again) == CommandResult { ..result, stderr }
       expect read_file_bytes("june.ledger") == saved
     }
   })

@@ -15,4 +15,4 @@ cp ledger before
 "$PROGRAM" "$@" --acks late.csv --resend > third 2> err || [ $? = 1 ]
 cmp second third
 cmp before ledger
-grep -q 'applied before' err
+grep -q 'skipped 1,000,000 refused rows about an earlier file' err
