@@ -1005,6 +1005,44 @@ test "a refused row can't name the file that its own run would resend it in" wit
   })
 }
 
+const sent_again = "was sent again, but an earlier file was partly answered"
+
+test "a resent item is listed once its earlier file is partly answered, though it's accepted"
+    with scenarios {
+  with_june(() => {
+    _ = run_june("--lose 100 --wait 0s")
+    write_file("late.csv", "id,status\np1,refused\np3,accepted\np4,accepted\np5,accepted\n")
+    expect section(run_june("--acks late.csv {resend_and_accept}").stdout, "Check").is_empty()
+
+    write_file("late.csv", "id,status\np2,{each("accepted", "rejected")}\n")
+    result = run_june("--acks late.csv")
+    expect result.exit_code == 1 and states_in(result.stdout)[0] == "accepted"
+    expect section(result.stdout, "Check") == ["p1 {sent_again}"]
+    expect run_june("--acks late.csv") == result and run_june("") == result
+  })
+}
+
+test "such items come in batch order after the answered one, and are never sent again"
+    with scenarios {
+  with_june(() => {
+    _ = run_command("batch.csv --ledger june.ledger --max-count 5 --max-amount 2000 --lose 100")
+    _ = resend_after("id,status\np4,refused\n")
+    _ = resend_after("id,status\np1,refused\n")
+    result = resend_after("id,status,file\np4,refused,2\np5,refused,\np5,accepted,\np9,accepted,\n")
+    expect section(result.stdout, "Check") == [
+      "p5 was answered while it was unsent",
+      "p1 {sent_again}",
+      "p4 {sent_again}",
+      "p9 was answered, but isn't in the batch",
+    ]
+
+    report = resend_after("id,status,file\np1,refused,3\n").stdout
+    expect files_in(report) == ["3", "1", "1", "2", "1"]
+    expect ids_where(section(report, "Resend").join("\n"), 0, 4, ["its"]) == ["p1", "p4"]
+    expect report.count("its file was refused but partly answered, so it may have been paid") == 2
+  })
+}
+
 test "a second --acks or --ledger is refused, and drops no earlier one" with scenarios {
   with_june(() => {
     _ = run_june("--refuse 100")
