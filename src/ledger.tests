@@ -232,3 +232,53 @@ test "after any history, its acknowledgments and answers files change nothing wh
     expect ledger == before
   }
 }
+
+type Move =
+  | resend(List<Name>)           // refuse their files, and send them in a new one
+  | refile(List<Name>)           // the same, but the new file never leaves
+  | answer(Name, Verdict, Bool)  // whether it comes in an acknowledgment, or in an answers file
+
+// This keeps its own record of the files that each item left in.
+test "an item that may have been paid twice is listed, and never looks safe to send" (
+  moves: List<Move>,
+) {
+  ids: List<Id> = ["p1", "p2", "p3", "p4"]
+  var ledger = Ledger(batch_of([1, 2, 4, 8]))
+  var left_in = Map.of(ids, id => (copy id, List.filled(1, 1))), read_by_bank = Set<Int>()
+  ledger.put_in_file(1, ids)
+  ledger.mark_sent(ids)
+  for move in moves {
+    match move {
+      :resend(names) | :refile(names) => {
+        file = ledger.highest_file + 1
+        named = ids.filter(id => names.any(name => name.name == id))
+        ledger.mark_refused(named)
+        unsent = named.filter(id => ledger.state_of(id) == :unsent)
+        ledger.put_in_file(file, unsent)
+        if move is :resend(_) {
+          ledger.mark_sent(unsent)
+          for id in unsent { left_in[id].push(file) }
+        }
+      }
+      :answer(name, verdict, is_ack) => {
+        if is_ack {
+          ledger.apply(Ack { reference: "generated", answers: [Answer { id: name.name, verdict }] })
+        } else {
+          ledger.tell([(name.name, if verdict == :accept { :accepted } else { :rejected })])
+        }
+
+        read_by_bank.add(left_in[name.name].last() else panic("every item has left"))
+      }
+    }
+
+    for id, files in left_in {
+      may_be_paid_twice = files[..files.size - 1].any(file => read_by_bank.has(file))
+      is_listed = ledger.discrepancies.any(found => {
+        found.id == id and found.oddity.message.starts_with("was sent again")
+      })
+
+      expect is_listed == may_be_paid_twice
+      if files.any(file => read_by_bank.has(file)) { expect not ledger.is_safe_to_send(id) }
+    }
+  }
+}

@@ -1357,6 +1357,10 @@ fn Model.is_partly_answered(self, file: Int) -> Bool {
   @items.any(item => item.file == file and item.state is "accepted" | "rejected")
 }
 
+fn Model.is_in_doubt(self, item: ModelItem) -> Bool {
+  @files_of(item.id).any(file => @is_partly_answered(file))
+}
+
 fn Model.files_of(self, id: Str) -> List<Int> {
   @offered.filter(((_, ids)) => ids.has(id)).map(((file, _)) => file)
 }
@@ -1393,10 +1397,16 @@ fn Model.answer(edit self, id: Str, status: Str) {
   }
 
   if was != "accepted" { @items[at].state = status }
+  file = @items[at].file
+  for other in @items {
+    if other.file > file and @files_of(other.id).has(file) {
+      @to_check.push_unique("{other.id} {sent_again}")
+    }
+  }
 }
 
 fn Model.send(edit self, max_count: Size, takes: [u8]) {
-  to_send = @items.filter(item => item.state == "unsent" and not @is_partly_answered(item.file))
+  to_send = @items.filter(item => item.state == "unsent" and not @is_in_doubt(item))
   for piece in to_send.chunks(max_count) {
     file = @offered.size + 1
     ids = piece.map(item => item.id)
@@ -1412,7 +1422,7 @@ fn Model.to_resend(self) -> List<Text> {
   @items.filter(item => item.state is "sent" | "unsent").map(item => {
     why = if item.state == "sent" {
       "no answer, so it may have been paid"
-    } else if @is_partly_answered(item.file) {
+    } else if @is_in_doubt(item) {
       "its file was refused but partly answered, so it may have been paid"
     } else {
       "the bank refused its file"
