@@ -101,6 +101,8 @@ A `refused` row is about one file. Give that file's number, as the report shows 
 
 A `refused` row counts only for its own item. If any item of that file is accepted or rejected, the row's item gets the warning that it may have been paid, and isn't sent. An item that's itself accepted or rejected stays so, and is listed to check with the bank.
 
+That answer may come only after the item was resent. The item is then listed to check with the bank, as "p1 was sent again, but an earlier file was partly answered". It keeps its state, and `--resend` never sends it again. An answer counts for the last file that its own item left in.
+
 - **A new path or an old copy of a ledger can pay twice.** Only the ledger knows what was sent, so keep one for each batch, and don't restore it from a backup.
 - A `refused` row is believed, so give only a file that the bank did refuse. A number that's higher than the item's latest file makes a bad row.
 - A run is refused if the batch isn't the ledger's, if the ledger is damaged, in use or can't be saved, if the answers file has a bad row, or if `--acks` or `--resend` finds no ledger.

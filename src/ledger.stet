@@ -18,6 +18,7 @@ pub table Oddity | message: Str {
   unknown_id     | "was answered, but isn't in the batch"
   not_sent       | "was answered while it was unsent"
   contradicted   | "was both accepted and rejected, and counts as accepted"
+  sent_again     | "was sent again, but an earlier file was partly answered"
 }
 
 pub data Discrepancy { id: Id, oddity: Oddity }
@@ -29,6 +30,7 @@ pub type Ledger {
   pub readonly discrepancies: Set<Discrepancy> = Set(),
   pub readonly highest_file: Int = 0,
   answered_files: Set<Int> = Set(),
+  resent_from: Map<Int, List<Id>> = Map(),  // the items that left in a file, and then in another
 }
   claim adds_up(@entries, @control)
   claim @waiting == count_in(@entries, :sent)
@@ -40,6 +42,24 @@ pub type Ledger {
   }
   claim every _, entry in @entries {
     if entry.state == :sent { entry.offered_in == entry.file }
+  }
+  // Nobody may have been paid twice without the clerk being told. The other claims about the list
+  // leave these entries to this one.
+  claim every id: Id {
+    @discrepancies.has(Discrepancy { id, oddity: :sent_again }) == any file: Int {
+      was_resent(@resent_from, id, file) and @answered_files.has(file)
+    }
+  }
+  // No file that an item has left in is forgotten, and none is made up.
+  claim every method {
+    every id: Id {
+      every file: Int {
+        was_resent(@resent_from, id, file)
+          == (was_resent(old @resent_from, id, file)
+            or ((old @entries).get(id)?.offered_in == file
+              and @entries.get(id)?.offered_in != file))
+      }
+    }
   }
   // No item is ever added, dropped or given another amount.
   claim every method {
@@ -95,6 +115,10 @@ spec fn answers_in(entries: Map<Id, Entry>, file: Int) -> Int {
   })
 }
 
+spec fn was_resent(resent_from: Map<Int, List<Id>>, id: Id, file: Int) -> Bool {
+  resent_from.get(file) is some(ids) and ids.has(id)
+}
+
 spec fn is_in_answered_file(entry: Entry, entries: Map<Id, Entry>) -> Bool {
   (entry.file is some(file) and answers_in(entries, file) > 0)
     or (entry.offered_in is some(offered) and answers_in(entries, offered) > 0)
@@ -148,19 +172,27 @@ pub fn Ledger.state_of(self, id: Id) -> State? {
 }
 
 // Whether an item is unsent, though its file is partly answered. The bank evidently read that file,
-// even if it refused it. Moving the item to a file that the bank never saw doesn't clear the doubt.
+// even if it refused it. Moving the item to another file doesn't clear the doubt.
 pub fn Ledger.is_in_doubt(self, id: Id) -> Bool {
-  claim result == (@state_of(id) == :unsent and is_in_answered_file(@entries[id], @entries))
+  claim result == (@state_of(id) == :unsent and @may_be_paid(id))
 
   entry = @entries.get(id) else return false
   entry.state == :unsent
     and ((entry.file is some(file) and @answered_files.has(file))
-      or (entry.offered_in is some(offered) and @answered_files.has(offered)))
+      or (entry.offered_in is some(offered) and @answered_files.has(offered))
+      or @discrepancies.has(Discrepancy { id, oddity: :sent_again }))
+}
+
+// Whether an item's latest file is partly answered, or any that it has left in.
+spec fn Ledger.may_be_paid(self, id: Id) -> Bool {
+  (@entries.get(id) is some(entry) and is_in_answered_file(entry, @entries)) or any file: Int {
+    was_resent(@resent_from, id, file) and answers_in(@entries, file) > 0
+  }
 }
 
 // Whether sending an item now can't pay it twice.
 pub fn Ledger.is_safe_to_send(self, id: Id) -> Bool {
-  claim result == (@state_of(id) == :unsent and not is_in_answered_file(@entries[id], @entries))
+  claim result == (@state_of(id) == :unsent and not @may_be_paid(id))
 
   // The bank has answered nothing in the last file that it was offered with this item.
   claim if result and @entries[id].offered_in is some(file) {
@@ -229,7 +261,9 @@ pub fn Ledger.mark_sent(edit self, ids: [Id]) {
     @state_of(id) == if ids.has(id) and was == :unsent { :sent } else { was }
   }
 
-  claim identical(@discrepancies, old @discrepancies)
+  claim every found: Discrepancy {
+    found.oddity == :sent_again or @discrepancies.has(found) == (old @discrepancies).has(found)
+  }
 
   for done, id in ids {
     invariant every other: Id {
@@ -308,6 +342,7 @@ pub spec fn reveals(answers: [Answer], found: Discrepancy, was: State?) -> Bool 
     :not_sent => was == :unsent and (accepts or rejects)
     :contradicted =>
       was is not none and (accepts or was == :accepted) and (rejects or was == :rejected)
+    :sent_again => false
   }
 }
 
@@ -325,9 +360,10 @@ pub fn Ledger.apply(edit self, ack: Ack) {
   }
 
   claim every found: Discrepancy {
-    @discrepancies.has(found)
-      == ((old @discrepancies).has(found)
-        or reveals(ack.answers, found, (old self).state_of(found.id)))
+    found.oddity == :sent_again
+      or @discrepancies.has(found)
+        == ((old @discrepancies).has(found)
+          or reveals(ack.answers, found, (old self).state_of(found.id)))
   }
 
   // No answer is dropped in silence: its item shows it, or is listed to check with the bank.
@@ -348,9 +384,10 @@ pub fn Ledger.apply(edit self, ack: Ack) {
     }
 
     invariant every found: Discrepancy {
-      @discrepancies.has(found)
-        == ((old @discrepancies).has(found)
-          or reveals(ack.answers[..done], found, (old self).state_of(found.id)))
+      found.oddity == :sent_again
+        or @discrepancies.has(found)
+          == ((old @discrepancies).has(found)
+            or reveals(ack.answers[..done], found, (old self).state_of(found.id)))
     }
 
     @apply_verdict(answer.id, answer.verdict)
@@ -399,7 +436,7 @@ spec fn notices_reveal(notices: [Notice], found: Discrepancy, before: Entry?) ->
   is_accepted = accepts or was.state == :accepted
   is_rejected = rejects or was.state == :rejected
   match found.oddity {
-    :unknown_id => false
+    :unknown_id | :sent_again => false
     :not_sent => (was.state == :unsent or refuses_latest_file(notices, found.id, was))
       and (is_accepted or is_rejected)
     :contradicted => is_accepted and is_rejected
@@ -436,9 +473,10 @@ pub fn Ledger.apply_notices(edit self, notices: [Notice]) {
   }
 
   claim every found: Discrepancy {
-    @discrepancies.has(found)
-      == ((old @discrepancies).has(found)
-        or notices_reveal(notices, found, (old @entries).get(found.id)))
+    found.oddity == :sent_again
+      or @discrepancies.has(found)
+        == ((old @discrepancies).has(found)
+          or notices_reveal(notices, found, (old @entries).get(found.id)))
   }
 
   claim every id: Id { has_same_files((old @entries).get(id), @entries.get(id)) }
@@ -463,9 +501,10 @@ pub fn Ledger.apply_notices(edit self, notices: [Notice]) {
     }
 
     invariant every found: Discrepancy {
-      @discrepancies.has(found)
-        == ((old @discrepancies).has(found)
-          or notices_reveal(notices[..done], found, (old @entries).get(found.id)))
+      found.oddity == :sent_again
+        or @discrepancies.has(found)
+          == ((old @discrepancies).has(found)
+            or notices_reveal(notices[..done], found, (old @entries).get(found.id)))
     }
 
     invariant every id: Id { has_same_files((old @entries).get(id), @entries.get(id)) }
@@ -521,13 +560,43 @@ fn Ledger.move(edit self, id: Id, state: State) {
   if entry.state == :sent { @waiting -= 1 }
   if state == :sent {
     @waiting += 1
+    if entry.offered_in is some(earlier) and entry.file != earlier {
+      @resent_from.get_or_insert(earlier, []).push(id)
+      if @answered_files.has(earlier) {
+        @discrepancies.add(Discrepancy { id, oddity: :sent_again })
+      }
+    }
+
     entry.offered_in = entry.file
   }
 
+  entry.state = state
   if state is :accepted | :rejected {
-    if entry.file is some(file) { @answered_files.add(file) }
-    if entry.offered_in is some(file) { @answered_files.add(file) }
+    (latest, offered) = (entry.file, entry.offered_in)
+    if latest is some(file) and @answered_files.add(file) {
+      list_resent(edit @discrepancies, @resent_from, file, @entries)
+    }
+
+    if offered is some(file) and @answered_files.add(file) {
+      list_resent(edit @discrepancies, @resent_from, file, @entries)
+    }
+  }
+}
+
+// Lists the items that were sent again after they left in `file`, in the batch's order.
+fn list_resent(
+  edit discrepancies: Set<Discrepancy>,
+  resent_from: Map<Int, List<Id>>,
+  file: Int,
+  entries: Map<Id, Entry>,
+) {
+  claim every found: Discrepancy {
+    discrepancies.has(found)
+      == ((old discrepancies).has(found)
+        or (found.oddity == :sent_again and was_resent(resent_from, found.id, file)))
   }
 
-  entry.state = state
+  var ids = copy (resent_from.get(file) else return)
+  ids.sort_by_int(id => entries.position(id) else panic("only the batch's items are sent"))
+  for id in ids { discrepancies.add(Discrepancy { id, oddity: :sent_again }) }
 }

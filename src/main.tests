@@ -1130,7 +1130,7 @@ const second_version_ledger = """
   cDnAT7FCcDHAT7FCcDLAgCpCcDPAOJ5CcDPAT7E=
   """
 
-test "a ledger whose refused rows named no file still shows what it did" with scenarios {
+test "a ledger whose refused rows named no file shows what it did, and p1's risk" with scenarios {
   with_june(() => {
     write_file("june.ledger", codec.from_base64(second_version_ledger) else panic("it's base64"))
     expect run_june("--wait 0s") == CommandResult {
@@ -1153,12 +1153,13 @@ test "a ledger whose refused rows named no file still shows what it did" with sc
 
         Resend 3 items totaling 730.50:
         item  amount  payee     why
-        p1    400.00  Ann Lee   the bank refused its file
+        p1    400.00  Ann Lee   its file was refused but partly answered, so it may have been paid
         p4    250.50  Di Evans  no answer, so it may have been paid
         p5     80.00  Ed Ford   no answer, so it may have been paid
 
         Check with the bank:
         p9 was answered, but isn't in the batch
+        p1 was sent again, but an earlier file was partly answered
         p3 was answered while it was unsent
 
         """,
