@@ -1087,6 +1087,145 @@ test "no option's value may be given twice, even the same one, in either form" w
   })
 }
 
+test "a batch is followed through old and new refusals, to an item that may be paid twice"
+    with scenarios {
+  with_june(() => {
+    expect run_june("--lose 100 --wait 0s")
+      == CommandResult { exit_code: 1, stdout: unanswered_report }
+
+    expect resend_after("id,status\np1,refused\np2,refused\np5,refused\n") == CommandResult {
+      exit_code: 1,
+      stdout: """
+        file  item  state  amount  payee
+           4  p1    sent   400.00  Ann Lee
+           4  p2    sent   600.00  Bo Chen
+           2  p3    sent    12.75  Cy Diaz
+           2  p4    sent   250.50  Di Evans
+           5  p5    sent    80.00  Ed Ford
+
+        state     count   amount
+        unsent        0     0.00
+        sent          5  1343.25
+        accepted      0     0.00
+        rejected      0     0.00
+        all           5  1343.25
+        control       5  1343.25
+
+        Resend 5 items totaling 1343.25:
+        item  amount  payee     why
+        p1    400.00  Ann Lee   no answer, so it may have been paid
+        p2    600.00  Bo Chen   no answer, so it may have been paid
+        p3     12.75  Cy Diaz   no answer, so it may have been paid
+        p4    250.50  Di Evans  no answer, so it may have been paid
+        p5     80.00  Ed Ford   no answer, so it may have been paid
+
+        """,
+    }
+
+    edited = "id,status,File\np5,refused,\np2,refused,\np1,refused,1\np5,refused, 5 \n"
+    expect resend_after(edited) == CommandResult {
+      exit_code: 1,
+      stderr: skipped(3),
+      stdout: """
+        file  item  state  amount  payee
+           4  p1    sent   400.00  Ann Lee
+           4  p2    sent   600.00  Bo Chen
+           2  p3    sent    12.75  Cy Diaz
+           2  p4    sent   250.50  Di Evans
+           6  p5    sent    80.00  Ed Ford
+
+        state     count   amount
+        unsent        0     0.00
+        sent          5  1343.25
+        accepted      0     0.00
+        rejected      0     0.00
+        all           5  1343.25
+        control       5  1343.25
+
+        Resend 5 items totaling 1343.25:
+        item  amount  payee     why
+        p1    400.00  Ann Lee   no answer, so it may have been paid
+        p2    600.00  Bo Chen   no answer, so it may have been paid
+        p3     12.75  Cy Diaz   no answer, so it may have been paid
+        p4    250.50  Di Evans  no answer, so it may have been paid
+        p5     80.00  Ed Ford   no answer, so it may have been paid
+
+        """,
+    }
+
+    write_file("mon.csv", "id,status\np3,accepted\n")
+    write_file("tue.csv", "id,status\np4,refused\n")
+    expect_repeat_refused(
+      "{june_command} --acks mon.csv --acks tue.csv {resend_and_accept}",
+      "--acks",
+    )
+
+    write_file("bad.csv", "id,status,file\np4,refused,2\np3,refused,4\n")
+    expect_refusal(
+      "{june_command} --acks bad.csv {resend_and_accept}",
+      "bad.csv: line 3: the file is higher than the item's latest, which is 2",
+    )
+
+    write_file("wed.csv", "file,id,status\nPAY-0604,p1,accepted\n,p2,accepted\n2,p3,refused\n")
+    expect run_june("--acks wed.csv {resend_and_accept}") == CommandResult {
+      exit_code: 1,
+      stdout: """
+        file  item  state     amount  payee
+           4  p1    accepted  400.00  Ann Lee
+           4  p2    accepted  600.00  Bo Chen
+           7  p3    accepted   12.75  Cy Diaz
+           2  p4    sent      250.50  Di Evans
+           6  p5    sent       80.00  Ed Ford
+
+        state     count   amount
+        unsent        0     0.00
+        sent          2   330.50
+        accepted      3  1012.75
+        rejected      0     0.00
+        all           5  1343.25
+        control       5  1343.25
+
+        Resend 2 items totaling 330.50:
+        item  amount  payee     why
+        p4    250.50  Di Evans  no answer, so it may have been paid
+        p5     80.00  Ed Ford   no answer, so it may have been paid
+
+        """,
+    }
+
+    write_file("thu.csv", "id,status\np1,refused\np4,accepted\np5,refused\np5,accepted\n")
+    expect run_june("--acks thu.csv {resend_and_accept}") == CommandResult {
+      exit_code: 1,
+      stderr: skipped(2),
+      stdout: """
+        file  item  state     amount  payee
+           4  p1    accepted  400.00  Ann Lee
+           4  p2    accepted  600.00  Bo Chen
+           7  p3    accepted   12.75  Cy Diaz
+           2  p4    accepted  250.50  Di Evans
+           6  p5    accepted   80.00  Ed Ford
+
+        state     count   amount
+        unsent        0     0.00
+        sent          0     0.00
+        accepted      5  1343.25
+        rejected      0     0.00
+        all           5  1343.25
+        control       5  1343.25
+
+        Check with the bank:
+        p3 was sent again, but an earlier file was partly answered
+
+        """,
+    }
+
+    expect_repeat_refused(
+      "{june_command} --ledger=july.ledger --reject 0 --delay 0s --wait 100ms",
+      "--ledger",
+    )
+  })
+}
+
 // The first version with a ledger saved this, in three runs. It holds each of that version's
 // changes.
 const first_version_ledger = """
