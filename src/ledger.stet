@@ -43,6 +43,7 @@ pub type Ledger {
   claim every _, entry in @entries {
     if entry.state == :sent { entry.offered_in == entry.file }
   }
+  claim every _, entry in @entries { (entry.first_file is none) == (entry.file is none) }
   // Nobody may have been paid twice without the clerk being told. The other claims about the list
   // leave these entries to this one.
   claim every id: Id {
@@ -289,6 +290,8 @@ pub fn Ledger.mark_refused(edit self, ids: [Id]) {
         or (ids.has(found.id) and refusal_reveals(found, (old self).state_of(found.id))))
   }
 
+  claim every id: Id { has_same_files((old @entries).get(id), @entries.get(id)) }
+
   for done, id in ids {
     invariant every other: Id {
       was = (old self).state_of(other)
@@ -373,6 +376,7 @@ pub fn Ledger.apply(edit self, ack: Ack) {
       or @discrepancies.has(Discrepancy { id: answer.id, oddity: :contradicted })
   }
 
+  claim every id: Id { has_same_files((old @entries).get(id), @entries.get(id)) }
   claim @reflects(ack)
   claim if (old self).reflects(ack) {
     every id: Id { @state_of(id) == (old self).state_of(id) }
@@ -547,6 +551,32 @@ pub fn race_is_ignored(ledger: Ledger, refused: [Id], ack: Ack, found: Discrepan
   in_order.apply(ack)
   swapped.apply(ack)
   swapped.mark_refused(refused)
+
+  // The same files end up partly answered, so the same resent items are listed.
+  prove every id: Id { in_order.entries.get(id) == swapped.entries.get(id) }
+  prove in_order.entries == swapped.entries
+  prove every file: Int {
+    answers_in(in_order.entries, file) == answers_in(swapped.entries, file)
+  } by {
+    permutation_of_equal_maps(in_order.entries, swapped.entries)
+  }
+
+  prove every file: Int {
+    was_resent(in_order.resent_from, found.id, file)
+      == was_resent(swapped.resent_from, found.id, file)
+  }
+
+  prove every file: Int {
+    in_order.answered_files.has(file) == swapped.answered_files.has(file)
+  }
+
+  spec entry = Discrepancy { id: found.id, oddity: :sent_again }
+  prove in_order.discrepancies.has(entry) == swapped.discrepancies.has(entry)
+  prove if found.oddity == :sent_again { found == entry }
+  prove if found.oddity != :sent_again {
+    in_order.discrepancies.has(found) == swapped.discrepancies.has(found)
+  }
+
   in_order.state_of(found.id) == swapped.state_of(found.id)
     and in_order.discrepancies.has(found) == swapped.discrepancies.has(found)
 }
@@ -598,5 +628,13 @@ fn list_resent(
 
   var ids = copy (resent_from.get(file) else return)
   ids.sort_by_int(id => entries.position(id) else panic("only the batch's items are sent"))
-  for id in ids { discrepancies.add(Discrepancy { id, oddity: :sent_again }) }
+  for done, id in ids {
+    invariant every found: Discrepancy {
+      discrepancies.has(found)
+        == ((old discrepancies).has(found)
+          or (found.oddity == :sent_again and ids[..done].has(found.id)))
+    }
+
+    discrepancies.add(Discrepancy { id, oddity: :sent_again })
+  }
 }
