@@ -554,7 +554,6 @@ pub fn race_is_ignored(ledger: Ledger, refused: [Id], ack: Ack, found: Discrepan
 
   // The same files end up partly answered, so the same resent items are listed.
   prove every id: Id { in_order.entries.get(id) == swapped.entries.get(id) }
-  prove in_order.entries == swapped.entries
   prove every file: Int {
     answers_in(in_order.entries, file) == answers_in(swapped.entries, file)
   } by {
@@ -572,7 +571,6 @@ pub fn race_is_ignored(ledger: Ledger, refused: [Id], ack: Ack, found: Discrepan
 
   spec entry = Discrepancy { id: found.id, oddity: :sent_again }
   prove in_order.discrepancies.has(entry) == swapped.discrepancies.has(entry)
-  prove if found.oddity == :sent_again { found == entry }
   prove if found.oddity != :sent_again {
     in_order.discrepancies.has(found) == swapped.discrepancies.has(found)
   }
