@@ -272,6 +272,13 @@ pub fn Ledger.mark_sent(edit self, ids: [Id]) {
       @state_of(other) == if ids[..done].has(other) and was == :unsent { :sent } else { was }
     }
 
+    invariant every found: Discrepancy {
+      found.oddity == :sent_again or @discrepancies.has(found) == (old @discrepancies).has(found)
+    }
+
+    invariant every other: Id { follows((old @entries).get(other), @entries.get(other)) }
+    invariant every other: Id { @entries.get(other)?.file == (old @entries).get(other)?.file }
+
     if @state_of(id) == :unsent { @move(id, :sent) }
   }
 }
@@ -514,6 +521,13 @@ pub fn Ledger.apply_notices(edit self, notices: [Notice]) {
     invariant every id: Id { has_same_files((old @entries).get(id), @entries.get(id)) }
 
     id = notice.id
+
+    // The earlier rows moved no item to another file, so this one is about the same file as before.
+    prove if (old @entries).get(id) is some(was) {
+      @is_outdated(notice)
+        == (notice.status == :refused and not refuses_file(notice, was, was.file))
+    }
+
     match notice.status {
       :accepted => @apply_verdict(id, :accept)
       :rejected => @apply_verdict(id, :reject)
