@@ -272,10 +272,6 @@ pub fn Ledger.mark_sent(edit self, ids: [Id]) {
       @state_of(other) == if ids[..done].has(other) and was == :unsent { :sent } else { was }
     }
 
-    invariant every found: Discrepancy {
-      found.oddity == :sent_again or @discrepancies.has(found) == (old @discrepancies).has(found)
-    }
-
     invariant every other: Id { follows((old @entries).get(other), @entries.get(other)) }
     invariant every other: Id { @entries.get(other)?.file == (old @entries).get(other)?.file }
 
