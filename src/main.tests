@@ -940,8 +940,9 @@ test "refused rows' items are resent in the same run, and an answered one stays"
 
 fn skipped(rows: Int) -> Text {
   if rows == 0 { return "" }
+  noun = if rows == 1 { "row" } else { "rows" }
   """
-    reconcile: skipped {rows} refused {if rows == 1 { "row" } else { "rows" }} about an earlier file.
+    reconcile: skipped {rows} refused {noun} about an earlier file.
     A new refusal needs the number of the file that the bank refused, in a column named file.
 
     """

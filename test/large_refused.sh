@@ -18,10 +18,13 @@ cmp before ledger
 grep -q 'skipped 1,000,000 refused rows about an earlier file' err
 
 # One answer in each new file comes after the rest were sent a third time, and they're all listed.
-awk 'BEGIN { print "id,status,file" } $5 == "Payee" && $2 !~ /(^p|00)0$/ { print $2 ",refused," $1 }' \
-  third > again.csv
+awk '
+  BEGIN { print "id,status,file" }
+  $5 == "Payee" && $2 !~ /(^p|00)0$/ { print $2 ",refused," $1 }
+' third > again.csv
 "$PROGRAM" "$@" --acks again.csv --resend > fourth || [ $? = 1 ]
-awk 'BEGIN { print "id,status" } $5 == "Payee" && $1 <= 2000 { print $2 ",accepted" }' fourth > read.csv
+awk 'BEGIN { print "id,status" } $5 == "Payee" && $1 <= 2000 { print $2 ",accepted" }' fourth \
+  > read.csv
 "$PROGRAM" "$@" --acks read.csv > fifth || [ $? = 1 ]
 awk -F, 'NR > 1 { print $1 }' again.csv > expected
 [ "$(wc -l < expected)" = 999000 ]
