@@ -1,26 +1,21 @@
 # Notes
 
-## Open questions
-None.
-
 ## Rules that must always hold
 1. Every payout is in exactly one file, its latest, and no file is over the count or amount limit of the run that made it.
-2. Every payout is in exactly one state: unsent, sent, accepted or rejected.
-3. The states' amounts add up to the batch's control total, and their counts to its control count, in every run.
-4. An acknowledgment that comes again moves nothing, and an answers file that's applied again changes nothing, even after a resend.
-5. The order in which the bank's acknowledgments are applied doesn't change where a sent payout ends up.
-6. Nobody is paid twice on our word: no file is sent twice, a payout that the bank may have is never shown as unsent, and one whose answer has arrived is never listed to resend. The owner has made one exception: the rest of a refused file that was partly answered is shown as unsent, with a warning.
+2. Every payout is in exactly one state: unsent, sent, accepted or rejected. In every run, the states' amounts add up to the batch's control total, and their counts to its control count.
+3. An acknowledgment that comes again moves nothing, and an answers file that's applied again changes nothing, even after a resend.
+4. The order in which the bank's acknowledgments are applied doesn't change where a sent payout ends up.
+5. Nobody is paid twice on our word, across all runs with one ledger, however they end or overlap, and however an answers file is edited, sorted or repeated.
+   - No file is sent twice. A payout is sent again only if the bank refused every file that it left in, and has answered nothing in any of them.
+   - A `refused` row is the bank's refusal of one numbered file, for its own payout alone. It never moves an accepted or rejected one.
+   - A payout whose answer has arrived is never listed to resend.
+   - A payout that the bank may have is never shown as unsent, even after a kill or a power cut. The owner has made one exception: the rest of a refused file that was partly answered is shown as unsent, with a warning.
+6. A payout that was sent again is listed to check with the bank if an earlier file that it left in is partly answered.
 7. No payout is forgotten: once the wait has expired, each one has an answer or is listed to resend.
 8. In a batch that's sent, every line below the header that isn't a blank row is exactly one payout, with that line's id, payee and amount.
 9. No id that's sent holds an invisible character.
-10. Across all runs with one ledger, however they end or overlap, a payout is sent again only if the bank refused every file that carried it, and has answered nothing in any of them. A `refused` row counts as the bank's refusal of one numbered file, for its item alone.
-11. A later run loses nothing that an earlier one saved. All that a report shows has been saved, unless a save failed midway.
-12. After a kill or a power cut, the next run needs no repair by hand, and no payout whose file may have left is unsent, unless the bank refused it.
-13. A run that exits with 2 has sent nothing, prints nothing on standard output, and leaves the ledger as it was.
-14. A `refused` row never moves an accepted or rejected payout, or one that it doesn't name.
-15. A ledger that an earlier version saved still opens, and shows what it did, apart from rule 17's entry and warning.
-16. No answers file, however it's edited, sorted or repeated, has an item sent again unless the bank refused the file that it last left in.
-17. An item that was sent again is listed to check with the bank if an earlier file of it is partly answered.
+10. A later run loses nothing that an earlier one saved, whichever version of the program saved it, and needs no repair by hand after a kill or a power cut. All that a report shows has been saved, unless a save failed midway.
+11. A run that exits with 2 has sent nothing, prints nothing on standard output, and leaves the ledger as it was.
 
 ## Other rules
 - A run that gives an option with a value more than once is refused, even with the same value, and the message names the option. `--resend` and `-v` may be repeated.
@@ -39,7 +34,7 @@ None.
 - The wait expires only once a fetch that began after the deadline has worked. A bank that's out of reach is tried for a minute. The run then lists only the refused files' items to resend, tells the clerk to ask the bank about the sent ones, and exits with 1.
 - The items to resend are those with no answer: the ones that were sent, and the ones whose file the bank refused or was never offered. A rejected item isn't listed, since it needs mending first.
 - If the bank refuses a file but answers some of its items, in either order, the others stay unsent and are listed to resend. Their reason is "its file was refused but partly answered, so it may have been paid". The rest of a file that was never offered gets the same warning if any of it is answered, and otherwise has the reason "its file was never sent". If an item's latest file was never offered, an answer in the last one that was gives it the warning too. Only an acceptance or a rejection makes a file partly answered.
-- For rule 17, an acceptance or a rejection counts for the last file that its item left in. A file has left even if the bank then refused it. Each other item that left in that file, and has since left in a later one, is listed once as "p1 was sent again, but an earlier file was partly answered". These come in batch order, after any entries for the answered item. The item keeps its state, and whenever it's unsent it has the warning.
+- For rule 6, an acceptance or a rejection counts for the last file that its item left in. A file has left even if the bank then refused it. Each other item that left in that file, and has since left in a later one, is listed once as "p1 was sent again, but an earlier file was partly answered". These come in batch order, after any entries for the answered item. The item keeps its state, and whenever it's unsent it has the warning.
 - The report never shortens an id or a payee. A row in which one is over 200 bytes may be out of line with the others.
 - SIGINT, SIGTERM or SIGHUP stops the sending and the wait, and the report then lists nothing to resend. A file that's already being recorded as sent still leaves. Once sending has begun, the report is printed in full whenever the signal comes, however slowly it's read, unless a second Ctrl-C follows. The program then ends by that signal, or with 3 if the report couldn't be written or a save failed.
 - With nothing at `--ledger`'s path, a run starts a ledger there and sends the batch. Otherwise it goes on from the ledger, and sends nothing without `--resend`. Either way it waits, reports and exits for the whole batch, with rows in batch order and things to check in the order found.
