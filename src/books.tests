@@ -1,37 +1,29 @@
 import system { FakeDisk }
 import unix { FileControl, FileInfo }
-import ./bank { Answer, Status, Verdict }
-import ./samples { ack_of, batch_of }
+import ./bank { Status }
+import ./samples { DrawnAck, Name, ack_from, ack_of, batch_of, ids_of }
 
 with Fs, Disk, FileInfo, FileControl = FakeDisk.new()
 
-fn payouts() -> Batch { batch_of([1, 2, 4]) }
+fn payouts() -> Batch { batch_of([1, 2, 4, 8, 16]) }
 
 fn new_books(path: Path? = "ledger") -> Books {
   start(payouts(), [File { number: 1, items: payouts().items }], path)
 }
 
-// There are few names, so that steps often meet. The batch has no p4.
-type Name = p1 | p2 | p3 | p4
-
 type Step =
   | file(u8, List<Name>)
   | send(List<Name>)
   | refuse(List<Name>)
-  | answer(List<(Name, Verdict)>)
+  | answer(DrawnAck)
   | tell(List<(Name, Status, u8?)>)
-
-fn ids_of(names: [Name]) -> List<Id> { names.map(name => copy name.name) }
 
 fn take_step(edit books: Books, step: Step) {
   match step {
     :file(number, names) => books.record(:filed(number, ids_of(names)))
     :send(names) => expect books.record_ahead(:sent(ids_of(names)))
     :refuse(names) => books.record(:refused(ids_of(names)))
-    :answer(lines) => {
-      answers = lines.map(((name, verdict)) => Answer { id: name.name, verdict })
-      books.record(:answered(Ack { reference: "generated", answers }))
-    }
+    :answer(drawn) => books.record(:answered(ack_from(drawn)))
     :tell(rows) => {
       notices = rows.map(((name, status, file)) => {
         Notice { id: name.name, status, file: file.map(number => Int(number)) }
@@ -73,8 +65,8 @@ test "a ledger is only for its own ids, payees, amounts and order" {
     1 => items[0].payee = "Ann"
     2 => (items[0].amount, items[1].amount) = (2, 1)
     3 => items.swap(0, 1)
-    4 => items.truncate(2)
-    else => items.push(Item { id: "p4", payee: "Di", amount: 8 })
+    4 => items.truncate(4)
+    else => items.push(Item { id: "p6", payee: "Flo", amount: 32 })
   }
 
   var other = Batch()

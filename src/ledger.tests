@@ -1,4 +1,4 @@
-import ./samples { ack_of, batch_of }
+import ./samples { DrawnAck, Name, ack_from, ack_of, batch_of, ids_of }
 
 fn Ledger.states(self) -> List<State> { @entries.map((_, entry) => entry.state) }
 
@@ -183,21 +183,15 @@ test "a refused row about an earlier file changes and lists nothing, whatever it
   expect ledger == before
 }
 
-// There are few names, so that steps often meet. The batch has no p4.
-type Name = p1 | p2 | p3 | p4
-
 // A row says whether it gives the number of its item's latest file.
-type Step =
-  | send(Name)
-  | refuse(Name)
-  | answer(List<(Name, Verdict)>)
-  | tell(List<(Name, Status, Bool)>)
+type Step = send(Name) | refuse(Name) | answer(DrawnAck) | tell(List<(Name, Status, Bool)>)
 
 test "after any history, its acknowledgments and answers files change nothing when they come again" (
   steps: List<Step>,
 ) {
-  var ledger = Ledger(batch_of([1, 2, 4])), acks = List<Ack>(), files = List<List<Notice>>()
-  ledger.put_in_file(1, ["p1", "p2", "p3"])
+  var ledger = Ledger(batch_of([1, 2, 4, 8, 16]))
+  var acks = List<Ack>(), files = List<List<Notice>>()
+  ledger.put_in_file(1, ledger.entries.keys())
   for step in steps {
     match step {
       :send(name) => {
@@ -205,9 +199,8 @@ test "after any history, its acknowledgments and answers files change nothing wh
         ledger.mark_sent([name.name])
       }
       :refuse(name) => ledger.mark_refused([name.name])
-      :answer(lines) => {
-        answers = lines.map(((name, verdict)) => Answer { id: name.name, verdict })
-        acks.push(Ack { reference: "generated", answers })
+      :answer(drawn) => {
+        acks.push(ack_from(drawn))
         ledger.apply(acks[acks.size - 1])
       }
       :tell(rows) => {
@@ -242,8 +235,8 @@ type Move =
 test "an item that may have been paid twice is listed, and never looks safe to send" (
   moves: List<Move>,
 ) {
-  ids: List<Id> = ["p1", "p2", "p3", "p4"]
-  var ledger = Ledger(batch_of([1, 2, 4, 8]))
+  ids = ids_of(Name.all)
+  var ledger = Ledger(batch_of([1, 2, 4, 8, 16, 32]))
   var left_in = Map.of(ids, id => (copy id, List.filled(1, 1))), read_by_bank = Set<Int>()
   ledger.put_in_file(1, ids)
   ledger.mark_sent(ids)
@@ -251,7 +244,7 @@ test "an item that may have been paid twice is listed, and never looks safe to s
     match move {
       :resend(names) | :refile(names) => {
         file = ledger.highest_file + 1
-        named = ids.filter(id => names.any(name => name.name == id))
+        named = ids.filter(id => ids_of(names).has(id))
         ledger.mark_refused(named)
         unsent = named.filter(id => ledger.state_of(id) == :unsent)
         ledger.put_in_file(file, unsent)
@@ -262,7 +255,7 @@ test "an item that may have been paid twice is listed, and never looks safe to s
       }
       :answer(name, verdict, is_ack) => {
         if is_ack {
-          ledger.apply(Ack { reference: "generated", answers: [Answer { id: name.name, verdict }] })
+          ledger.apply(ack_from([(name, verdict)]))
         } else {
           ledger.tell([(name.name, if verdict == :accept { :accepted } else { :rejected })])
         }

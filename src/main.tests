@@ -7,8 +7,8 @@ import server/scenarios {
   CommandResult, power_loss, read_file_bytes, run_command, set_disk_fault, start_command, wait,
   write_file,
 }
-import ./bank { Ack, Answer, Status, Verdict }
-import ./samples { ack_of }
+import ./bank { Ack, Status, Verdict }
+import ./samples { DrawnAck, Name, ack_from, ack_of }
 import ./split { File }
 
 const payouts = """
@@ -362,8 +362,6 @@ test "if the bank's answers can't be fetched, no sent item is listed to resend"
   expect result.stdout.ends_with("Ask the bank about 5 items totaling 225.51.\n")
 }
 
-// There are few names, so that answers often meet. The batch has no p6.
-type Name = p1 | p2 | p3 | p4 | p5 | p6
 type FileNumber = Int where 1 <= it <= 3
 
 table file_of(name: Name) -> Int? {
@@ -440,16 +438,13 @@ fn id_and_reason(row: Str) -> Text {
 }
 
 test "whatever the bank says, the report and the exit code agree with a plain model" (
-  pieces: List<List<(Name, Verdict)>>,
+  pieces: List<DrawnAck>,
   refuses: List<FileNumber>,
   is_slow: Bool,
 )
     with scenarios,
       Bank = ScriptedBank {
-        acks: pieces.map(piece => Ack {
-          reference: "generated",
-          answers: piece.map(((name, verdict)) => Answer { id: name.name, verdict }),
-        }),
+        acks: pieces.map(piece => ack_from(piece)),
         refuses: refuses.map(number => Int(number)),
         is_slow,
       } {
