@@ -11,61 +11,94 @@ import ./bank { Ack, Status, Verdict }
 import ./samples { DrawnAck, Name, ack_from, ack_of }
 import ./split { File }
 
-const payouts = """
+const sample_batch = """
   id,payee,amount
-  p1,Ann,40.00
-  p2,Bo,60.00
-  p3,Cy,0.01
-  p4,Di,25.50
-  p5,Ed,100.00
+  p1,Ann Lee,400.00
+  p2,Bo Chen,600.00
+  p3,Cy Diaz,12.75
+  p4,Di Evans,250.50
+  p5,Ed Ford,80.00
+
   """
 
-fn with_tool(scene: fn()) {
-  scenarios.run(main, autostart: false, files: [("batch.csv", payouts)], scene)
+// These put p1 and p2 in file 1, p3 and p4 in file 2, and p5 in file 3.
+const usual_limits = "--max-count 2 --max-amount 1000"
+
+// The tool talks to its own fake bank, or to the one that the test provides as `Bank`.
+type WhichBank = built_in | from_test
+
+// Runs `scene` on a machine that has the tool, and the sample batch as batch.csv.
+fn with_tool(bank: WhichBank = :built_in, scene: fn()) {
+  files: List<(Str, [u8])> = [("batch.csv", sample_batch)]
+  match bank {
+    :built_in => scenarios.run(main, autostart: false, files: files, scene)
+    :from_test => scenarios.run(main_without_bank, autostart: false, files: files, scene)
+  }
 }
 
-fn reconcile(options: Str) -> CommandResult {
-  run_command("batch.csv --max-count 2 --max-amount 100 {options}")
+fn main_without_bank() -> u8 {
+  reconcile_batch(cli.read<Options>("reconcile") catch e { return cli.report(e) })
 }
 
-fn refused(message: Str) -> CommandResult {
+fn run_batch(options: Str = "", limits: Str = usual_limits) -> CommandResult {
+  run_command("batch.csv {limits} {options}")
+}
+
+fn ledger_command(options: Str = "", limits: Str = usual_limits) -> Text {
+  "batch.csv --ledger june.ledger {limits} {options}"
+}
+
+fn run_with_ledger(options: Str = "", limits: Str = usual_limits) -> CommandResult {
+  run_command(ledger_command(options, limits))
+}
+
+fn saved_ledger() -> List<u8>? { read_file_bytes("june.ledger") }
+
+fn refused_run(message: Str) -> CommandResult {
   CommandResult { exit_code: 2, stderr: "reconcile: {message}\n" }
+}
+
+// Runs a command that has to be refused, and to leave the ledger as it was.
+fn expect_refused_run(command: Str, message: Str) {
+  before = saved_ledger()
+  expect run_command(command) == refused_run(message)
+  expect saved_ledger() == before
 }
 
 test "a batch has to match the control totals that the clerk gives" with scenarios {
   with_tool(() => {
-    expect reconcile("--control-count 5 --control-total 225.51").exit_code == 0
-    expect reconcile("--control-count 6")
-      == refused("the batch has 5 items totaling 225.51, but --control-count is 6")
-    expect reconcile("--control-total 225.50")
-      == refused("the batch has 5 items totaling 225.51, but --control-total is 225.50")
+    expect run_batch("--control-count 5 --control-total 1343.25").exit_code == 0
+    expect run_batch("--control-count 6")
+      == refused_run("the batch has 5 items totaling 1343.25, but --control-count is 6")
+    expect run_batch("--control-total 1343.24")
+      == refused_run("the batch has 5 items totaling 1343.25, but --control-total is 1343.24")
   })
 }
 
 test "a batch that can't be read is refused" with scenarios {
   with_tool(() => {
     expect run_command("other.csv --max-count 1 --max-amount 1")
-      == refused("\"other.csv\": no such file or folder")
-    write_file("batch.csv", "{payouts}\np1,Flo,1\n")
-    expect reconcile("") == refused("line 7: an earlier item has the same id")
+      == refused_run("\"other.csv\": no such file or folder")
+    write_file("batch.csv", "{sample_batch}p1,Flo,1\n")
+    expect run_batch() == refused_run("line 7: an earlier item has the same id")
     write_file("batch.csv", "id,amount\n")
-    expect reconcile("") == refused("the first line names no payee column")
+    expect run_batch() == refused_run("the first line names no payee column")
   })
 }
 
 test "a batch that can't be split is refused" with scenarios {
   with_tool(() => {
-    expect run_command("batch.csv --max-count 2 --max-amount 99.99")
-      == refused("item p5 is for 100.00, but a file may hold 99.99")
-    expect run_command("batch.csv --max-count 0 --max-amount 100").exit_code == 2
-    expect run_command("batch.csv --max-count 2 --max-amount 0").exit_code == 2
+    expect run_batch(limits: "--max-count 2 --max-amount 599.99")
+      == refused_run("item p2 is for 600.00, but a file may hold 599.99")
+    expect run_batch(limits: "--max-count 0 --max-amount 1000").exit_code == 2
+    expect run_batch(limits: "--max-count 2 --max-amount 0").exit_code == 2
   })
 }
 
 // Runs a batch with limits that let any of these tests' items through.
 fn reconcile_csv(batch: Str) -> CommandResult {
   write_file("batch.csv", batch)
-  run_command("batch.csv --max-count 3 --max-amount 10000 --reject 0 --delay 0s")
+  run_batch("--reject 0 --delay 0s", limits: "--max-count 3 --max-amount 10000")
 }
 
 const advice = "so look for a stray quote or a cell with several lines"
@@ -97,7 +130,7 @@ test "a batch whose rows run together is refused, at the line where they begin" 
   )
   with_tool(() => {
     expect reconcile_csv(batch)
-      == refused("line {line}: a quote isn't closed on this line, {advice}")
+      == refused_run("line {line}: a quote isn't closed on this line, {advice}")
   })
 }
 
@@ -111,7 +144,7 @@ test "a batch with an invisible character in an id is refused" with scenarios {
   )
   with_tool(() => {
     expect reconcile_csv("id,payee,amount\n{rows}")
-      == refused("line {line}: the id holds {code}, which is invisible or can't be printed")
+      == refused_run("line {line}: the id holds {code}, which is invisible or can't be printed")
   })
 }
 
@@ -141,41 +174,41 @@ test "an id may be in any script, and other cells may hold invisible characters"
 
 const all_accepted = """
   file  item  state     amount  payee
-     1  p1    accepted   40.00  Ann
-     1  p2    accepted   60.00  Bo
-     2  p3    accepted    0.01  Cy
-     2  p4    accepted   25.50  Di
-     3  p5    accepted  100.00  Ed
+     1  p1    accepted  400.00  Ann Lee
+     1  p2    accepted  600.00  Bo Chen
+     2  p3    accepted   12.75  Cy Diaz
+     2  p4    accepted  250.50  Di Evans
+     3  p5    accepted   80.00  Ed Ford
 
-  state     count  amount
-  unsent        0    0.00
-  sent          0    0.00
-  accepted      5  225.51
-  rejected      0    0.00
-  all           5  225.51
-  control       5  225.51
+  state     count   amount
+  unsent        0     0.00
+  sent          0     0.00
+  accepted      5  1343.25
+  rejected      0     0.00
+  all           5  1343.25
+  control       5  1343.25
 
   """
 
 test "a batch is split, sent and reconciled" with scenarios {
   with_tool(() => {
-    expect reconcile("--reject 0 --repeat 100") == CommandResult { stdout: all_accepted }
+    expect run_batch("--reject 0 --repeat 100") == CommandResult { stdout: all_accepted }
   })
 }
 
 test "the exit code is 1 if an item has no answer" with scenarios {
   with_tool(() => {
-    expect reconcile("--reject 100").exit_code == 0
-    expect reconcile("--lose 100").exit_code == 1
-    expect reconcile("--refuse 100").exit_code == 1
-    expect reconcile("--delay 1000h --wait 0s").exit_code == 1
+    expect run_batch("--reject 100").exit_code == 0
+    expect run_batch("--lose 100").exit_code == 1
+    expect run_batch("--refuse 100").exit_code == 1
+    expect run_batch("--delay 1000h --wait 0s").exit_code == 1
   })
 }
 
 test "an empty batch is reconciled" with scenarios {
   with_tool(() => {
     write_file("batch.csv", "id,payee,amount\n")
-    result = reconcile("")
+    result = run_batch()
     expect result.exit_code == 0 and result.stdout.ends_with("control       0    0.00\n")
   })
 }
@@ -184,8 +217,8 @@ test "--verbose shows each step" with scenarios {
   with_tool(() => {
     write_file("batch.csv", "id,payee,amount\np1,Ann,1\n")
     sending = "sending file 1, with 1 item; 1 waiting\n"
-    expect reconcile("-v --repeat 0").stderr == "{sending}ack 1-1 answers 1 item; 0 waiting\n"
-    expect reconcile("-v --refuse 100").stderr == "{sending}the bank refused file 1; 0 waiting\n"
+    expect run_batch("-v --repeat 0").stderr == "{sending}ack 1-1 answers 1 item; 0 waiting\n"
+    expect run_batch("-v --refuse 100").stderr == "{sending}the bank refused file 1; 0 waiting\n"
   })
 }
 
@@ -193,8 +226,8 @@ test "how late and how often acknowledgments come doesn't change the report" (se
     with scenarios {
   with_tool(() => {
     habits = "--seed {seed} --reject 50"
-    expect reconcile("{habits} --delay 1s --repeat 100")
-      == reconcile("{habits} --delay 0s --repeat 0")
+    expect run_batch("{habits} --delay 1s --repeat 100")
+      == run_batch("{habits} --delay 0s --repeat 0")
   })
 }
 
@@ -208,30 +241,31 @@ fn ids_where(rows: Str, id_at: Size, word_at: Size, wanted: [Str]) -> List<Text>
 
 test "the items to resend are exactly those with no answer" (seed: u16) with scenarios {
   with_tool(() => {
-    result = reconcile("--seed {seed} --refuse 20 --reject 40 --lose 20 --delay 1s --wait 700ms")
+    result = run_batch("--seed {seed} --refuse 20 --reject 40 --lose 20 --delay 1s --wait 700ms")
     (standings, resend) = result.stdout.cut_text("Resend ")
-    expect ids_where(resend else "", 0, 3, ["no"]) == ids_where(standings, 1, 2, ["sent"])
-    expect ids_where(resend else "", 0, 3, ["the"]) == ids_where(standings, 1, 2, ["unsent"])
+    expect ids_where(resend else "", 0, 4, ["no"]) == ids_where(standings, 1, 2, ["sent"])
+    expect ids_where(resend else "", 0, 4, ["the"]) == ids_where(standings, 1, 2, ["unsent"])
     expect result.exit_code == if resend is none { 0 } else { 1 }
   })
 }
 
 test "a refused file is listed to resend without a wait" with scenarios {
   with_tool(() => {
-    expect reconcile("--refuse 100 --wait 1000h").stdout.contains("Resend 5 items totaling 225.51:")
+    expect run_batch("--refuse 100 --wait 1000h").stdout
+      .contains("Resend 5 items totaling 1343.25:")
   })
 }
 
 test "a signal gets a report with nothing to resend, and then ends the program" with scenarios {
   with_tool(() => {
     (signal, exit_code) = each((SignalKind.hup, 129), (:int, 130), (:term, 143))
-    process = start_command("batch.csv --max-count 2 --max-amount 100 --lose 100 --wait 1h")
+    process = start_command("batch.csv {usual_limits} --lose 100 --wait 1h")
     wait(1s)
     process.signal(signal)
     expect process.wait_for_exit(1s) == exit_code
     expect column(section(process.stdout(), "file"), 2).count(state => state == "sent") == 5
     expect process.stdout()
-      .ends_with("225.51\n\nStopped before the wait expired, so nothing is listed to resend.\n")
+      .ends_with("1343.25\n\nStopped before the wait expired, so nothing is listed to resend.\n")
   })
 }
 
@@ -258,19 +292,9 @@ ScriptedBank is Bank {
   }
 }
 
-// Runs the command with the test's bank in place of the program's own.
-fn with_test_bank(batch: Str, scene: fn()) {
-  scenarios.run(
-    () => reconcile_batch(cli.read<Options>("reconcile") catch e { return cli.report(e) }),
-    autostart: false,
-    files: [("batch.csv", batch)],
-    scene,
-  )
-}
-
 fn reconcile_with_test_bank() -> CommandResult {
   var result = CommandResult {}
-  with_test_bank(payouts, () => result = reconcile(""))
+  with_tool(:from_test, () => result = run_batch())
   result
 }
 
@@ -343,11 +367,11 @@ test "the rest of a refused file that was partly answered may have been paid, wh
   expect column(section(result.stdout, "file"), 2)
     == ["accepted", "sent", "accepted", "unsent", "unsent"]
   expect result.stdout.ends_with("""
-    Resend 3 items totaling 185.50:
-    item  amount  payee  why
-    p2     60.00  Bo     no answer, so it may have been paid
-    p4     25.50  Di     its file was refused but partly answered, so it may have been paid
-    p5    100.00  Ed     the bank refused its file
+    Resend 3 items totaling 930.50:
+    item  amount  payee     why
+    p2    600.00  Bo Chen   no answer, so it may have been paid
+    p4    250.50  Di Evans  its file was refused but partly answered, so it may have been paid
+    p5     80.00  Ed Ford   the bank refused its file
 
     Check with the bank:
     p3 was answered while it was unsent
@@ -359,7 +383,7 @@ test "if the bank's answers can't be fetched, no sent item is listed to resend"
     with scenarios, Bank = ScriptedBank { acks: [ack_of(accepts: all_ids)], is_down: true } {
   result = reconcile_with_test_bank()
   expect result.exit_code == 1 and not result.stdout.contains("Resend")
-  expect result.stdout.ends_with("Ask the bank about 5 items totaling 225.51.\n")
+  expect result.stdout.ends_with("Ask the bank about 5 items totaling 1343.25.\n")
 }
 
 type FileNumber = Int where 1 <= it <= 3
@@ -434,7 +458,7 @@ fn column(rows: [Text], at: Size) -> List<Text> { rows.map(row => copy row.words
 
 fn id_and_reason(row: Str) -> Text {
   words = row.words().list()
-  "{words[0]} {words[3..].join(" ")}"
+  "{words[0]} {words[4..].join(" ")}"
 }
 
 test "whatever the bank says, the report and the exit code agree with a plain model" (
@@ -453,117 +477,93 @@ test "whatever the bank says, the report and the exit code agree with a plain mo
   expect column(section(result.stdout, "file"), 2) == expected.states
   expect section(result.stdout, "Resend")
       .map(row => id_and_reason(row))
-      .filter(row => row != "item why")
+      .filter(row => row != "item ")
     == expected.to_resend
   expect section(result.stdout, "Check with the bank").sorted() == expected.to_check.sorted()
   expect result.exit_code
     == if expected.to_resend.is_empty() and expected.to_check.is_empty() { 0 } else { 1 }
 }
 
-const june = """
-  id,payee,amount
-  p1,Ann Lee,400.00
-  p2,Bo Chen,600.00
-  p3,Cy Diaz,12.75
-  p4,Di Evans,250.50
-  p5,Ed Ford,80.00
-
-  """
-
-fn with_june(scene: fn()) {
-  scenarios.run(main, autostart: false, files: [("batch.csv", june)], scene)
-}
-
-const june_command = "batch.csv --ledger june.ledger --max-count 2 --max-amount 1000"
-
-fn run_june(options: Str) -> CommandResult { run_command("{june_command} {options}") }
-
 fn states_in(report: Str) -> List<Text> { column(section(report, "file"), 2) }
-
-// Runs a command that has to be refused, and to leave the ledger as it was.
-fn expect_refusal(command: Str, message: Str) {
-  before = read_file_bytes("june.ledger")
-  expect run_command(command) == refused(message)
-  expect read_file_bytes("june.ledger") == before
-}
 
 test "a first run works as it does without a ledger, and a second sends nothing" (seed: u16)
     with scenarios {
-  with_june(() => {
+  with_tool(() => {
     habits = "--seed {seed} --refuse 20 --reject 40 --lose 20"
-    plain = run_command("batch.csv --max-count 2 --max-amount 1000 {habits}")
-    expect run_june(habits) == plain
-    expect run_command("batch.csv --ledger june.ledger --max-count 1 --max-amount 1 -v") == plain
+    plain = run_batch(habits)
+    expect run_with_ledger(habits) == plain
+    expect run_with_ledger("-v", limits: "--max-count 1 --max-amount 1") == plain
   })
 }
 
 test "a ledger is refused for another batch" with scenarios {
-  with_june(() => {
-    _ = run_june("")
-    write_file("batch.csv", june.replace("Ann Lee,400", "Ann Lee,600").replace("Chen,6", "Chen,4"))
-    expect_refusal("{june_command} {each("", "--resend")}", "the ledger is for another batch")
+  with_tool(() => {
+    _ = run_with_ledger()
+    write_file(
+      "batch.csv",
+      sample_batch.replace("Ann Lee,400", "Ann Lee,600").replace("Chen,6", "Chen,4"),
+    )
+    expect_refused_run(ledger_command(each("", "--resend")), "the ledger is for another batch")
   })
 }
 
 test "a ledger that's empty, damaged or not a ledger is refused" with scenarios {
-  with_june(() => {
-    _ = run_june("")
-    whole = read_file_bytes("june.ledger") else panic("the run has saved one")
+  with_tool(() => {
+    _ = run_with_ledger()
+    whole = saved_ledger() else panic("the run has saved one")
     write_file("june.ledger", whole[..whole.size - 1])
-    expect_refusal(june_command, "the ledger is damaged")
+    expect_refused_run(ledger_command(), "the ledger is damaged")
     write_file("june.ledger", "")
-    expect_refusal(june_command, "the ledger is empty")
-    write_file("june.ledger", june)
-    expect_refusal(june_command, "the file that --ledger names is not a ledger")
+    expect_refused_run(ledger_command(), "the ledger is empty")
+    write_file("june.ledger", sample_batch)
+    expect_refused_run(ledger_command(), "the file that --ledger names is not a ledger")
   })
 }
 
 test "a batch that's refused starts no ledger" with scenarios {
-  with_june(() => {
-    expect_refusal(
-      "batch.csv --ledger june.ledger --max-count 2 --max-amount 500",
+  with_tool(() => {
+    expect_refused_run(
+      ledger_command(limits: "--max-count 2 --max-amount 500"),
       "item p2 is for 600.00, but a file may hold 500.00",
     )
   })
 }
 
 test "a ledger that can't be saved at the start is refused" with scenarios {
-  with_june(() => {
-    if each(false, true) { _ = run_june("") }
-    before = read_file_bytes("june.ledger")
+  with_tool(() => {
+    if each(false, true) { _ = run_with_ledger() }
+    before = saved_ledger()
     set_disk_fault(:error)
-    result = run_june("-v")
+    result = run_with_ledger("-v")
     expect result.exit_code == 2 and result.stdout == "" and not result.stderr.contains("sending")
     expect result.stderr.contains("the ledger can't be read or saved")
-    expect read_file_bytes("june.ledger") == before
+    expect saved_ledger() == before
   })
 }
 
 test "a ledger is refused while another run uses it, and is free once that's killed"
     with scenarios {
-  with_june(() => {
-    first = start_command("{june_command} --reject 0 --lose 50 --wait 1h")
+  with_tool(() => {
+    first = start_command(ledger_command("--reject 0 --lose 50 --wait 1h"))
     wait(10s)
-    expect_refusal(june_command, "another run is using the ledger")
+    expect_refused_run(ledger_command(), "another run is using the ledger")
     first.signal(:kill)
     _ = first.wait_for_exit(1s)
 
     // The answers that came during the wait were saved.
-    expect run_june("")
-      == run_command("batch.csv --max-count 2 --max-amount 1000 --reject 0 --lose 50")
+    expect run_with_ledger() == run_batch("--reject 0 --lose 50")
   })
 }
 
 test "what a signal's report shows is saved, and a file that didn't leave says so" with scenarios {
-  with_june(() => {
+  with_tool(() => {
     set_disk_fault(:slow(1s))
-    first =
-      start_command("batch.csv --ledger june.ledger --max-count 1 --max-amount 1000 --refuse 100")
+    first = start_command(ledger_command("--refuse 100", limits: "--max-count 1 --max-amount 1000"))
     wait(3s)  // The four senders are now waiting for their files to be saved.
     first.signal(:term)
     expect first.wait_for_exit(1m) == 143
     set_disk_fault(:ok)
-    second = run_june("")
+    second = run_with_ledger()
     expect section(second.stdout, "file") == section(first.stdout(), "file")
     expect second.stdout.ends_with("""
       p4    250.50  Di Evans  the bank refused its file
@@ -575,9 +575,9 @@ test "what a signal's report shows is saved, and a file that didn't leave says s
 
 // Starting the ledger takes two syncs, and so does each file.
 test "once a save fails, no file leaves and nothing is listed to resend" with scenarios {
-  with_june(() => {
+  with_tool(() => {
     set_disk_fault(:error_after(4))
-    first = run_june("-v --lose 100 --wait 1000h")
+    first = run_with_ledger("-v --lose 100 --wait 1000h")
     expect first.exit_code == 3 and first.stderr.count("sending file") == 1
     expect first.stderr.contains("reconcile: the ledger couldn't be saved: \"june.ledger\"")
     expect states_in(first.stdout) == ["sent", "sent", "unsent", "unsent", "unsent"]
@@ -585,7 +585,7 @@ test "once a save fails, no file leaves and nothing is listed to resend" with sc
       "1343.25\n\nThe ledger couldn't be saved, so nothing is listed to resend.\n"
     )
     set_disk_fault(:ok)
-    expect states_in(run_june("").stdout) == states_in(first.stdout)
+    expect states_in(run_with_ledger().stdout) == states_in(first.stdout)
   })
 }
 
@@ -617,16 +617,16 @@ const unanswered_report = """
 
 test "late answers finish a batch, however its file is laid out, and a bad row applies none"
     with scenarios {
-  with_june(() => {
-    expect run_june("--lose 100 --wait 0s")
+  with_tool(() => {
+    expect run_with_ledger("--lose 100 --wait 0s")
       == CommandResult { exit_code: 1, stdout: unanswered_report }
 
     write_file("bad.csv", "id,status\np1,accepted\np2,pending\n")
-    expect_refusal(
-      "{june_command} --acks bad.csv",
+    expect_refused_run(
+      ledger_command("--acks bad.csv"),
       "bad.csv: line 3: the status must be accepted, rejected or refused",
     )
-    expect_refusal("{june_command} --acks lost.csv", "\"lost.csv\": no such file or folder")
+    expect_refused_run(ledger_command("--acks lost.csv"), "\"lost.csv\": no such file or folder")
 
     rows = [
       "Amount,note,id,payee",
@@ -665,17 +665,17 @@ test "late answers finish a batch, however its file is laid out, and a bad row a
     expect run_command(late) == finished
 
     // The same answers again change not a byte.
-    saved = read_file_bytes("june.ledger")
-    expect run_command(late) == finished and read_file_bytes("june.ledger") == saved
+    saved = saved_ledger()
+    expect run_command(late) == finished and saved_ledger() == saved
   })
 }
 
 test "there has to be a ledger to go on from" with scenarios {
-  with_june(() => {
+  with_tool(() => {
     write_file("late.csv", "id,status\n")
     ledger = each("", "--ledger june.ledger")
-    expect_refusal(
-      "batch.csv --max-count 2 --max-amount 1000 {ledger} {each("--acks late.csv", "--resend")}",
+    expect_refused_run(
+      "batch.csv {usual_limits} {ledger} {each("--acks late.csv", "--resend")}",
       "there's no ledger to go on from, which --acks and --resend need",
     )
   })
@@ -764,10 +764,10 @@ const tuesday_report = """
   """
 
 test "a refused batch is sent again, but for a file that was partly answered" with scenarios {
-  with_june(() => {
-    expect run_june("--refuse 100") == CommandResult { exit_code: 1, stdout: refused_report }
+  with_tool(() => {
+    expect run_with_ledger("--refuse 100") == CommandResult { exit_code: 1, stdout: refused_report }
 
-    resend = "batch.csv --ledger june.ledger --max-count 3 --max-amount 1000 --resend"
+    resend = ledger_command("--resend", limits: "--max-count 3 --max-amount 1000")
     write_file("monday.csv", "id,status\np3,accepted\n")
     expect run_command("{resend} --acks monday.csv --lose 100 --wait 0s")
       == CommandResult { exit_code: 1, stdout: monday_report }
@@ -795,12 +795,12 @@ const resend_and_accept = "--resend --reject 0 --delay 0s --wait 100ms"
 
 test "refused rows let a later run resend their items, but for a file that's partly answered"
     with scenarios {
-  with_june(() => {
-    expect run_june("--lose 100 --wait 0s")
+  with_tool(() => {
+    expect run_with_ledger("--lose 100 --wait 0s")
       == CommandResult { exit_code: 1, stdout: unanswered_report }
 
     write_file("monday.csv", "id,status\np2, Refused \np1,REFUSED\n")
-    expect run_june("--acks monday.csv --wait 0s") == CommandResult {
+    expect run_with_ledger("--acks monday.csv --wait 0s") == CommandResult {
       exit_code: 1,
       stdout: """
         file  item  state   amount  payee
@@ -829,7 +829,7 @@ test "refused rows let a later run resend their items, but for a file that's par
         """,
     }
 
-    expect run_june(resend_and_accept) == CommandResult {
+    expect run_with_ledger(resend_and_accept) == CommandResult {
       exit_code: 1,
       stdout: """
         file  item  state     amount  payee
@@ -857,13 +857,13 @@ test "refused rows let a later run resend their items, but for a file that's par
     }
 
     write_file("bad.csv", "id,status\np5,refused\np4,refuse\n")
-    expect_refusal(
-      "{june_command} --acks bad.csv --resend",
+    expect_refused_run(
+      ledger_command("--acks bad.csv --resend"),
       "bad.csv: line 3: the status must be accepted, rejected or refused",
     )
 
     write_file("tuesday.csv", "id,status\np4,refused\np9,refused\np3,accepted\n")
-    expect run_june("--acks tuesday.csv {resend_and_accept}") == CommandResult {
+    expect run_with_ledger("--acks tuesday.csv {resend_and_accept}") == CommandResult {
       exit_code: 1,
       stdout: """
         file  item  state     amount  payee
@@ -895,13 +895,13 @@ test "refused rows let a later run resend their items, but for a file that's par
 }
 
 test "refused rows' items are resent in the same run, and an answered one stays" with scenarios {
-  with_june(() => {
-    _ = run_june("--lose 100 --wait 0s")
+  with_tool(() => {
+    _ = run_with_ledger("--lose 100 --wait 0s")
     write_file(
       "late.csv",
       "id,status\np3,rejected\np3,refused\np5,refused\np5,refused\np1,refused\n",
     )
-    late = "batch.csv --ledger june.ledger --max-count 3 --max-amount 1000 --acks late.csv"
+    late = ledger_command("--acks late.csv", limits: "--max-count 3 --max-amount 1000")
     expect run_command("{late} {resend_and_accept}") == CommandResult {
       exit_code: 1,
       stdout: """
@@ -944,17 +944,18 @@ fn skipped(rows: Int) -> Text {
 }
 
 test "the same refusals again change nothing after a resend, however they're saved" with scenarios {
-  with_june(() => {
-    _ = run_june("{each("--lose 100", "--refuse 100")} --wait 0s")
+  with_tool(() => {
+    _ = run_with_ledger("{each("--lose 100", "--refuse 100")} --wait 0s")
     write_file("late.csv", "id,status\np1,refused\n")
-    first = run_june("--acks late.csv --resend --delay 0s --wait 0s {each("--lose 100", "")}")
+    first =
+      run_with_ledger("--acks late.csv --resend --delay 0s --wait 0s {each("--lose 100", "")}")
     expect column(section(first.stdout, "file"), 0)[0] == "4" and first.stderr == ""
 
-    saved = read_file_bytes("june.ledger")
+    saved = saved_ledger()
     write_file("copy.csv", "Status,ID,note\r\nREFUSED,p1,again\r\n")
-    expect run_june("--acks {each("late.csv", "copy.csv")} --resend --wait 0s")
+    expect run_with_ledger("--acks {each("late.csv", "copy.csv")} --resend --wait 0s")
       == CommandResult { ..first, stderr: skipped(1) }
-    expect read_file_bytes("june.ledger") == saved
+    expect saved_ledger() == saved
   })
 }
 
@@ -963,7 +964,7 @@ fn files_in(report: Str) -> List<Text> { column(section(report, "file"), 0) }
 // Applies an answers file and resends, to a bank that answers nothing.
 fn resend_after(answers: Str) -> CommandResult {
   write_file("late.csv", answers)
-  run_june("--acks late.csv --resend --lose 100 --wait 0s")
+  run_with_ledger("--acks late.csv --resend --lose 100 --wait 0s")
 }
 
 test "an old answers file that's added to, sorted or mended doesn't resend its items again"
@@ -973,16 +974,16 @@ test "an old answers file that's added to, sorted or mended doesn't resend its i
     ("p1,refused\np2,refused\nP5,refused\n", "4 4 2 2 3"),
     ("p2,refused\np1,refused\np5,refused\n", "4 4 2 2 5"),
   )
-  with_june(() => {
-    _ = run_june("--lose 100 --wait 0s")
+  with_tool(() => {
+    _ = run_with_ledger("--lose 100 --wait 0s")
     _ = resend_after("id,status\np2,refused\np1,refused\nP5,refused\n")
     expect files_in(resend_after("id,status\n{rows}").stdout).join(" ") == files
   })
 }
 
 test "each new refusal resends an item, if its row gives the file's number" with scenarios {
-  with_june(() => {
-    _ = run_june("--lose 100 --wait 0s")
+  with_tool(() => {
+    _ = run_with_ledger("--lose 100 --wait 0s")
     for (refused_file, next_file) in [(1, 4), (4, 5), (5, 6)] {
       result = resend_after("id,status,file\np1,refused,{refused_file}\n")
       expect files_in(result.stdout) == ["{next_file}", "1", "2", "2", "3"] and result.stderr == ""
@@ -991,11 +992,11 @@ test "each new refusal resends an item, if its row gives the file's number" with
 }
 
 test "a refused row can't name the file that its own run would resend it in" with scenarios {
-  with_june(() => {
-    _ = run_june("--refuse 100")
+  with_tool(() => {
+    _ = run_with_ledger("--refuse 100")
     write_file("late.csv", "id,status,file\np2,refused,1\np1,refused,4\n")
-    expect_refusal(
-      "{june_command} --acks late.csv --resend",
+    expect_refused_run(
+      ledger_command("--acks late.csv --resend"),
       "late.csv: line 3: the file is higher than the item's latest, which is 1",
     )
   })
@@ -1005,23 +1006,24 @@ const sent_again = "was sent again, but an earlier file was partly answered"
 
 test "a resent item is listed once its earlier file is partly answered, though it's accepted"
     with scenarios {
-  with_june(() => {
-    _ = run_june("--lose 100 --wait 0s")
+  with_tool(() => {
+    _ = run_with_ledger("--lose 100 --wait 0s")
     write_file("late.csv", "id,status\np1,refused\np3,accepted\np4,accepted\np5,accepted\n")
-    expect section(run_june("--acks late.csv {resend_and_accept}").stdout, "Check").is_empty()
+    expect section(run_with_ledger("--acks late.csv {resend_and_accept}").stdout, "Check")
+      .is_empty()
 
     write_file("late.csv", "id,status\np2,{each("accepted", "rejected")}\n")
-    result = run_june("--acks late.csv")
+    result = run_with_ledger("--acks late.csv")
     expect result.exit_code == 1 and states_in(result.stdout)[0] == "accepted"
     expect section(result.stdout, "Check") == ["p1 {sent_again}"]
-    expect run_june("--acks late.csv") == result and run_june("") == result
+    expect run_with_ledger("--acks late.csv") == result and run_with_ledger() == result
   })
 }
 
 test "such items come in batch order after the answered one, and are never sent again"
     with scenarios {
-  with_june(() => {
-    _ = run_command("batch.csv --ledger june.ledger --max-count 5 --max-amount 2000 --lose 100")
+  with_tool(() => {
+    _ = run_with_ledger("--lose 100", limits: "--max-count 5 --max-amount 2000")
     _ = resend_after("id,status\np4,refused\n")
     _ = resend_after("id,status\np1,refused\n")
     result = resend_after("id,status,file\np4,refused,2\np5,refused,\np5,accepted,\np9,accepted,\n")
@@ -1040,18 +1042,18 @@ test "such items come in batch order after the answered one, and are never sent 
 }
 
 test "a second --acks or --ledger is refused, and drops no earlier one" with scenarios {
-  with_june(() => {
-    _ = run_june("--refuse 100")
+  with_tool(() => {
+    _ = run_with_ledger("--refuse 100")
     write_file("mon.csv", "id,status\np1,accepted\n")
     write_file("tue.csv", "id,status\np3,accepted\n")
-    expect_repeat_refused("{june_command} --acks mon.csv --acks tue.csv --resend", "--acks")
-    expect_repeat_refused("{june_command} --ledger=july.ledger", "--ledger")
+    expect_repeat_refused(ledger_command("--acks mon.csv --acks tue.csv --resend"), "--acks")
+    expect_repeat_refused(ledger_command("--ledger=july.ledger"), "--ledger")
     expect read_file_bytes("july.ledger") is none
   })
 }
 
 fn expect_repeat_refused(command: Str, option: Str) {
-  expect_refusal(command, "{option} was given twice (see --help)")
+  expect_refused_run(command, "{option} was given twice (see --help)")
 }
 
 test "no option's value may be given twice, even the same one, in either form" with scenarios {
@@ -1070,8 +1072,8 @@ test "no option's value may be given twice, even the same one, in either form" w
     ("--repeat", "0"),
     ("--lose", "0"),
   ]
-  with_june(() => {
-    _ = run_june("--refuse 100")
+  with_tool(() => {
+    _ = run_with_ledger("--refuse 100")
     write_file("late.csv", "id,status\n")
     once = "batch.csv --resend {options.map(((name, value)) => "{name} {value}").join(" ")}"
     for (name, value) in options {
@@ -1085,8 +1087,8 @@ test "no option's value may be given twice, even the same one, in either form" w
 
 test "a batch is followed through old and new refusals, to an item that may be paid twice"
     with scenarios {
-  with_june(() => {
-    expect run_june("--lose 100 --wait 0s")
+  with_tool(() => {
+    expect run_with_ledger("--lose 100 --wait 0s")
       == CommandResult { exit_code: 1, stdout: unanswered_report }
 
     expect resend_after("id,status\np1,refused\np2,refused\np5,refused\n") == CommandResult {
@@ -1152,18 +1154,18 @@ test "a batch is followed through old and new refusals, to an item that may be p
     write_file("mon.csv", "id,status\np3,accepted\n")
     write_file("tue.csv", "id,status\np4,refused\n")
     expect_repeat_refused(
-      "{june_command} --acks mon.csv --acks tue.csv {resend_and_accept}",
+      ledger_command("--acks mon.csv --acks tue.csv {resend_and_accept}"),
       "--acks",
     )
 
     write_file("bad.csv", "id,status,file\np4,refused,2\np3,refused,4\n")
-    expect_refusal(
-      "{june_command} --acks bad.csv {resend_and_accept}",
+    expect_refused_run(
+      ledger_command("--acks bad.csv {resend_and_accept}"),
       "bad.csv: line 3: the file is higher than the item's latest, which is 2",
     )
 
     write_file("wed.csv", "file,id,status\nPAY-0604,p1,accepted\n,p2,accepted\n2,p3,refused\n")
-    expect run_june("--acks wed.csv {resend_and_accept}") == CommandResult {
+    expect run_with_ledger("--acks wed.csv {resend_and_accept}") == CommandResult {
       exit_code: 1,
       stdout: """
         file  item  state     amount  payee
@@ -1190,7 +1192,7 @@ test "a batch is followed through old and new refusals, to an item that may be p
     }
 
     write_file("thu.csv", "id,status\np1,refused\np4,accepted\np5,refused\np5,accepted\n")
-    expect run_june("--acks thu.csv {resend_and_accept}") == CommandResult {
+    expect run_with_ledger("--acks thu.csv {resend_and_accept}") == CommandResult {
       exit_code: 1,
       stderr: skipped(2),
       stdout: """
@@ -1216,7 +1218,7 @@ test "a batch is followed through old and new refusals, to an item that may be p
     }
 
     expect_repeat_refused(
-      "{june_command} --ledger=july.ledger --reject 0 --delay 0s --wait 100ms",
+      ledger_command("--ledger=july.ledger --reject 0 --delay 0s --wait 100ms"),
       "--ledger",
     )
   })
@@ -1237,18 +1239,18 @@ fn restore_first_version_ledger() {
 }
 
 test "a ledger that the first version saved still shows what it did" with scenarios {
-  with_june(() => {
+  with_tool(() => {
     restore_first_version_ledger()
-    expect run_june("--wait 0s") == CommandResult { exit_code: 1, stdout: tuesday_report }
+    expect run_with_ledger("--wait 0s") == CommandResult { exit_code: 1, stdout: tuesday_report }
   })
 }
 
 test "a ledger that the first version saved takes refused rows" with scenarios {
-  with_june(() => {
+  with_tool(() => {
     restore_first_version_ledger()
     write_file("late.csv", "id,status,file\np5,refused,5\n")
-    _ = run_june("--acks late.csv {resend_and_accept}")
-    report = run_june("").stdout
+    _ = run_with_ledger("--acks late.csv {resend_and_accept}")
+    report = run_with_ledger().stdout
     expect column(section(report, "file"), 0) == ["4", "4", "2", "2", "6"]
     expect states_in(report) == ["accepted", "accepted", "accepted", "unsent", "accepted"]
   })
@@ -1266,9 +1268,9 @@ const second_version_ledger = """
   """
 
 test "a ledger whose refused rows named no file shows what it did, and p1's risk" with scenarios {
-  with_june(() => {
+  with_tool(() => {
     write_file("june.ledger", codec.from_base64(second_version_ledger) else panic("it's base64"))
-    expect run_june("--wait 0s") == CommandResult {
+    expect run_with_ledger("--wait 0s") == CommandResult {
       exit_code: 1,
       stdout: """
         file  item  state     amount  payee
@@ -1304,11 +1306,14 @@ test "a ledger whose refused rows named no file shows what it did, and p1's risk
 
 test "the limits apply just to what's resent, and a refusal for them saves no answer"
     with scenarios {
-  with_june(() => {
-    _ = run_june("--refuse 100")
-    resend = "batch.csv --ledger june.ledger --max-count 2 --max-amount 300 --resend --reject 0"
+  with_tool(() => {
+    _ = run_with_ledger("--refuse 100")
+    resend = ledger_command("--resend --reject 0", limits: "--max-count 2 --max-amount 300")
     write_file("late.csv", "id,status\np5,accepted\n")
-    expect_refusal("{resend} --acks late.csv", "item p1 is for 400.00, but a file may hold 300.00")
+    expect_refused_run(
+      "{resend} --acks late.csv",
+      "item p1 is for 400.00, but a file may hold 300.00",
+    )
 
     write_file("late.csv", "id,status\np1,accepted\n")
     report = run_command("{resend} --acks late.csv").stdout
@@ -1346,12 +1351,12 @@ with Bank = WatchfulBank {}
 // ledger.
 fn expect_recovery(earlier: CommandResult) {
   if each(false, true) { power_loss() }
-  had_ledger = read_file_bytes("june.ledger") is not none
+  had_ledger = saved_ledger() is not none
   expect had_ledger or Bank.offered.is_empty()
 
   // This bank would repeat its answers, and hide any that the ledger had lost.
   Bank.acks.clear()
-  next = run_june("--wait 0s")
+  next = run_with_ledger("--wait 0s")
   expect next.exit_code is 0 | 1 and next.stdout.contains("all           5  1343.25\n")
   if earlier.exit_code is 0 | 1 {
     expect section(next.stdout, "file") == section(earlier.stdout, "file")
@@ -1359,40 +1364,40 @@ fn expect_recovery(earlier: CommandResult) {
 
   // A run that recovers mustn't build on anything that a power cut could still take.
   power_loss()
-  expect run_june("--wait 0s").stdout == next.stdout
+  expect run_with_ledger("--wait 0s").stdout == next.stdout
   for index, state in states_in(next.stdout) {
     expect state != "unsent" or not Bank.holds.has(all_ids[index])
   }
 
-  for _ in 0..2 { _ = run_june("--wait 0s --resend") }
-  expect not states_in(run_june("--wait 0s").stdout).has("unsent")
+  for _ in 0..2 { _ = run_with_ledger("--wait 0s --resend") }
+  expect not states_in(run_with_ledger("--wait 0s").stdout).has("unsent")
 }
 
 test "however a first run ends, the next needs no repair and pays nobody twice" with scenarios {
   set_time_limit(120s)
-  with_test_bank(june, () => expect_recovery(simulate(() => run_june("--wait 0s"))))
+  with_tool(:from_test, () => expect_recovery(simulate(() => run_with_ledger("--wait 0s"))))
 }
 
 test "however a resend ends, nothing saved is lost, and nobody is paid twice" with scenarios {
   set_time_limit(120s)
-  with_test_bank(june, () => {
-    _ = run_june("--wait 0s")
+  with_tool(:from_test, () => {
+    _ = run_with_ledger("--wait 0s")
     write_file("late.csv", "id,status\np2,rejected\n")
-    before = read_file_bytes("june.ledger")
+    before = saved_ledger()
     result = simulate(() => {
-      ended = run_june("--wait 0s --acks late.csv --resend")
+      ended = run_with_ledger("--wait 0s --acks late.csv --resend")
 
       // This is checked at once, since a later power cut may bring back bytes that don't count.
       if ended.exit_code == 2 {
         expect ended.stdout == "" and Bank.offered.size == 3
-        expect read_file_bytes("june.ledger") == before
+        expect saved_ledger() == before
       }
 
       ended
     })
 
     expect_recovery(result)
-    states = states_in(run_june("--wait 0s").stdout)
+    states = states_in(run_with_ledger("--wait 0s").stdout)
     expect states[0] == "accepted" and (result.exit_code != 2 or states[1] == "sent")
   })
 }
@@ -1400,21 +1405,21 @@ test "however a resend ends, nothing saved is lost, and nobody is paid twice" wi
 const resend_lost_file = "--wait 0s --acks late.csv --resend"
 
 fn lose_first_file() {
-  _ = run_june("--wait 0s")
+  _ = run_with_ledger("--wait 0s")
   write_file("late.csv", "id,status\np1,refused\np2,refused\n")
 }
 
 test "however a resend of refused rows ends, the same command again pays nobody twice"
     with scenarios, Bank = WatchfulBank { never_gets: 1 } {
   set_time_limit(120s)
-  with_test_bank(june, () => {
+  with_tool(:from_test, () => {
     lose_first_file()
-    _ = simulate(() => run_june(resend_lost_file))
+    _ = simulate(() => run_with_ledger(resend_lost_file))
     if each(false, true) { power_loss() }
-    for _ in 0..2 { expect run_june(resend_lost_file).exit_code == 1 }
+    for _ in 0..2 { expect run_with_ledger(resend_lost_file).exit_code == 1 }
 
     // Every item has been put in a new file, and none is left to send.
-    report = run_june("--wait 0s").stdout
+    report = run_with_ledger("--wait 0s").stdout
     expect column(section(report, "file"), 0).all(file => file is not "1" | "2" | "3")
     expect not states_in(report).has("unsent")
   })
@@ -1423,10 +1428,10 @@ test "however a resend of refused rows ends, the same command again pays nobody 
 test "several runs with the same refused rows resend them once, whether or not they overlap"
     with scenarios, Bank = SilentBank { takes: [1, 2, 3, 4] } {
   set_time_limit(120s)
-  with_test_bank(june, () => {
+  with_tool(:from_test, () => {
     lose_first_file()
-    _ = simulate(only: [], () => tasks.map_index(3, _ => run_june(resend_lost_file)))
-    expect run_june(resend_lost_file).stderr == skipped(2)
+    _ = simulate(only: [], () => tasks.map_index(3, _ => run_with_ledger(resend_lost_file)))
+    expect run_with_ledger(resend_lost_file).stderr == skipped(2)
     expect Bank.offered[3..] == [(4, ["p1", "p2"])]
   })
 }
@@ -1435,21 +1440,21 @@ test "several runs with the same refused rows resend them once, whether or not t
 test "of several runs that start at once, one gets the ledger and the others are refused"
     with scenarios {
   set_time_limit(120s)
-  with_test_bank(june, () => {
+  with_tool(:from_test, () => {
     is_resend = each(false, true)
-    if is_resend { _ = run_june("--wait 0s") }
+    if is_resend { _ = run_with_ledger("--wait 0s") }
     options = if is_resend { "--wait 1m --resend" } else { "--wait 1m" }
-    results = simulate(only: [], () => tasks.map_index(3, _ => run_june(options)))
-    expect results.count(result => result == refused("another run is using the ledger")) == 2
+    results = simulate(only: [], () => tasks.map_index(3, _ => run_with_ledger(options)))
+    expect results.count(result => result == refused_run("another run is using the ledger")) == 2
     expect results.count(result => result.exit_code == 1) == 1
     expect Bank.offered.size == if is_resend { 5 } else { 3 }
   })
 }
 
 test "two runs that overlap at any step end as if they had taken turns" with scenarios {
-  with_june(() => {
-    if each(false, true) { _ = run_june("--refuse 100") }
-    command = "{june_command} --wait 0s --delay 0s"
+  with_tool(() => {
+    if each(false, true) { _ = run_with_ledger("--refuse 100") }
+    command = ledger_command("--wait 0s --delay 0s")
     scenarios.check_concurrent(command, "{command} --resend", reads: [command], busy: [
       "another run",
     ])
@@ -1458,8 +1463,8 @@ test "two runs that overlap at any step end as if they had taken turns" with sce
 
 test "two runs with the same refused rows that overlap at any step end as if they had taken turns"
     with scenarios {
-  with_june(() => {
-    command = "{june_command} --lose 100 --wait 0s"
+  with_tool(() => {
+    command = ledger_command("--lose 100 --wait 0s")
     _ = run_command(command)
     write_file("late.csv", "id,status\np1,refused\n")
     resend = "{command} --acks late.csv --resend"
@@ -1597,17 +1602,21 @@ fn files_taken(listed: [u8], takes_the_rest: Bool) -> List<u8> {
   List.filled_by(256, number => u8(number)).filter(number => listed.has(number) != takes_the_rest)
 }
 
+// The whole batch is under this amount limit, so only the count ends a file.
+fn run_with_max_count(max_count: FileSize, options: Str = "") -> CommandResult {
+  run_with_ledger("--wait 0s {options}", limits: "--max-count {max_count} --max-amount 2000")
+}
+
 test "over any series of runs, the files and the reports agree with a plain model" (
   runs: LaterRuns,
   listed: List<u8>,
   takes_the_rest: Bool,
 ) with scenarios, Bank = SilentBank { takes: files_taken(listed, takes_the_rest) } {
   takes = files_taken(listed, takes_the_rest)
-  with_test_bank(payouts, () => {
-    command = "batch.csv --ledger june.ledger --max-amount 1000 --wait 0s --max-count"
+  with_tool(:from_test, () => {
     var model = Model { items: all_ids.map(id => ModelItem { id }) }
     model.send(2, takes)
-    _ = run_command("{command} 2")
+    _ = run_with_max_count(2)
     var first_rows: List<ModelRow>? = none
     for run in runs {
       own_rows = run.answers.map(((name, status, cell)) => model.row(name, status, cell))
@@ -1622,14 +1631,14 @@ test "over any series of runs, the files and the reports agree with a plain mode
       warning = skipped(rows.count(row => model.is_about_earlier_file(row)))
       if run.resend { model.send(run.max_count, takes) }
       write_file("late.csv", answers)
-      again = "{command} {run.max_count} --acks late.csv"
-      result = run_command(if run.resend { "{again} --resend" } else { again })
+      acks = "--acks late.csv"
+      result = run_with_max_count(run.max_count, if run.resend { "{acks} --resend" } else { acks })
       expect Bank.offered.sorted() == model.offered
       expect column(section(result.stdout, "file"), 0) == model.items.map(item => "{item.file}")
       expect states_in(result.stdout) == model.items.map(item => item.state)
       expect section(result.stdout, "Resend")
           .map(row => id_and_reason(row))
-          .filter(row => row != "item why")
+          .filter(row => row != "item ")
         == model.to_resend()
       expect section(result.stdout, "Check with the bank") == model.to_check
       expect result.exit_code
@@ -1638,10 +1647,10 @@ test "over any series of runs, the files and the reports agree with a plain mode
       expect result.stderr == warning
 
       // The same answers again change nothing.
-      saved = read_file_bytes("june.ledger")
+      saved = saved_ledger()
       stderr = skipped(rows.count(row => model.is_about_earlier_file(row)))
-      expect run_command(again) == CommandResult { ..result, stderr }
-      expect read_file_bytes("june.ledger") == saved
+      expect run_with_max_count(run.max_count, acks) == CommandResult { ..result, stderr }
+      expect saved_ledger() == saved
     }
   })
 }
@@ -1665,9 +1674,8 @@ fn SilentBank.files_that_carried(self, id: Str) -> List<Int> {
 test "whatever old rows the clerk gives, an item is sent again just if its last file was refused" (
   days: ClerksDays,
 ) with scenarios, Bank = SilentBank { takes: files_taken([], true) } {
-  with_test_bank(payouts, () => {
-    command = "batch.csv --ledger june.ledger --max-amount 1000 --wait 0s --max-count"
-    _ = run_command("{command} 2")
+  with_tool(:from_test, () => {
+    _ = run_with_max_count(2)
     var true_rows = List<TrueRow>()
     for day in days {
       for pick in day.refusals {
@@ -1687,7 +1695,7 @@ test "whatever old rows the clerk gives, an item is sent again just if its last 
 
       write_file("late.csv", answers)
       offered_before = Bank.offered.size
-      expect run_command("{command} {day.max_count} --acks late.csv --resend").exit_code == 1
+      expect run_with_max_count(day.max_count, "--acks late.csv --resend").exit_code == 1
       expect Bank.offered[offered_before..].flat_map(((_, ids)) => ids).sorted()
         == to_resend.keys().sorted()
     }
