@@ -8,6 +8,10 @@ import server/scenarios {
   write_file,
 }
 import ./bank { Ack, Status, Verdict }
+import ./end_to_end/reports {
+  contradicted, file_refused, no_answer, not_sent, partly_answered, read_report, sent_again,
+  unknown_id,
+}
 import ./samples { DrawnAck, Name, ack_from, ack_of }
 import ./split { File }
 
@@ -20,6 +24,8 @@ const sample_batch = """
   p5,Ed Ford,80.00
 
   """
+
+const all_ids: List<Text> = ["p1", "p2", "p3", "p4", "p5"]
 
 // These put p1 and p2 in file 1, p3 and p4 in file 2, and p5 in file 3.
 const usual_limits = "--max-count 2 --max-amount 1000"
@@ -231,21 +237,18 @@ test "how late and how often acknowledgments come doesn't change the report" (se
   })
 }
 
-// The ids in the rows of a table whose column `word_at` has one of these words.
-fn ids_where(rows: Str, id_at: Size, word_at: Size, wanted: [Str]) -> List<Text> {
-  rows.lines().filter_map(line => {
-    words = line.words().list()
-    if wanted.has(try words.get(word_at)) { copy words[id_at] } else { none }
-  })
-}
-
 test "the items to resend are exactly those with no answer" (seed: u16) with scenarios {
   with_tool(() => {
     result = run_batch("--seed {seed} --refuse 20 --reject 40 --lose 20 --delay 1s --wait 700ms")
-    (standings, resend) = result.stdout.cut_text("Resend ")
-    expect ids_where(resend else "", 0, 4, ["no"]) == ids_where(standings, 1, 2, ["sent"])
-    expect ids_where(resend else "", 0, 4, ["the"]) == ids_where(standings, 1, 2, ["unsent"])
-    expect result.exit_code == if resend is none { 0 } else { 1 }
+    report = read_report(result.stdout)
+    var unanswered = List<(Text, Text)>()
+    for index, state in report.states {
+      if state == "sent" { unanswered.push((all_ids[index], no_answer)) }
+      if state == "unsent" { unanswered.push((all_ids[index], file_refused)) }
+    }
+
+    expect report.states.size == 5 and report.to_resend == unanswered
+    expect result.exit_code == if report.to_resend.is_empty() { 0 } else { 1 }
   })
 }
 
@@ -263,7 +266,7 @@ test "a signal gets a report with nothing to resend, and then ends the program" 
     wait(1s)
     process.signal(signal)
     expect process.wait_for_exit(1s) == exit_code
-    expect column(section(process.stdout(), "file"), 2).count(state => state == "sent") == 5
+    expect read_report(process.stdout()).states.count(state => state == "sent") == 5
     expect process.stdout()
       .ends_with("1343.25\n\nStopped before the wait expired, so nothing is listed to resend.\n")
   })
@@ -297,8 +300,6 @@ fn reconcile_with_test_bank() -> CommandResult {
   with_tool(:from_test, () => result = run_batch())
   result
 }
-
-const all_ids: List<Text> = ["p1", "p2", "p3", "p4", "p5"]
 
 test "a contradiction is reported, and the exit code is 1 though every item has an answer"
     with scenarios,
@@ -364,8 +365,7 @@ test "the rest of a refused file that was partly answered may have been paid, wh
       } {
   result = reconcile_with_test_bank()
   expect result.exit_code == 1
-  expect column(section(result.stdout, "file"), 2)
-    == ["accepted", "sent", "accepted", "unsent", "unsent"]
+  expect read_report(result.stdout).states == ["accepted", "sent", "accepted", "unsent", "unsent"]
   expect result.stdout.ends_with("""
     Resend 3 items totaling 930.50:
     item  amount  payee     why
@@ -396,7 +396,11 @@ table file_of(name: Name) -> Int? {
 }
 
 // What the report should say, worked out from the rules in NOTES.md.
-data Expected { states: List<Text> = [], to_resend: List<Text> = [], to_check: List<Text> = [] }
+data Expected {
+  states: List<Text> = [],
+  to_resend: List<(Text, Text)> = [],
+  to_check: List<Text> = [],
+}
 
 fn expected_report(answers: [(Name, Verdict)], refuses: [FileNumber]) -> Expected {
   var expected = Expected {}
@@ -405,9 +409,7 @@ fn expected_report(answers: [(Name, Verdict)], refuses: [FileNumber]) -> Expecte
     is_rejected = answers.has((name, :reject))
     is_answered = is_accepted or is_rejected
     file = file_of(name) else {
-      if is_answered {
-        expected.to_check.push("{name} was answered, but isn't in the batch")
-      }
+      if is_answered { expected.to_check.push("{name} {unknown_id}") }
 
       continue
     }
@@ -426,39 +428,22 @@ fn expected_report(answers: [(Name, Verdict)], refuses: [FileNumber]) -> Expecte
     expected.states.push(state)
     if not is_answered {
       why = if not is_refused {
-        "no answer, so it may have been paid"
+        no_answer
       } else if answers.any(((other, _)) => file_of(other) == file) {
-        "its file was refused but partly answered, so it may have been paid"
+        partly_answered
       } else {
-        "the bank refused its file"
+        file_refused
       }
 
-      expected.to_resend.push("{name} {why}")
+      expected.to_resend.push((name.name, why))
     }
 
-    if is_answered and is_refused {
-      expected.to_check.push("{name} was answered while it was unsent")
-    }
+    if is_answered and is_refused { expected.to_check.push("{name} {not_sent}") }
 
-    if is_accepted and is_rejected {
-      expected.to_check.push("{name} was both accepted and rejected, and counts as accepted")
-    }
+    if is_accepted and is_rejected { expected.to_check.push("{name} {contradicted}") }
   }
 
   expected
-}
-
-// The lines of the report's section that starts with `heading`, without the heading's line.
-fn section(report: Str, heading: Str) -> List<Text> {
-  text = report.split_text("\n\n").first_where(part => part.starts_with(heading)) else return []
-  text.lines()[1..].map(line => copy line)
-}
-
-fn column(rows: [Text], at: Size) -> List<Text> { rows.map(row => copy row.words().list()[at]) }
-
-fn id_and_reason(row: Str) -> Text {
-  words = row.words().list()
-  "{words[0]} {words[4..].join(" ")}"
 }
 
 test "whatever the bank says, the report and the exit code agree with a plain model" (
@@ -474,17 +459,12 @@ test "whatever the bank says, the report and the exit code agree with a plain mo
       } {
   result = reconcile_with_test_bank()
   expected = expected_report(pieces.flat_map(piece => piece), refuses)
-  expect column(section(result.stdout, "file"), 2) == expected.states
-  expect section(result.stdout, "Resend")
-      .map(row => id_and_reason(row))
-      .filter(row => row != "item ")
-    == expected.to_resend
-  expect section(result.stdout, "Check with the bank").sorted() == expected.to_check.sorted()
+  report = read_report(result.stdout)
+  expect report.states == expected.states and report.to_resend == expected.to_resend
+  expect report.to_check.sorted() == expected.to_check.sorted()
   expect result.exit_code
     == if expected.to_resend.is_empty() and expected.to_check.is_empty() { 0 } else { 1 }
 }
-
-fn states_in(report: Str) -> List<Text> { column(section(report, "file"), 2) }
 
 test "a first run works as it does without a ledger, and a second sends nothing" (seed: u16)
     with scenarios {
@@ -564,7 +544,7 @@ test "what a signal's report shows is saved, and a file that didn't leave says s
     expect first.wait_for_exit(1m) == 143
     set_disk_fault(:ok)
     second = run_with_ledger()
-    expect section(second.stdout, "file") == section(first.stdout(), "file")
+    expect read_report(second.stdout).rows == read_report(first.stdout()).rows
     expect second.stdout.ends_with("""
       p4    250.50  Di Evans  the bank refused its file
       p5     80.00  Ed Ford   its file was never sent
@@ -580,12 +560,12 @@ test "once a save fails, no file leaves and nothing is listed to resend" with sc
     first = run_with_ledger("-v --lose 100 --wait 1000h")
     expect first.exit_code == 3 and first.stderr.count("sending file") == 1
     expect first.stderr.contains("reconcile: the ledger couldn't be saved: \"june.ledger\"")
-    expect states_in(first.stdout) == ["sent", "sent", "unsent", "unsent", "unsent"]
+    expect read_report(first.stdout).states == ["sent", "sent", "unsent", "unsent", "unsent"]
     expect first.stdout.ends_with(
       "1343.25\n\nThe ledger couldn't be saved, so nothing is listed to resend.\n"
     )
     set_disk_fault(:ok)
-    expect states_in(run_with_ledger().stdout) == states_in(first.stdout)
+    expect read_report(run_with_ledger().stdout).states == read_report(first.stdout).states
   })
 }
 
@@ -949,7 +929,7 @@ test "the same refusals again change nothing after a resend, however they're sav
     write_file("late.csv", "id,status\np1,refused\n")
     first =
       run_with_ledger("--acks late.csv --resend --delay 0s --wait 0s {each("--lose 100", "")}")
-    expect column(section(first.stdout, "file"), 0)[0] == "4" and first.stderr == ""
+    expect read_report(first.stdout).files[0] == 4 and first.stderr == ""
 
     saved = saved_ledger()
     write_file("copy.csv", "Status,ID,note\r\nREFUSED,p1,again\r\n")
@@ -958,8 +938,6 @@ test "the same refusals again change nothing after a resend, however they're sav
     expect saved_ledger() == saved
   })
 }
-
-fn files_in(report: Str) -> List<Text> { column(section(report, "file"), 0) }
 
 // Applies an answers file and resends, to a bank that answers nothing.
 fn resend_after(answers: Str) -> CommandResult {
@@ -970,14 +948,14 @@ fn resend_after(answers: Str) -> CommandResult {
 test "an old answers file that's added to, sorted or mended doesn't resend its items again"
     with scenarios {
   (rows, files) = each(
-    ("p2,refused\np1,refused\nP5,refused\np3,refused\n", "4 4 5 2 3"),
-    ("p1,refused\np2,refused\nP5,refused\n", "4 4 2 2 3"),
-    ("p2,refused\np1,refused\np5,refused\n", "4 4 2 2 5"),
+    ("p2,refused\np1,refused\nP5,refused\np3,refused\n", [4, 4, 5, 2, 3]),
+    ("p1,refused\np2,refused\nP5,refused\n", [4, 4, 2, 2, 3]),
+    ("p2,refused\np1,refused\np5,refused\n", [4, 4, 2, 2, 5]),
   )
   with_tool(() => {
     _ = run_with_ledger("--lose 100 --wait 0s")
     _ = resend_after("id,status\np2,refused\np1,refused\nP5,refused\n")
-    expect files_in(resend_after("id,status\n{rows}").stdout).join(" ") == files
+    expect read_report(resend_after("id,status\n{rows}").stdout).files == files
   })
 }
 
@@ -986,7 +964,8 @@ test "each new refusal resends an item, if its row gives the file's number" with
     _ = run_with_ledger("--lose 100 --wait 0s")
     for (refused_file, next_file) in [(1, 4), (4, 5), (5, 6)] {
       result = resend_after("id,status,file\np1,refused,{refused_file}\n")
-      expect files_in(result.stdout) == ["{next_file}", "1", "2", "2", "3"] and result.stderr == ""
+      expect read_report(result.stdout).files == [next_file, 1, 2, 2, 3]
+      expect result.stderr == ""
     }
   })
 }
@@ -1002,20 +981,18 @@ test "a refused row can't name the file that its own run would resend it in" wit
   })
 }
 
-const sent_again = "was sent again, but an earlier file was partly answered"
-
 test "a resent item is listed once its earlier file is partly answered, though it's accepted"
     with scenarios {
   with_tool(() => {
     _ = run_with_ledger("--lose 100 --wait 0s")
     write_file("late.csv", "id,status\np1,refused\np3,accepted\np4,accepted\np5,accepted\n")
-    expect section(run_with_ledger("--acks late.csv {resend_and_accept}").stdout, "Check")
+    expect read_report(run_with_ledger("--acks late.csv {resend_and_accept}").stdout).to_check
       .is_empty()
 
     write_file("late.csv", "id,status\np2,{each("accepted", "rejected")}\n")
     result = run_with_ledger("--acks late.csv")
-    expect result.exit_code == 1 and states_in(result.stdout)[0] == "accepted"
-    expect section(result.stdout, "Check") == ["p1 {sent_again}"]
+    expect result.exit_code == 1 and read_report(result.stdout).states[0] == "accepted"
+    expect read_report(result.stdout).to_check == ["p1 {sent_again}"]
     expect run_with_ledger("--acks late.csv") == result and run_with_ledger() == result
   })
 }
@@ -1027,17 +1004,13 @@ test "such items come in batch order after the answered one, and are never sent 
     _ = resend_after("id,status\np4,refused\n")
     _ = resend_after("id,status\np1,refused\n")
     result = resend_after("id,status,file\np4,refused,2\np5,refused,\np5,accepted,\np9,accepted,\n")
-    expect section(result.stdout, "Check") == [
-      "p5 was answered while it was unsent",
-      "p1 {sent_again}",
-      "p4 {sent_again}",
-      "p9 was answered, but isn't in the batch",
-    ]
+    expect read_report(result.stdout).to_check
+      == ["p5 {not_sent}", "p1 {sent_again}", "p4 {sent_again}", "p9 {unknown_id}"]
 
-    report = resend_after("id,status,file\np1,refused,3\n").stdout
-    expect files_in(report) == ["3", "1", "1", "2", "1"]
-    expect ids_where(section(report, "Resend").join("\n"), 0, 4, ["its"]) == ["p1", "p4"]
-    expect report.count("its file was refused but partly answered, so it may have been paid") == 2
+    report = read_report(resend_after("id,status,file\np1,refused,3\n").stdout)
+    expect report.files == [3, 1, 1, 2, 1]
+    expect report.to_resend
+      == [("p1", partly_answered), ("p2", no_answer), ("p3", no_answer), ("p4", partly_answered)]
   })
 }
 
@@ -1250,9 +1223,9 @@ test "a ledger that the first version saved takes refused rows" with scenarios {
     restore_first_version_ledger()
     write_file("late.csv", "id,status,file\np5,refused,5\n")
     _ = run_with_ledger("--acks late.csv {resend_and_accept}")
-    report = run_with_ledger().stdout
-    expect column(section(report, "file"), 0) == ["4", "4", "2", "2", "6"]
-    expect states_in(report) == ["accepted", "accepted", "accepted", "unsent", "accepted"]
+    report = read_report(run_with_ledger().stdout)
+    expect report.files == [4, 4, 2, 2, 6]
+    expect report.states == ["accepted", "accepted", "accepted", "unsent", "accepted"]
   })
 }
 
@@ -1316,9 +1289,9 @@ test "the limits apply just to what's resent, and a refusal for them saves no an
     )
 
     write_file("late.csv", "id,status\np1,accepted\n")
-    report = run_command("{resend} --acks late.csv").stdout
-    expect column(section(report, "file"), 0) == ["1", "1", "4", "4", "5"]
-    expect states_in(report) == ["accepted", "unsent", "accepted", "accepted", "accepted"]
+    report = read_report(run_command("{resend} --acks late.csv").stdout)
+    expect report.files == [1, 1, 4, 4, 5]
+    expect report.states == ["accepted", "unsent", "accepted", "accepted", "accepted"]
   })
 }
 
@@ -1359,18 +1332,18 @@ fn expect_recovery(earlier: CommandResult) {
   next = run_with_ledger("--wait 0s")
   expect next.exit_code is 0 | 1 and next.stdout.contains("all           5  1343.25\n")
   if earlier.exit_code is 0 | 1 {
-    expect section(next.stdout, "file") == section(earlier.stdout, "file")
+    expect read_report(next.stdout).rows == read_report(earlier.stdout).rows
   }
 
   // A run that recovers mustn't build on anything that a power cut could still take.
   power_loss()
   expect run_with_ledger("--wait 0s").stdout == next.stdout
-  for index, state in states_in(next.stdout) {
+  for index, state in read_report(next.stdout).states {
     expect state != "unsent" or not Bank.holds.has(all_ids[index])
   }
 
   for _ in 0..2 { _ = run_with_ledger("--wait 0s --resend") }
-  expect not states_in(run_with_ledger("--wait 0s").stdout).has("unsent")
+  expect not read_report(run_with_ledger("--wait 0s").stdout).states.has("unsent")
 }
 
 test "however a first run ends, the next needs no repair and pays nobody twice" with scenarios {
@@ -1397,7 +1370,7 @@ test "however a resend ends, nothing saved is lost, and nobody is paid twice" wi
     })
 
     expect_recovery(result)
-    states = states_in(run_with_ledger("--wait 0s").stdout)
+    states = read_report(run_with_ledger("--wait 0s").stdout).states
     expect states[0] == "accepted" and (result.exit_code != 2 or states[1] == "sent")
   })
 }
@@ -1419,9 +1392,8 @@ test "however a resend of refused rows ends, the same command again pays nobody 
     for _ in 0..2 { expect run_with_ledger(resend_lost_file).exit_code == 1 }
 
     // Every item has been put in a new file, and none is left to send.
-    report = run_with_ledger("--wait 0s").stdout
-    expect column(section(report, "file"), 0).all(file => file is not "1" | "2" | "3")
-    expect not states_in(report).has("unsent")
+    report = read_report(run_with_ledger("--wait 0s").stdout)
+    expect report.files.all(file => file > 3) and not report.states.has("unsent")
   })
 }
 
@@ -1515,26 +1487,22 @@ fn Model.is_about_earlier_file(self, row: ModelRow) -> Bool {
 
 fn Model.answer(edit self, id: Str, status: Str) {
   at = @items.find_where(item => item.id == id) else {
-    @to_check.push_unique("{id} was answered, but isn't in the batch")
+    @to_check.push_unique("{id} {unknown_id}")
     return
   }
 
   was = copy @items[at].state
   if status == "refused" {
     if was == "sent" { @items[at].state = "unsent" }
-    if was is "accepted" | "rejected" {
-      @to_check.push_unique("{id} was answered while it was unsent")
-    }
+    if was is "accepted" | "rejected" { @to_check.push_unique("{id} {not_sent}") }
 
     return
   }
 
-  if was == "unsent" {
-    @to_check.push_unique("{id} was answered while it was unsent")
-  }
+  if was == "unsent" { @to_check.push_unique("{id} {not_sent}") }
 
   if was is "accepted" | "rejected" and was != status {
-    @to_check.push_unique("{id} was both accepted and rejected, and counts as accepted")
+    @to_check.push_unique("{id} {contradicted}")
   }
 
   if was != "accepted" { @items[at].state = status }
@@ -1559,17 +1527,17 @@ fn Model.send(edit self, max_count: Size, takes: [u8]) {
   }
 }
 
-fn Model.to_resend(self) -> List<Text> {
+fn Model.to_resend(self) -> List<(Text, Text)> {
   @items.filter(item => item.state is "sent" | "unsent").map(item => {
     why = if item.state == "sent" {
-      "no answer, so it may have been paid"
+      no_answer
     } else if @is_in_doubt(item) {
-      "its file was refused but partly answered, so it may have been paid"
+      partly_answered
     } else {
-      "the bank refused its file"
+      file_refused
     }
 
-    "{item.id} {why}"
+    (copy item.id, copy why)
   })
 }
 
@@ -1634,13 +1602,10 @@ test "over any series of runs, the files and the reports agree with a plain mode
       acks = "--acks late.csv"
       result = run_with_max_count(run.max_count, if run.resend { "{acks} --resend" } else { acks })
       expect Bank.offered.sorted() == model.offered
-      expect column(section(result.stdout, "file"), 0) == model.items.map(item => "{item.file}")
-      expect states_in(result.stdout) == model.items.map(item => item.state)
-      expect section(result.stdout, "Resend")
-          .map(row => id_and_reason(row))
-          .filter(row => row != "item ")
-        == model.to_resend()
-      expect section(result.stdout, "Check with the bank") == model.to_check
+      report = read_report(result.stdout)
+      expect report.files == model.items.map(item => item.file)
+      expect report.states == model.items.map(item => item.state)
+      expect report.to_resend == model.to_resend() and report.to_check == model.to_check
       expect result.exit_code
         == if model.to_resend().is_empty() and model.to_check.is_empty() { 0 } else { 1 }
 
