@@ -8,6 +8,7 @@ import server/scenarios {
   write_file,
 }
 import ./bank { Ack, Status, Verdict }
+import ./end_to_end/expected { all_items }
 import ./end_to_end/reports {
   contradicted, file_refused, no_answer, not_sent, partly_answered, read_report, sent_again,
   unknown_id,
@@ -178,27 +179,27 @@ test "an id may be in any script, and other cells may hold invisible characters"
   })
 }
 
-const all_accepted = """
-  file  item  state     amount  payee
-     1  p1    accepted  400.00  Ann Lee
-     1  p2    accepted  600.00  Bo Chen
-     2  p3    accepted   12.75  Cy Diaz
-     2  p4    accepted  250.50  Di Evans
-     3  p5    accepted   80.00  Ed Ford
-
-  state     count   amount
-  unsent        0     0.00
-  sent          0     0.00
-  accepted      5  1343.25
-  rejected      0     0.00
-  all           5  1343.25
-  control       5  1343.25
-
-  """
-
 test "a batch is split, sent and reconciled" with scenarios {
   with_tool(() => {
-    expect run_batch("--reject 0 --repeat 100") == CommandResult { stdout: all_accepted }
+    expect run_batch("--reject 0 --repeat 100") == CommandResult {
+      stdout: """
+        file  item  state     amount  payee
+           1  p1    accepted  400.00  Ann Lee
+           1  p2    accepted  600.00  Bo Chen
+           2  p3    accepted   12.75  Cy Diaz
+           2  p4    accepted  250.50  Di Evans
+           3  p5    accepted   80.00  Ed Ford
+
+        state     count   amount
+        unsent        0     0.00
+        sent          0     0.00
+        accepted      5  1343.25
+        rejected      0     0.00
+        all           5  1343.25
+        control       5  1343.25
+
+        """,
+    }
   })
 }
 
@@ -295,7 +296,7 @@ ScriptedBank is Bank {
   }
 }
 
-fn reconcile_with_test_bank() -> CommandResult {
+fn run_with_test_bank() -> CommandResult {
   var result = CommandResult {}
   with_tool(:from_test, () => result = run_batch())
   result
@@ -304,56 +305,24 @@ fn reconcile_with_test_bank() -> CommandResult {
 test "a contradiction is reported, and the exit code is 1 though every item has an answer"
     with scenarios,
       Bank = ScriptedBank { acks: [ack_of(accepts: all_ids), ack_of(rejects: ["p2"])] } {
-  expect reconcile_with_test_bank() == CommandResult {
-    exit_code: 1,
-    stdout: """
-      {all_accepted}
-      Check with the bank:
-      p2 was both accepted and rejected, and counts as accepted
-
-      """,
-  }
+  expect run_with_test_bank() == all_items(:accepted).listing("p2", contradicted).result()
 }
 
 test "an unknown id is reported once, and the exit code is 1 though every item has an answer"
     with scenarios,
       Bank = ScriptedBank { acks: [ack_of(accepts: ["P1"] + all_ids), ack_of(rejects: ["P1"])] } {
-  expect reconcile_with_test_bank() == CommandResult {
-    exit_code: 1,
-    stdout: """
-      {all_accepted}
-      Check with the bank:
-      P1 was answered, but isn't in the batch
-
-      """,
-  }
+  expect run_with_test_bank() == all_items(:accepted).listing("P1", unknown_id).result()
 }
 
 test "an item that's answered though its file was refused is reported, and isn't listed to resend"
     with scenarios, Bank = ScriptedBank { acks: [ack_of(accepts: all_ids)], refuses: [3] } {
-  expect reconcile_with_test_bank() == CommandResult {
-    exit_code: 1,
-    stdout: """
-      {all_accepted}
-      Check with the bank:
-      p5 was answered while it was unsent
-
-      """,
-  }
+  expect run_with_test_bank() == all_items(:accepted).listing("p5", not_sent).result()
 }
 
 test "an item that's answered before its file's refusal arrives is reported too"
     with scenarios,
       Bank = ScriptedBank { acks: [ack_of(accepts: all_ids)], refuses: [3], is_slow: true } {
-  expect reconcile_with_test_bank() == CommandResult {
-    exit_code: 1,
-    stdout: """
-      {all_accepted}
-      Check with the bank:
-      p5 was answered while it was unsent
-
-      """,
-  }
+  expect run_with_test_bank() == all_items(:accepted).listing("p5", not_sent).result()
 }
 
 test "the rest of a refused file that was partly answered may have been paid, whichever came first"
@@ -363,25 +332,17 @@ test "the rest of a refused file that was partly answered may have been paid, wh
         refuses: [2, 3],
         is_slow: each(false, true),
       } {
-  result = reconcile_with_test_bank()
-  expect result.exit_code == 1
-  expect read_report(result.stdout).states == ["accepted", "sent", "accepted", "unsent", "unsent"]
-  expect result.stdout.ends_with("""
-    Resend 3 items totaling 930.50:
-    item  amount  payee     why
-    p2    600.00  Bo Chen   no answer, so it may have been paid
-    p4    250.50  Di Evans  its file was refused but partly answered, so it may have been paid
-    p5     80.00  Ed Ford   the bank refused its file
-
-    Check with the bank:
-    p3 was answered while it was unsent
-
-    """)
+  expected = all_items(:sent)
+    .but(["p1", "p3"], :accepted)
+    .but(["p4"], :in_doubt)
+    .but(["p5"], :refused)
+    .listing("p3", not_sent)
+  expect run_with_test_bank() == expected.result()
 }
 
 test "if the bank's answers can't be fetched, no sent item is listed to resend"
     with scenarios, Bank = ScriptedBank { acks: [ack_of(accepts: all_ids)], is_down: true } {
-  result = reconcile_with_test_bank()
+  result = run_with_test_bank()
   expect result.exit_code == 1 and not result.stdout.contains("Resend")
   expect result.stdout.ends_with("Ask the bank about 5 items totaling 1343.25.\n")
 }
@@ -395,15 +356,15 @@ table file_of(name: Name) -> Int? {
   :p6        => none
 }
 
-// What the report should say, worked out from the rules in NOTES.md.
-data Expected {
+// What the report should say, worked out from the rules in README.md and NOTES.md.
+data Prediction {
   states: List<Text> = [],
   to_resend: List<(Text, Text)> = [],
   to_check: List<Text> = [],
 }
 
-fn expected_report(answers: [(Name, Verdict)], refuses: [FileNumber]) -> Expected {
-  var expected = Expected {}
+fn predict(answers: [(Name, Verdict)], refuses: [FileNumber]) -> Prediction {
+  var expected = Prediction {}
   for name in Name.all {
     is_accepted = answers.has((name, :accept))
     is_rejected = answers.has((name, :reject))
@@ -457,8 +418,8 @@ test "whatever the bank says, the report and the exit code agree with a plain mo
         refuses: refuses.map(number => Int(number)),
         is_slow,
       } {
-  result = reconcile_with_test_bank()
-  expected = expected_report(pieces.flat_map(piece => piece), refuses)
+  result = run_with_test_bank()
+  expected = predict(pieces.flat_map(piece => piece), refuses)
   report = read_report(result.stdout)
   expect report.states == expected.states and report.to_resend == expected.to_resend
   expect report.to_check.sorted() == expected.to_check.sorted()
@@ -569,37 +530,10 @@ test "once a save fails, no file leaves and nothing is listed to resend" with sc
   })
 }
 
-const unanswered_report = """
-  file  item  state  amount  payee
-     1  p1    sent   400.00  Ann Lee
-     1  p2    sent   600.00  Bo Chen
-     2  p3    sent    12.75  Cy Diaz
-     2  p4    sent   250.50  Di Evans
-     3  p5    sent    80.00  Ed Ford
-
-  state     count   amount
-  unsent        0     0.00
-  sent          5  1343.25
-  accepted      0     0.00
-  rejected      0     0.00
-  all           5  1343.25
-  control       5  1343.25
-
-  Resend 5 items totaling 1343.25:
-  item  amount  payee     why
-  p1    400.00  Ann Lee   no answer, so it may have been paid
-  p2    600.00  Bo Chen   no answer, so it may have been paid
-  p3     12.75  Cy Diaz   no answer, so it may have been paid
-  p4    250.50  Di Evans  no answer, so it may have been paid
-  p5     80.00  Ed Ford   no answer, so it may have been paid
-
-  """
-
 test "late answers finish a batch, however its file is laid out, and a bad row applies none"
     with scenarios {
   with_tool(() => {
-    expect run_with_ledger("--lose 100 --wait 0s")
-      == CommandResult { exit_code: 1, stdout: unanswered_report }
+    expect run_with_ledger("--lose 100 --wait 0s") == all_items(:sent).result()
 
     write_file("bad.csv", "id,status\np1,accepted\np2,pending\n")
     expect_refused_run(
@@ -622,26 +556,7 @@ test "late answers finish a batch, however its file is laid out, and a bad row a
       "id,status\np5,accepted\np1,rejected\np2,accepted\np4,accepted\np3,accepted\n",
     )
     late = "resaved.csv --ledger june.ledger --max-count 1 --max-amount 100 --acks late.csv"
-    finished = CommandResult {
-      stdout: """
-        file  item  state     amount  payee
-           1  p1    rejected  400.00  Ann Lee
-           1  p2    accepted  600.00  Bo Chen
-           2  p3    accepted   12.75  Cy Diaz
-           2  p4    accepted  250.50  Di Evans
-           3  p5    accepted   80.00  Ed Ford
-
-        state     count   amount
-        unsent        0     0.00
-        sent          0     0.00
-        accepted      4   943.25
-        rejected      1   400.00
-        all           5  1343.25
-        control       5  1343.25
-
-        """,
-    }
-
+    finished = all_items(:accepted).but(["p1"], :rejected).result()
     expect run_command(late) == finished
 
     // The same answers again change not a byte.
@@ -661,99 +576,19 @@ test "there has to be a ledger to go on from" with scenarios {
   })
 }
 
-const refused_report = """
-  file  item  state   amount  payee
-     1  p1    unsent  400.00  Ann Lee
-     1  p2    unsent  600.00  Bo Chen
-     2  p3    unsent   12.75  Cy Diaz
-     2  p4    unsent  250.50  Di Evans
-     3  p5    unsent   80.00  Ed Ford
-
-  state     count   amount
-  unsent        5  1343.25
-  sent          0     0.00
-  accepted      0     0.00
-  rejected      0     0.00
-  all           5  1343.25
-  control       5  1343.25
-
-  Resend 5 items totaling 1343.25:
-  item  amount  payee     why
-  p1    400.00  Ann Lee   the bank refused its file
-  p2    600.00  Bo Chen   the bank refused its file
-  p3     12.75  Cy Diaz   the bank refused its file
-  p4    250.50  Di Evans  the bank refused its file
-  p5     80.00  Ed Ford   the bank refused its file
-
-  """
-
-const monday_report = """
-  file  item  state     amount  payee
-     4  p1    sent      400.00  Ann Lee
-     4  p2    sent      600.00  Bo Chen
-     2  p3    accepted   12.75  Cy Diaz
-     2  p4    unsent    250.50  Di Evans
-     5  p5    sent       80.00  Ed Ford
-
-  state     count   amount
-  unsent        1   250.50
-  sent          3  1080.00
-  accepted      1    12.75
-  rejected      0     0.00
-  all           5  1343.25
-  control       5  1343.25
-
-  Resend 4 items totaling 1330.50:
-  item  amount  payee     why
-  p1    400.00  Ann Lee   no answer, so it may have been paid
-  p2    600.00  Bo Chen   no answer, so it may have been paid
-  p4    250.50  Di Evans  its file was refused but partly answered, so it may have been paid
-  p5     80.00  Ed Ford   no answer, so it may have been paid
-
-  Check with the bank:
-  p3 was answered while it was unsent
-
-  """
-
-const tuesday_report = """
-  file  item  state     amount  payee
-     4  p1    accepted  400.00  Ann Lee
-     4  p2    accepted  600.00  Bo Chen
-     2  p3    accepted   12.75  Cy Diaz
-     2  p4    unsent    250.50  Di Evans
-     5  p5    sent       80.00  Ed Ford
-
-  state     count   amount
-  unsent        1   250.50
-  sent          1    80.00
-  accepted      3  1012.75
-  rejected      0     0.00
-  all           5  1343.25
-  control       5  1343.25
-
-  Resend 2 items totaling 330.50:
-  item  amount  payee     why
-  p4    250.50  Di Evans  its file was refused but partly answered, so it may have been paid
-  p5     80.00  Ed Ford   no answer, so it may have been paid
-
-  Check with the bank:
-  p3 was answered while it was unsent
-  p9 was answered, but isn't in the batch
-  p2 was both accepted and rejected, and counts as accepted
-
-  """
-
 test "a refused batch is sent again, but for a file that was partly answered" with scenarios {
   with_tool(() => {
-    expect run_with_ledger("--refuse 100") == CommandResult { exit_code: 1, stdout: refused_report }
+    var expected = all_items(:refused)
+    expect run_with_ledger("--refuse 100") == expected.result()
 
-    resend = ledger_command("--resend", limits: "--max-count 3 --max-amount 1000")
-    write_file("monday.csv", "id,status\np3,accepted\n")
-    expect run_command("{resend} --acks monday.csv --lose 100 --wait 0s")
-      == CommandResult { exit_code: 1, stdout: monday_report }
+    resend = ledger_command("--acks late.csv --resend", limits: "--max-count 3 --max-amount 1000")
+    write_file("late.csv", "id,status\np3,accepted\n")
+    expected = expected.but(["p3"], :accepted).but(["p4"], :in_doubt).listing("p3", not_sent)
+    expected = expected.but(["p1", "p2"], :sent, file: 4).but(["p5"], :sent, file: 5)
+    expect run_command("{resend} --lose 100 --wait 0s") == expected.result()
 
     write_file(
-      "tuesday.csv",
+      "late.csv",
       """
         Status,note,ID
         ACCEPTED,,p1
@@ -766,8 +601,9 @@ test "a refused batch is sent again, but for a file that was partly answered" wi
 
         """,
     )
-    expect run_command("{resend} --acks tuesday.csv --reject 0 --delay 0s --wait 100ms")
-      == CommandResult { exit_code: 1, stdout: tuesday_report }
+    expected = expected.but(["p1", "p2"], :accepted)
+    expected = expected.listing("p9", unknown_id).listing("p2", contradicted)
+    expect run_command("{resend} --reject 0 --delay 0s --wait 100ms") == expected.result()
   })
 }
 
@@ -776,65 +612,15 @@ const resend_and_accept = "--resend --reject 0 --delay 0s --wait 100ms"
 test "refused rows let a later run resend their items, but for a file that's partly answered"
     with scenarios {
   with_tool(() => {
-    expect run_with_ledger("--lose 100 --wait 0s")
-      == CommandResult { exit_code: 1, stdout: unanswered_report }
+    var expected = all_items(:sent)
+    expect run_with_ledger("--lose 100 --wait 0s") == expected.result()
 
-    write_file("monday.csv", "id,status\np2, Refused \np1,REFUSED\n")
-    expect run_with_ledger("--acks monday.csv --wait 0s") == CommandResult {
-      exit_code: 1,
-      stdout: """
-        file  item  state   amount  payee
-           1  p1    unsent  400.00  Ann Lee
-           1  p2    unsent  600.00  Bo Chen
-           2  p3    sent     12.75  Cy Diaz
-           2  p4    sent    250.50  Di Evans
-           3  p5    sent     80.00  Ed Ford
+    write_file("late.csv", "id,status\np2, Refused \np1,REFUSED\n")
+    expected = expected.but(["p1", "p2"], :refused)
+    expect run_with_ledger("--acks late.csv --wait 0s") == expected.result()
 
-        state     count   amount
-        unsent        2  1000.00
-        sent          3   343.25
-        accepted      0     0.00
-        rejected      0     0.00
-        all           5  1343.25
-        control       5  1343.25
-
-        Resend 5 items totaling 1343.25:
-        item  amount  payee     why
-        p1    400.00  Ann Lee   the bank refused its file
-        p2    600.00  Bo Chen   the bank refused its file
-        p3     12.75  Cy Diaz   no answer, so it may have been paid
-        p4    250.50  Di Evans  no answer, so it may have been paid
-        p5     80.00  Ed Ford   no answer, so it may have been paid
-
-        """,
-    }
-
-    expect run_with_ledger(resend_and_accept) == CommandResult {
-      exit_code: 1,
-      stdout: """
-        file  item  state     amount  payee
-           4  p1    accepted  400.00  Ann Lee
-           4  p2    accepted  600.00  Bo Chen
-           2  p3    sent       12.75  Cy Diaz
-           2  p4    sent      250.50  Di Evans
-           3  p5    sent       80.00  Ed Ford
-
-        state     count   amount
-        unsent        0     0.00
-        sent          3   343.25
-        accepted      2  1000.00
-        rejected      0     0.00
-        all           5  1343.25
-        control       5  1343.25
-
-        Resend 3 items totaling 343.25:
-        item  amount  payee     why
-        p3     12.75  Cy Diaz   no answer, so it may have been paid
-        p4    250.50  Di Evans  no answer, so it may have been paid
-        p5     80.00  Ed Ford   no answer, so it may have been paid
-
-        """,
-    }
+    expected = expected.but(["p1", "p2"], :accepted, file: 4)
+    expect run_with_ledger(resend_and_accept) == expected.result()
 
     write_file("bad.csv", "id,status\np5,refused\np4,refuse\n")
     expect_refused_run(
@@ -842,35 +628,9 @@ test "refused rows let a later run resend their items, but for a file that's par
       "bad.csv: line 3: the status must be accepted, rejected or refused",
     )
 
-    write_file("tuesday.csv", "id,status\np4,refused\np9,refused\np3,accepted\n")
-    expect run_with_ledger("--acks tuesday.csv {resend_and_accept}") == CommandResult {
-      exit_code: 1,
-      stdout: """
-        file  item  state     amount  payee
-           4  p1    accepted  400.00  Ann Lee
-           4  p2    accepted  600.00  Bo Chen
-           2  p3    accepted   12.75  Cy Diaz
-           2  p4    unsent    250.50  Di Evans
-           3  p5    sent       80.00  Ed Ford
-
-        state     count   amount
-        unsent        1   250.50
-        sent          1    80.00
-        accepted      3  1012.75
-        rejected      0     0.00
-        all           5  1343.25
-        control       5  1343.25
-
-        Resend 2 items totaling 330.50:
-        item  amount  payee     why
-        p4    250.50  Di Evans  its file was refused but partly answered, so it may have been paid
-        p5     80.00  Ed Ford   no answer, so it may have been paid
-
-        Check with the bank:
-        p9 was answered, but isn't in the batch
-
-        """,
-    }
+    write_file("late.csv", "id,status\np4,refused\np9,refused\np3,accepted\n")
+    expected = expected.but(["p3"], :accepted).but(["p4"], :in_doubt).listing("p9", unknown_id)
+    expect run_with_ledger("--acks late.csv {resend_and_accept}") == expected.result()
   })
 }
 
@@ -882,34 +642,11 @@ test "refused rows' items are resent in the same run, and an answered one stays"
       "id,status\np3,rejected\np3,refused\np5,refused\np5,refused\np1,refused\n",
     )
     late = ledger_command("--acks late.csv", limits: "--max-count 3 --max-amount 1000")
-    expect run_command("{late} {resend_and_accept}") == CommandResult {
-      exit_code: 1,
-      stdout: """
-        file  item  state     amount  payee
-           4  p1    accepted  400.00  Ann Lee
-           1  p2    sent      600.00  Bo Chen
-           2  p3    rejected   12.75  Cy Diaz
-           2  p4    sent      250.50  Di Evans
-           4  p5    accepted   80.00  Ed Ford
-
-        state     count   amount
-        unsent        0     0.00
-        sent          2   850.50
-        accepted      2   480.00
-        rejected      1    12.75
-        all           5  1343.25
-        control       5  1343.25
-
-        Resend 2 items totaling 850.50:
-        item  amount  payee     why
-        p2    600.00  Bo Chen   no answer, so it may have been paid
-        p4    250.50  Di Evans  no answer, so it may have been paid
-
-        Check with the bank:
-        p3 was answered while it was unsent
-
-        """,
-    }
+    expected = all_items(:sent)
+      .but(["p1", "p5"], :accepted, file: 4)
+      .but(["p3"], :rejected)
+      .listing("p3", not_sent)
+    expect run_command("{late} {resend_and_accept}") == expected.result()
   })
 }
 
@@ -1061,73 +798,21 @@ test "no option's value may be given twice, even the same one, in either form" w
 test "a batch is followed through old and new refusals, to an item that may be paid twice"
     with scenarios {
   with_tool(() => {
-    expect run_with_ledger("--lose 100 --wait 0s")
-      == CommandResult { exit_code: 1, stdout: unanswered_report }
+    var expected = all_items(:sent)
+    expect run_with_ledger("--lose 100 --wait 0s") == expected.result()
 
-    expect resend_after("id,status\np1,refused\np2,refused\np5,refused\n") == CommandResult {
-      exit_code: 1,
-      stdout: """
-        file  item  state  amount  payee
-           4  p1    sent   400.00  Ann Lee
-           4  p2    sent   600.00  Bo Chen
-           2  p3    sent    12.75  Cy Diaz
-           2  p4    sent   250.50  Di Evans
-           5  p5    sent    80.00  Ed Ford
+    expected = expected.but(["p1", "p2"], :sent, file: 4).but(["p5"], :sent, file: 5)
+    expect resend_after("id,status\np1,refused\np2,refused\np5,refused\n") == expected.result()
 
-        state     count   amount
-        unsent        0     0.00
-        sent          5  1343.25
-        accepted      0     0.00
-        rejected      0     0.00
-        all           5  1343.25
-        control       5  1343.25
-
-        Resend 5 items totaling 1343.25:
-        item  amount  payee     why
-        p1    400.00  Ann Lee   no answer, so it may have been paid
-        p2    600.00  Bo Chen   no answer, so it may have been paid
-        p3     12.75  Cy Diaz   no answer, so it may have been paid
-        p4    250.50  Di Evans  no answer, so it may have been paid
-        p5     80.00  Ed Ford   no answer, so it may have been paid
-
-        """,
-    }
-
+    // Only the last row is about its item's latest file.
     edited = "id,status,File\np5,refused,\np2,refused,\np1,refused,1\np5,refused, 5 \n"
-    expect resend_after(edited) == CommandResult {
-      exit_code: 1,
-      stderr: skipped(3),
-      stdout: """
-        file  item  state  amount  payee
-           4  p1    sent   400.00  Ann Lee
-           4  p2    sent   600.00  Bo Chen
-           2  p3    sent    12.75  Cy Diaz
-           2  p4    sent   250.50  Di Evans
-           6  p5    sent    80.00  Ed Ford
+    expected = expected.but(["p5"], :sent, file: 6)
+    expect resend_after(edited) == expected.result(stderr: skipped(3))
 
-        state     count   amount
-        unsent        0     0.00
-        sent          5  1343.25
-        accepted      0     0.00
-        rejected      0     0.00
-        all           5  1343.25
-        control       5  1343.25
-
-        Resend 5 items totaling 1343.25:
-        item  amount  payee     why
-        p1    400.00  Ann Lee   no answer, so it may have been paid
-        p2    600.00  Bo Chen   no answer, so it may have been paid
-        p3     12.75  Cy Diaz   no answer, so it may have been paid
-        p4    250.50  Di Evans  no answer, so it may have been paid
-        p5     80.00  Ed Ford   no answer, so it may have been paid
-
-        """,
-    }
-
-    write_file("mon.csv", "id,status\np3,accepted\n")
-    write_file("tue.csv", "id,status\np4,refused\n")
+    write_file("first.csv", "id,status\np3,accepted\n")
+    write_file("second.csv", "id,status\np4,refused\n")
     expect_repeat_refused(
-      ledger_command("--acks mon.csv --acks tue.csv {resend_and_accept}"),
+      ledger_command("--acks first.csv --acks second.csv {resend_and_accept}"),
       "--acks",
     )
 
@@ -1137,58 +822,15 @@ test "a batch is followed through old and new refusals, to an item that may be p
       "bad.csv: line 3: the file is higher than the item's latest, which is 2",
     )
 
-    write_file("wed.csv", "file,id,status\nPAY-0604,p1,accepted\n,p2,accepted\n2,p3,refused\n")
-    expect run_with_ledger("--acks wed.csv {resend_and_accept}") == CommandResult {
-      exit_code: 1,
-      stdout: """
-        file  item  state     amount  payee
-           4  p1    accepted  400.00  Ann Lee
-           4  p2    accepted  600.00  Bo Chen
-           7  p3    accepted   12.75  Cy Diaz
-           2  p4    sent      250.50  Di Evans
-           6  p5    sent       80.00  Ed Ford
+    write_file("late.csv", "file,id,status\nPAY-0604,p1,accepted\n,p2,accepted\n2,p3,refused\n")
+    expected = expected.but(["p1", "p2"], :accepted).but(["p3"], :accepted, file: 7)
+    expect run_with_ledger("--acks late.csv {resend_and_accept}") == expected.result()
 
-        state     count   amount
-        unsent        0     0.00
-        sent          2   330.50
-        accepted      3  1012.75
-        rejected      0     0.00
-        all           5  1343.25
-        control       5  1343.25
-
-        Resend 2 items totaling 330.50:
-        item  amount  payee     why
-        p4    250.50  Di Evans  no answer, so it may have been paid
-        p5     80.00  Ed Ford   no answer, so it may have been paid
-
-        """,
-    }
-
-    write_file("thu.csv", "id,status\np1,refused\np4,accepted\np5,refused\np5,accepted\n")
-    expect run_with_ledger("--acks thu.csv {resend_and_accept}") == CommandResult {
-      exit_code: 1,
-      stderr: skipped(2),
-      stdout: """
-        file  item  state     amount  payee
-           4  p1    accepted  400.00  Ann Lee
-           4  p2    accepted  600.00  Bo Chen
-           7  p3    accepted   12.75  Cy Diaz
-           2  p4    accepted  250.50  Di Evans
-           6  p5    accepted   80.00  Ed Ford
-
-        state     count   amount
-        unsent        0     0.00
-        sent          0     0.00
-        accepted      5  1343.25
-        rejected      0     0.00
-        all           5  1343.25
-        control       5  1343.25
-
-        Check with the bank:
-        p3 was sent again, but an earlier file was partly answered
-
-        """,
-    }
+    // p4's answer shows that the bank read file 2, which p3 left in too.
+    write_file("late.csv", "id,status\np1,refused\np4,accepted\np5,refused\np5,accepted\n")
+    expected = expected.but(["p4", "p5"], :accepted).listing("p3", sent_again)
+    expect run_with_ledger("--acks late.csv {resend_and_accept}")
+      == expected.result(stderr: skipped(2))
 
     expect_repeat_refused(
       ledger_command("--ledger=july.ledger --reject 0 --delay 0s --wait 100ms"),
@@ -1197,9 +839,10 @@ test "a batch is followed through old and new refusals, to an item that may be p
   })
 }
 
-// The first version with a ledger saved this, in three runs. It holds each of that version's
-// changes.
-const first_version_ledger = """
+// A program whose answers files had no refused rows saved this, with each kind of change that it
+// had. The bank refused every file and then accepted p3. p1 and p2 were resent in file 4, and p5 in
+// file 5. The last answers accepted p1, rejected p2 and p9, and then accepted p2.
+const ledger_from_before_refused_rows = """
   cmVjb25jaWxlIGxlZGdlciAxCgAAAAAAAAEeERSB1IH2CaUDzDnYXV7CGUCcQnAxR0FubiBMZWUZYOpCcDJHQm8g
   Q2hlbhn7BEJwM0dDeSBEaWF6GdphQnA0SERpIEV2YW5zGUAfQnA1R0VkIEZvcmTCggcBYkJwMUJwMsKCBwJiQnAz
   QnA0woIHA2FCcDXBHs1iQnAxQnAywR7NYkJwM0JwNMEezWFCcDXBT7FiQnAxQnAywU+xYkJwM0JwNMFPsWFCcDXB
@@ -1207,20 +850,27 @@ const first_version_ledger = """
   bCgbqaYC2F3Wi0JwMcANdkJwMsDyT0JwOcDyT0JwM8ANdkJwMsANdkJwMcANdkYtLWFja3M=
   """
 
-fn restore_first_version_ledger() {
-  write_file("june.ledger", codec.from_base64(first_version_ledger) else panic("it's base64"))
+fn restore(ledger: Str) {
+  write_file("june.ledger", codec.from_base64(ledger) else panic("it's base64"))
 }
 
-test "a ledger that the first version saved still shows what it did" with scenarios {
+test "a ledger from before there were refused rows shows what it did" with scenarios {
   with_tool(() => {
-    restore_first_version_ledger()
-    expect run_with_ledger("--wait 0s") == CommandResult { exit_code: 1, stdout: tuesday_report }
+    restore(ledger_from_before_refused_rows)
+    expected = all_items(:accepted)
+      .but(["p1", "p2"], :accepted, file: 4)
+      .but(["p4"], :in_doubt)
+      .but(["p5"], :sent, file: 5)
+      .listing("p3", not_sent)
+      .listing("p9", unknown_id)
+      .listing("p2", contradicted)
+    expect run_with_ledger("--wait 0s") == expected.result()
   })
 }
 
-test "a ledger that the first version saved takes refused rows" with scenarios {
+test "a ledger from before there were refused rows takes them" with scenarios {
   with_tool(() => {
-    restore_first_version_ledger()
+    restore(ledger_from_before_refused_rows)
     write_file("late.csv", "id,status,file\np5,refused,5\n")
     _ = run_with_ledger("--acks late.csv {resend_and_accept}")
     report = read_report(run_with_ledger().stdout)
@@ -1229,10 +879,10 @@ test "a ledger that the first version saved takes refused rows" with scenarios {
   })
 }
 
-// The first version with refused rows saved this, and took each row to be about its item's latest
-// file. p1 and p5 were refused twice, and resent in files 4 and 5. The last answers were p9
-// refused, p1 refused, p2 accepted, p3 rejected and p3 refused.
-const second_version_ledger = """
+// A program whose answers files had no file column saved this, and took each refused row to be
+// about its item's latest file. p1 and p5 were refused twice, and resent in files 4 and 5. The last
+// answers were p9 refused, p1 refused, p2 accepted, p3 rejected and p3 refused.
+const ledger_from_before_file_column = """
   cmVjb25jaWxlIGxlZGdlciAxCgAAAAAAAAEGu5E8VIH2CaUDzDnYXV7CGUCcQnAxR0FubiBMZWUZYOpCcDJHQm8g
   Q2hlbhn7BEJwM0dDeSBEaWF6GdphQnA0SERpIEV2YW5zGUAfQnA1R0VkIEZvcmTCggcBYkJwMUJwMsKCBwJiQnAz
   QnA0woIHA2FCcDXBHs1iQnAxQnAywR7NYkJwM0JwNMEezWFCcDXB+dGiAthdpM1CcDHAT7FCcDXAT7HCggcEYkJw
@@ -1240,40 +890,19 @@ const second_version_ledger = """
   cDnAT7FCcDHAT7FCcDLAgCpCcDPAOJ5CcDPAT7E=
   """
 
-test "a ledger whose refused rows named no file shows what it did, and p1's risk" with scenarios {
+test "a ledger from before the file column shows what it did, and lists the resent p1"
+    with scenarios {
   with_tool(() => {
-    write_file("june.ledger", codec.from_base64(second_version_ledger) else panic("it's base64"))
-    expect run_with_ledger("--wait 0s") == CommandResult {
-      exit_code: 1,
-      stdout: """
-        file  item  state     amount  payee
-           5  p1    unsent    400.00  Ann Lee
-           1  p2    accepted  600.00  Bo Chen
-           2  p3    rejected   12.75  Cy Diaz
-           2  p4    sent      250.50  Di Evans
-           5  p5    sent       80.00  Ed Ford
-
-        state     count   amount
-        unsent        1   400.00
-        sent          2   330.50
-        accepted      1   600.00
-        rejected      1    12.75
-        all           5  1343.25
-        control       5  1343.25
-
-        Resend 3 items totaling 730.50:
-        item  amount  payee     why
-        p1    400.00  Ann Lee   its file was refused but partly answered, so it may have been paid
-        p4    250.50  Di Evans  no answer, so it may have been paid
-        p5     80.00  Ed Ford   no answer, so it may have been paid
-
-        Check with the bank:
-        p9 was answered, but isn't in the batch
-        p1 was sent again, but an earlier file was partly answered
-        p3 was answered while it was unsent
-
-        """,
-    }
+    restore(ledger_from_before_file_column)
+    expected = all_items(:sent)
+      .but(["p1"], :in_doubt, file: 5)
+      .but(["p2"], :accepted)
+      .but(["p3"], :rejected)
+      .but(["p5"], :sent, file: 5)
+      .listing("p9", unknown_id)
+      .listing("p1", sent_again)
+      .listing("p3", not_sent)
+    expect run_with_ledger("--wait 0s") == expected.result()
   })
 }
 
@@ -1456,7 +1085,7 @@ SilentBank is Bank {
   fn fetch_acks(self, _skip: Size) -> Bank.fetch_acks { :ok([]) }
 }
 
-// A batch over several runs, worked out from the ticket's words.
+// A batch over several runs, worked out from the rules in README.md and NOTES.md.
 data ModelItem { id: Text, file: Int = 0, state: Text = "unsent" }
 data ModelRow { id: Text, status: Text, file: Int? }
 
