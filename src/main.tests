@@ -2,7 +2,6 @@
 import codec
 import sim
 import tasks
-import unix { SignalKind }
 import server/scenarios {
   CommandResult, power_loss, read_file_bytes, run_command, set_disk_fault, start_command, wait,
   write_file,
@@ -16,7 +15,7 @@ import ./end_to_end/reports {
 import ./samples { DrawnAck, Name, ack_from, ack_of }
 import ./split { File }
 
-const sample_batch = """
+pub const sample_batch = """
   id,payee,amount
   p1,Ann Lee,400.00
   p2,Bo Chen,600.00
@@ -26,16 +25,16 @@ const sample_batch = """
 
   """
 
-const all_ids: List<Text> = ["p1", "p2", "p3", "p4", "p5"]
+pub const all_ids: List<Text> = ["p1", "p2", "p3", "p4", "p5"]
 
 // These put p1 and p2 in file 1, p3 and p4 in file 2, and p5 in file 3.
-const usual_limits = "--max-count 2 --max-amount 1000"
+pub const usual_limits = "--max-count 2 --max-amount 1000"
 
 // The tool talks to its own fake bank, or to the one that the test provides as `Bank`.
-type WhichBank = built_in | from_test
+pub type WhichBank = built_in | from_test
 
 // Runs `scene` on a machine that has the tool, and the sample batch as batch.csv.
-fn with_tool(bank: WhichBank = :built_in, scene: fn()) {
+pub fn with_tool(bank: WhichBank = :built_in, scene: fn()) {
   files: List<(Str, [u8])> = [("batch.csv", sample_batch)]
   match bank {
     :built_in => scenarios.run(main, autostart: false, files: files, scene)
@@ -47,230 +46,52 @@ fn main_without_bank() -> u8 {
   reconcile_batch(cli.read<Options>("reconcile") catch e { return cli.report(e) })
 }
 
-fn run_batch(options: Str = "", limits: Str = usual_limits) -> CommandResult {
+pub fn run_batch(options: Str = "", limits: Str = usual_limits) -> CommandResult {
   run_command("batch.csv {limits} {options}")
 }
 
-fn ledger_command(options: Str = "", limits: Str = usual_limits) -> Text {
+pub fn ledger_command(options: Str = "", limits: Str = usual_limits) -> Text {
   "batch.csv --ledger june.ledger {limits} {options}"
 }
 
-fn run_with_ledger(options: Str = "", limits: Str = usual_limits) -> CommandResult {
+pub fn run_with_ledger(options: Str = "", limits: Str = usual_limits) -> CommandResult {
   run_command(ledger_command(options, limits))
 }
 
-fn saved_ledger() -> List<u8>? { read_file_bytes("june.ledger") }
+pub fn saved_ledger() -> List<u8>? { read_file_bytes("june.ledger") }
 
-fn refused_run(message: Str) -> CommandResult {
+pub fn refused_run(message: Str) -> CommandResult {
   CommandResult { exit_code: 2, stderr: "reconcile: {message}\n" }
 }
 
 // Runs a command that has to be refused, and to leave the ledger as it was.
-fn expect_refused_run(command: Str, message: Str) {
+pub fn expect_refused_run(command: Str, message: Str) {
   before = saved_ledger()
   expect run_command(command) == refused_run(message)
   expect saved_ledger() == before
 }
 
-test "a batch has to match the control totals that the clerk gives" with scenarios {
-  with_tool(() => {
-    expect run_batch("--control-count 5 --control-total 1343.25").exit_code == 0
-    expect run_batch("--control-count 6")
-      == refused_run("the batch has 5 items totaling 1343.25, but --control-count is 6")
-    expect run_batch("--control-total 1343.24")
-      == refused_run("the batch has 5 items totaling 1343.25, but --control-total is 1343.24")
-  })
+pub fn expect_repeat_refused(command: Str, option: Str) {
+  expect_refused_run(command, "{option} was given twice (see --help)")
 }
 
-test "a batch that can't be read is refused" with scenarios {
-  with_tool(() => {
-    expect run_command("other.csv --max-count 1 --max-amount 1")
-      == refused_run("\"other.csv\": no such file or folder")
-    write_file("batch.csv", "{sample_batch}p1,Flo,1\n")
-    expect run_batch() == refused_run("line 7: an earlier item has the same id")
-    write_file("batch.csv", "id,amount\n")
-    expect run_batch() == refused_run("the first line names no payee column")
-  })
+pub const resend_and_accept = "--resend --reject 0 --delay 0s --wait 100ms"
+
+// Applies an answers file and resends, to a bank that answers nothing.
+pub fn resend_after(answers: Str) -> CommandResult {
+  write_file("late.csv", answers)
+  run_with_ledger("--acks late.csv --resend --lose 100 --wait 0s")
 }
 
-test "a batch that can't be split is refused" with scenarios {
-  with_tool(() => {
-    expect run_batch(limits: "--max-count 2 --max-amount 599.99")
-      == refused_run("item p2 is for 600.00, but a file may hold 599.99")
-    expect run_batch(limits: "--max-count 0 --max-amount 1000").exit_code == 2
-    expect run_batch(limits: "--max-count 2 --max-amount 0").exit_code == 2
-  })
-}
+// What standard error says of this many refused rows about an earlier file.
+pub fn skipped(rows: Int) -> Text {
+  if rows == 0 { return "" }
+  noun = if rows == 1 { "row" } else { "rows" }
+  """
+    reconcile: skipped {rows} refused {noun} about an earlier file.
+    A new refusal needs the number of the file that the bank refused, in a column named file.
 
-// Runs a batch with limits that let any of these tests' items through.
-fn reconcile_csv(batch: Str) -> CommandResult {
-  write_file("batch.csv", batch)
-  run_batch("--reject 0 --delay 0s", limits: "--max-count 3 --max-amount 10000")
-}
-
-const advice = "so look for a stray quote or a cell with several lines"
-
-test "a batch whose rows run together is refused, at the line where they begin" with scenarios {
-  (line, batch) = each(
-    (
-      2,
-      """
-        id,payee,amount
-        p1,"Ann Lee,400.00
-        p2,Bo Chen,600.00
-        p3,Cy Diaz",9000.00
-        p4,Di Evans,5.00
-
-        """,
-    ),
-    (
-      3,
-      """
-        id,payee,amount,note
-        p1,Ann Lee,400.00,rent
-        p2,Bo Chen,600.00,"
-        p3,Cy Diaz,250.00,"
-
-        """,
-    ),
-    (1, "id,payee,amount,\"note\r\np1,Ann Lee,400.00,rent\"\r\np2,Bo Chen,600.00,fee\r\n"),
-  )
-  with_tool(() => {
-    expect reconcile_csv(batch)
-      == refused_run("line {line}: a quote isn't closed on this line, {advice}")
-  })
-}
-
-test "a batch with an invisible character in an id is refused" with scenarios {
-  (line, code, rows) = each(
-    (3, "U+200B", "p1,Ann Lee,400.00\np1\u{200b},Ann Lee,400.00\n"),
-    (4, "U+00A0", "\np1,Ann Lee,400.00\nINV\u{a0}7,Bo Chen,600.00\np3,\"Cy\nDiaz\",1.00\n"),
-    (2, "U+3164", "p\u{3164}1,Ann Lee,400.00\n"),
-    (2, "U+FEFF", "\u{feff}p1,Ann Lee,400.00\n"),
-    (2, "U+E0041", "p\u{e0041}\u{200b}1,,0\n"),
-  )
-  with_tool(() => {
-    expect reconcile_csv("id,payee,amount\n{rows}")
-      == refused_run("line {line}: the id holds {code}, which is invisible or can't be printed")
-  })
-}
-
-test "an id may be in any script, and other cells may hold invisible characters" with scenarios {
-  header = "\u{feff}id,payee,amount,note\r\n"
-  first = "\u{a0}INV 7\t,\"Lee, \"\"Ann\"\"\",400.00,\"a\tb\"\r\n"
-  second = "Été-1,Zoë\u{200c}R,600.00,\u{200b}\r\n"
-  with_tool(() => {
-    expect reconcile_csv("{header}{first}{second}") == CommandResult {
-      stdout: """
-        file  item   state     amount  payee
-           1  INV 7  accepted  400.00  Lee, "Ann"
-           1  Été-1  accepted  600.00  Zoë\u{200c}R
-
-        state     count   amount
-        unsent        0     0.00
-        sent          0     0.00
-        accepted      2  1000.00
-        rejected      0     0.00
-        all           2  1000.00
-        control       2  1000.00
-
-        """,
-    }
-  })
-}
-
-test "a batch is split, sent and reconciled" with scenarios {
-  with_tool(() => {
-    expect run_batch("--reject 0 --repeat 100") == CommandResult {
-      stdout: """
-        file  item  state     amount  payee
-           1  p1    accepted  400.00  Ann Lee
-           1  p2    accepted  600.00  Bo Chen
-           2  p3    accepted   12.75  Cy Diaz
-           2  p4    accepted  250.50  Di Evans
-           3  p5    accepted   80.00  Ed Ford
-
-        state     count   amount
-        unsent        0     0.00
-        sent          0     0.00
-        accepted      5  1343.25
-        rejected      0     0.00
-        all           5  1343.25
-        control       5  1343.25
-
-        """,
-    }
-  })
-}
-
-test "the exit code is 1 if an item has no answer" with scenarios {
-  with_tool(() => {
-    expect run_batch("--reject 100").exit_code == 0
-    expect run_batch("--lose 100").exit_code == 1
-    expect run_batch("--refuse 100").exit_code == 1
-    expect run_batch("--delay 1000h --wait 0s").exit_code == 1
-  })
-}
-
-test "an empty batch is reconciled" with scenarios {
-  with_tool(() => {
-    write_file("batch.csv", "id,payee,amount\n")
-    result = run_batch()
-    expect result.exit_code == 0 and result.stdout.ends_with("control       0    0.00\n")
-  })
-}
-
-test "--verbose shows each step" with scenarios {
-  with_tool(() => {
-    write_file("batch.csv", "id,payee,amount\np1,Ann,1\n")
-    sending = "sending file 1, with 1 item; 1 waiting\n"
-    expect run_batch("-v --repeat 0").stderr == "{sending}ack 1-1 answers 1 item; 0 waiting\n"
-    expect run_batch("-v --refuse 100").stderr == "{sending}the bank refused file 1; 0 waiting\n"
-  })
-}
-
-test "how late and how often acknowledgments come doesn't change the report" (seed: u16)
-    with scenarios {
-  with_tool(() => {
-    habits = "--seed {seed} --reject 50"
-    expect run_batch("{habits} --delay 1s --repeat 100")
-      == run_batch("{habits} --delay 0s --repeat 0")
-  })
-}
-
-test "the items to resend are exactly those with no answer" (seed: u16) with scenarios {
-  with_tool(() => {
-    result = run_batch("--seed {seed} --refuse 20 --reject 40 --lose 20 --delay 1s --wait 700ms")
-    report = read_report(result.stdout)
-    var unanswered = List<(Text, Text)>()
-    for index, state in report.states {
-      if state == "sent" { unanswered.push((all_ids[index], no_answer)) }
-      if state == "unsent" { unanswered.push((all_ids[index], file_refused)) }
-    }
-
-    expect report.states.size == 5 and report.to_resend == unanswered
-    expect result.exit_code == if report.to_resend.is_empty() { 0 } else { 1 }
-  })
-}
-
-test "a refused file is listed to resend without a wait" with scenarios {
-  with_tool(() => {
-    expect run_batch("--refuse 100 --wait 1000h").stdout
-      .contains("Resend 5 items totaling 1343.25:")
-  })
-}
-
-test "a signal gets a report with nothing to resend, and then ends the program" with scenarios {
-  with_tool(() => {
-    (signal, exit_code) = each((SignalKind.hup, 129), (:int, 130), (:term, 143))
-    process = start_command("batch.csv {usual_limits} --lose 100 --wait 1h")
-    wait(1s)
-    process.signal(signal)
-    expect process.wait_for_exit(1s) == exit_code
-    expect read_report(process.stdout()).states.count(state => state == "sent") == 5
-    expect process.stdout()
-      .ends_with("1343.25\n\nStopped before the wait expired, so nothing is listed to resend.\n")
-  })
+    """
 }
 
 // The program's own fake bank never contradicts itself, so this one says whatever a test wants. It
@@ -607,8 +428,6 @@ test "a refused batch is sent again, but for a file that was partly answered" wi
   })
 }
 
-const resend_and_accept = "--resend --reject 0 --delay 0s --wait 100ms"
-
 test "refused rows let a later run resend their items, but for a file that's partly answered"
     with scenarios {
   with_tool(() => {
@@ -650,16 +469,6 @@ test "refused rows' items are resent in the same run, and an answered one stays"
   })
 }
 
-fn skipped(rows: Int) -> Text {
-  if rows == 0 { return "" }
-  noun = if rows == 1 { "row" } else { "rows" }
-  """
-    reconcile: skipped {rows} refused {noun} about an earlier file.
-    A new refusal needs the number of the file that the bank refused, in a column named file.
-
-    """
-}
-
 test "the same refusals again change nothing after a resend, however they're saved" with scenarios {
   with_tool(() => {
     _ = run_with_ledger("{each("--lose 100", "--refuse 100")} --wait 0s")
@@ -674,12 +483,6 @@ test "the same refusals again change nothing after a resend, however they're sav
       == CommandResult { ..first, stderr: skipped(1) }
     expect saved_ledger() == saved
   })
-}
-
-// Applies an answers file and resends, to a bank that answers nothing.
-fn resend_after(answers: Str) -> CommandResult {
-  write_file("late.csv", answers)
-  run_with_ledger("--acks late.csv --resend --lose 100 --wait 0s")
 }
 
 test "an old answers file that's added to, sorted or mended doesn't resend its items again"
@@ -748,50 +551,6 @@ test "such items come in batch order after the answered one, and are never sent 
     expect report.files == [3, 1, 1, 2, 1]
     expect report.to_resend
       == [("p1", partly_answered), ("p2", no_answer), ("p3", no_answer), ("p4", partly_answered)]
-  })
-}
-
-test "a second --acks or --ledger is refused, and drops no earlier one" with scenarios {
-  with_tool(() => {
-    _ = run_with_ledger("--refuse 100")
-    write_file("mon.csv", "id,status\np1,accepted\n")
-    write_file("tue.csv", "id,status\np3,accepted\n")
-    expect_repeat_refused(ledger_command("--acks mon.csv --acks tue.csv --resend"), "--acks")
-    expect_repeat_refused(ledger_command("--ledger=july.ledger"), "--ledger")
-    expect read_file_bytes("july.ledger") is none
-  })
-}
-
-fn expect_repeat_refused(command: Str, option: Str) {
-  expect_refused_run(command, "{option} was given twice (see --help)")
-}
-
-test "no option's value may be given twice, even the same one, in either form" with scenarios {
-  options: List<(Text, Text)> = [
-    ("--max-count", "2"),
-    ("--max-amount", "1000"),
-    ("--control-count", "5"),
-    ("--control-total", "1343.25"),
-    ("--ledger", "june.ledger"),
-    ("--acks", "late.csv"),
-    ("--wait", "0s"),
-    ("--seed", "1"),
-    ("--delay", "0s"),
-    ("--refuse", "0"),
-    ("--reject", "0"),
-    ("--repeat", "0"),
-    ("--lose", "0"),
-  ]
-  with_tool(() => {
-    _ = run_with_ledger("--refuse 100")
-    write_file("late.csv", "id,status\n")
-    once = "batch.csv --resend {options.map(((name, value)) => "{name} {value}").join(" ")}"
-    for (name, value) in options {
-      expect_repeat_refused("{once} {name} {value}", name)
-      expect_repeat_refused("{once} {name}={value}", name)
-    }
-
-    expect run_command(once).exit_code == 0
   })
 }
 
