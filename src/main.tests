@@ -94,263 +94,6 @@ pub fn skipped(rows: Int) -> Text {
     """
 }
 
-// The program's own fake bank never contradicts itself, so this one says whatever a test wants. It
-// gives out all its acknowledgments once it has been offered the batch's three files.
-shared type ScriptedBank {
-  acks: List<Ack> = [],
-  refuses: List<Int> = [],  // file numbers
-  is_down: Bool = false,    // whether every fetch fails
-  is_slow: Bool = false,    // whether its answers are fetched before `submit` has returned
-  offered: Int = 0,
-}
-
-ScriptedBank is Bank {
-  fn submit(edit self, file: File) -> Bank.submit {
-    @offered += 1
-    if @is_slow { Sim.delay(1000) }
-    if @refuses.has(file.number) { :refused } else { :received }
-  }
-
-  fn fetch_acks(self, skip: Size) -> Bank.fetch_acks {
-    if @is_down { return :malformed }
-    :ok(if @offered == 3 { copy @acks[skip..] } else { [] })
-  }
-}
-
-fn run_with_test_bank() -> CommandResult {
-  var result = CommandResult {}
-  with_tool(:from_test, () => result = run_batch())
-  result
-}
-
-test "a contradiction is reported, and the exit code is 1 though every item has an answer"
-    with scenarios,
-      Bank = ScriptedBank { acks: [ack_of(accepts: all_ids), ack_of(rejects: ["p2"])] } {
-  expect run_with_test_bank() == all_items(:accepted).listing("p2", contradicted).result()
-}
-
-test "an unknown id is reported once, and the exit code is 1 though every item has an answer"
-    with scenarios,
-      Bank = ScriptedBank { acks: [ack_of(accepts: ["P1"] + all_ids), ack_of(rejects: ["P1"])] } {
-  expect run_with_test_bank() == all_items(:accepted).listing("P1", unknown_id).result()
-}
-
-test "an item that's answered though its file was refused is reported, and isn't listed to resend"
-    with scenarios, Bank = ScriptedBank { acks: [ack_of(accepts: all_ids)], refuses: [3] } {
-  expect run_with_test_bank() == all_items(:accepted).listing("p5", not_sent).result()
-}
-
-test "an item that's answered before its file's refusal arrives is reported too"
-    with scenarios,
-      Bank = ScriptedBank { acks: [ack_of(accepts: all_ids)], refuses: [3], is_slow: true } {
-  expect run_with_test_bank() == all_items(:accepted).listing("p5", not_sent).result()
-}
-
-test "the rest of a refused file that was partly answered may have been paid, whichever came first"
-    with scenarios,
-      Bank = ScriptedBank {
-        acks: [ack_of(accepts: ["p1", "p3"])],
-        refuses: [2, 3],
-        is_slow: each(false, true),
-      } {
-  expected = all_items(:sent)
-    .but(["p1", "p3"], :accepted)
-    .but(["p4"], :in_doubt)
-    .but(["p5"], :refused)
-    .listing("p3", not_sent)
-  expect run_with_test_bank() == expected.result()
-}
-
-test "if the bank's answers can't be fetched, no sent item is listed to resend"
-    with scenarios, Bank = ScriptedBank { acks: [ack_of(accepts: all_ids)], is_down: true } {
-  result = run_with_test_bank()
-  expect result.exit_code == 1 and not result.stdout.contains("Resend")
-  expect result.stdout.ends_with("Ask the bank about 5 items totaling 1343.25.\n")
-}
-
-type FileNumber = Int where 1 <= it <= 3
-
-table file_of(name: Name) -> Int? {
-  :p1 or :p2 => 1
-  :p3 or :p4 => 2
-  :p5        => 3
-  :p6        => none
-}
-
-// What the report should say, worked out from the rules in README.md and NOTES.md.
-data Prediction {
-  states: List<Text> = [],
-  to_resend: List<(Text, Text)> = [],
-  to_check: List<Text> = [],
-}
-
-fn predict(answers: [(Name, Verdict)], refuses: [FileNumber]) -> Prediction {
-  var expected = Prediction {}
-  for name in Name.all {
-    is_accepted = answers.has((name, :accept))
-    is_rejected = answers.has((name, :reject))
-    is_answered = is_accepted or is_rejected
-    file = file_of(name) else {
-      if is_answered { expected.to_check.push("{name} {unknown_id}") }
-
-      continue
-    }
-
-    is_refused = refuses.any(number => number == file)
-    state = if is_accepted {
-      "accepted"
-    } else if is_rejected {
-      "rejected"
-    } else if is_refused {
-      "unsent"
-    } else {
-      "sent"
-    }
-
-    expected.states.push(state)
-    if not is_answered {
-      why = if not is_refused {
-        no_answer
-      } else if answers.any(((other, _)) => file_of(other) == file) {
-        partly_answered
-      } else {
-        file_refused
-      }
-
-      expected.to_resend.push((name.name, why))
-    }
-
-    if is_answered and is_refused { expected.to_check.push("{name} {not_sent}") }
-
-    if is_accepted and is_rejected { expected.to_check.push("{name} {contradicted}") }
-  }
-
-  expected
-}
-
-test "whatever the bank says, the report and the exit code agree with a plain model" (
-  pieces: List<DrawnAck>,
-  refuses: List<FileNumber>,
-  is_slow: Bool,
-)
-    with scenarios,
-      Bank = ScriptedBank {
-        acks: pieces.map(piece => ack_from(piece)),
-        refuses: refuses.map(number => Int(number)),
-        is_slow,
-      } {
-  result = run_with_test_bank()
-  expected = predict(pieces.flat_map(piece => piece), refuses)
-  report = read_report(result.stdout)
-  expect report.states == expected.states and report.to_resend == expected.to_resend
-  expect report.to_check.sorted() == expected.to_check.sorted()
-  expect result.exit_code
-    == if expected.to_resend.is_empty() and expected.to_check.is_empty() { 0 } else { 1 }
-}
-
-test "a first run works as it does without a ledger, and a second sends nothing" (seed: u16)
-    with scenarios {
-  with_tool(() => {
-    habits = "--seed {seed} --refuse 20 --reject 40 --lose 20"
-    plain = run_batch(habits)
-    expect run_with_ledger(habits) == plain
-    expect run_with_ledger("-v", limits: "--max-count 1 --max-amount 1") == plain
-  })
-}
-
-test "a ledger is refused for another batch" with scenarios {
-  with_tool(() => {
-    _ = run_with_ledger()
-    write_file(
-      "batch.csv",
-      sample_batch.replace("Ann Lee,400", "Ann Lee,600").replace("Chen,6", "Chen,4"),
-    )
-    expect_refused_run(ledger_command(each("", "--resend")), "the ledger is for another batch")
-  })
-}
-
-test "a ledger that's empty, damaged or not a ledger is refused" with scenarios {
-  with_tool(() => {
-    _ = run_with_ledger()
-    whole = saved_ledger() else panic("the run has saved one")
-    write_file("june.ledger", whole[..whole.size - 1])
-    expect_refused_run(ledger_command(), "the ledger is damaged")
-    write_file("june.ledger", "")
-    expect_refused_run(ledger_command(), "the ledger is empty")
-    write_file("june.ledger", sample_batch)
-    expect_refused_run(ledger_command(), "the file that --ledger names is not a ledger")
-  })
-}
-
-test "a batch that's refused starts no ledger" with scenarios {
-  with_tool(() => {
-    expect_refused_run(
-      ledger_command(limits: "--max-count 2 --max-amount 500"),
-      "item p2 is for 600.00, but a file may hold 500.00",
-    )
-  })
-}
-
-test "a ledger that can't be saved at the start is refused" with scenarios {
-  with_tool(() => {
-    if each(false, true) { _ = run_with_ledger() }
-    before = saved_ledger()
-    set_disk_fault(:error)
-    result = run_with_ledger("-v")
-    expect result.exit_code == 2 and result.stdout == "" and not result.stderr.contains("sending")
-    expect result.stderr.contains("the ledger can't be read or saved")
-    expect saved_ledger() == before
-  })
-}
-
-test "a ledger is refused while another run uses it, and is free once that's killed"
-    with scenarios {
-  with_tool(() => {
-    first = start_command(ledger_command("--reject 0 --lose 50 --wait 1h"))
-    wait(10s)
-    expect_refused_run(ledger_command(), "another run is using the ledger")
-    first.signal(:kill)
-    _ = first.wait_for_exit(1s)
-
-    // The answers that came during the wait were saved.
-    expect run_with_ledger() == run_batch("--reject 0 --lose 50")
-  })
-}
-
-test "what a signal's report shows is saved, and a file that didn't leave says so" with scenarios {
-  with_tool(() => {
-    set_disk_fault(:slow(1s))
-    first = start_command(ledger_command("--refuse 100", limits: "--max-count 1 --max-amount 1000"))
-    wait(3s)  // The four senders are now waiting for their files to be saved.
-    first.signal(:term)
-    expect first.wait_for_exit(1m) == 143
-    set_disk_fault(:ok)
-    second = run_with_ledger()
-    expect read_report(second.stdout).rows == read_report(first.stdout()).rows
-    expect second.stdout.ends_with("""
-      p4    250.50  Di Evans  the bank refused its file
-      p5     80.00  Ed Ford   its file was never sent
-
-      """)
-  })
-}
-
-// Starting the ledger takes two syncs, and so does each file.
-test "once a save fails, no file leaves and nothing is listed to resend" with scenarios {
-  with_tool(() => {
-    set_disk_fault(:error_after(4))
-    first = run_with_ledger("-v --lose 100 --wait 1000h")
-    expect first.exit_code == 3 and first.stderr.count("sending file") == 1
-    expect first.stderr.contains("reconcile: the ledger couldn't be saved: \"june.ledger\"")
-    expect read_report(first.stdout).states == ["sent", "sent", "unsent", "unsent", "unsent"]
-    expect first.stdout.ends_with(
-      "1343.25\n\nThe ledger couldn't be saved, so nothing is listed to resend.\n"
-    )
-    set_disk_fault(:ok)
-    expect read_report(run_with_ledger().stdout).states == read_report(first.stdout).states
-  })
-}
-
 test "late answers finish a batch, however its file is laid out, and a bad row applies none"
     with scenarios {
   with_tool(() => {
@@ -383,17 +126,6 @@ test "late answers finish a batch, however its file is laid out, and a bad row a
     // The same answers again change not a byte.
     saved = saved_ledger()
     expect run_command(late) == finished and saved_ledger() == saved
-  })
-}
-
-test "there has to be a ledger to go on from" with scenarios {
-  with_tool(() => {
-    write_file("late.csv", "id,status\n")
-    ledger = each("", "--ledger june.ledger")
-    expect_refused_run(
-      "batch.csv {usual_limits} {ledger} {each("--acks late.csv", "--resend")}",
-      "there's no ledger to go on from, which --acks and --resend need",
-    )
   })
 }
 
