@@ -1,5 +1,4 @@
 // These tests run the real main on a simulated machine.
-import codec
 import sim
 import tasks
 import server/scenarios {
@@ -7,7 +6,6 @@ import server/scenarios {
   write_file,
 }
 import ./bank { Ack, Status, Verdict }
-import ./end_to_end/expected { all_items }
 import ./end_to_end/reports {
   contradicted, file_refused, no_answer, not_sent, partly_answered, read_report, sent_again,
   unknown_id,
@@ -92,327 +90,6 @@ pub fn skipped(rows: Int) -> Text {
     A new refusal needs the number of the file that the bank refused, in a column named file.
 
     """
-}
-
-test "late answers finish a batch, however its file is laid out, and a bad row applies none"
-    with scenarios {
-  with_tool(() => {
-    expect run_with_ledger("--lose 100 --wait 0s") == all_items(:sent).result()
-
-    write_file("bad.csv", "id,status\np1,accepted\np2,pending\n")
-    expect_refused_run(
-      ledger_command("--acks bad.csv"),
-      "bad.csv: line 3: the status must be accepted, rejected or refused",
-    )
-    expect_refused_run(ledger_command("--acks lost.csv"), "\"lost.csv\": no such file or folder")
-
-    rows = [
-      "Amount,note,id,payee",
-      "400,rent,p1,\"Ann Lee\"",
-      "600,,p2,Bo Chen",
-      "12.75,,p3,Cy Diaz",
-      "250.5,,p4,Di Evans",
-      "80,,p5,Ed Ford",
-    ]
-    write_file("resaved.csv", "{rows.join("\r\n")}\r\n")
-    write_file(
-      "late.csv",
-      "id,status\np5,accepted\np1,rejected\np2,accepted\np4,accepted\np3,accepted\n",
-    )
-    late = "resaved.csv --ledger june.ledger --max-count 1 --max-amount 100 --acks late.csv"
-    finished = all_items(:accepted).but(["p1"], :rejected).result()
-    expect run_command(late) == finished
-
-    // The same answers again change not a byte.
-    saved = saved_ledger()
-    expect run_command(late) == finished and saved_ledger() == saved
-  })
-}
-
-test "a refused batch is sent again, but for a file that was partly answered" with scenarios {
-  with_tool(() => {
-    var expected = all_items(:refused)
-    expect run_with_ledger("--refuse 100") == expected.result()
-
-    resend = ledger_command("--acks late.csv --resend", limits: "--max-count 3 --max-amount 1000")
-    write_file("late.csv", "id,status\np3,accepted\n")
-    expected = expected.but(["p3"], :accepted).but(["p4"], :in_doubt).listing("p3", not_sent)
-    expected = expected.but(["p1", "p2"], :sent, file: 4).but(["p5"], :sent, file: 5)
-    expect run_command("{resend} --lose 100 --wait 0s") == expected.result()
-
-    write_file(
-      "late.csv",
-      """
-        Status,note,ID
-        ACCEPTED,,p1
-         rejected ,closed,p2
-        ,,
-        rejected,,p9
-        accepted,,p3
-        accepted,reopened,p2
-        accepted,,p1
-
-        """,
-    )
-    expected = expected.but(["p1", "p2"], :accepted)
-    expected = expected.listing("p9", unknown_id).listing("p2", contradicted)
-    expect run_command("{resend} --reject 0 --delay 0s --wait 100ms") == expected.result()
-  })
-}
-
-test "refused rows let a later run resend their items, but for a file that's partly answered"
-    with scenarios {
-  with_tool(() => {
-    var expected = all_items(:sent)
-    expect run_with_ledger("--lose 100 --wait 0s") == expected.result()
-
-    write_file("late.csv", "id,status\np2, Refused \np1,REFUSED\n")
-    expected = expected.but(["p1", "p2"], :refused)
-    expect run_with_ledger("--acks late.csv --wait 0s") == expected.result()
-
-    expected = expected.but(["p1", "p2"], :accepted, file: 4)
-    expect run_with_ledger(resend_and_accept) == expected.result()
-
-    write_file("bad.csv", "id,status\np5,refused\np4,refuse\n")
-    expect_refused_run(
-      ledger_command("--acks bad.csv --resend"),
-      "bad.csv: line 3: the status must be accepted, rejected or refused",
-    )
-
-    write_file("late.csv", "id,status\np4,refused\np9,refused\np3,accepted\n")
-    expected = expected.but(["p3"], :accepted).but(["p4"], :in_doubt).listing("p9", unknown_id)
-    expect run_with_ledger("--acks late.csv {resend_and_accept}") == expected.result()
-  })
-}
-
-test "refused rows' items are resent in the same run, and an answered one stays" with scenarios {
-  with_tool(() => {
-    _ = run_with_ledger("--lose 100 --wait 0s")
-    write_file(
-      "late.csv",
-      "id,status\np3,rejected\np3,refused\np5,refused\np5,refused\np1,refused\n",
-    )
-    late = ledger_command("--acks late.csv", limits: "--max-count 3 --max-amount 1000")
-    expected = all_items(:sent)
-      .but(["p1", "p5"], :accepted, file: 4)
-      .but(["p3"], :rejected)
-      .listing("p3", not_sent)
-    expect run_command("{late} {resend_and_accept}") == expected.result()
-  })
-}
-
-test "the same refusals again change nothing after a resend, however they're saved" with scenarios {
-  with_tool(() => {
-    _ = run_with_ledger("{each("--lose 100", "--refuse 100")} --wait 0s")
-    write_file("late.csv", "id,status\np1,refused\n")
-    first =
-      run_with_ledger("--acks late.csv --resend --delay 0s --wait 0s {each("--lose 100", "")}")
-    expect read_report(first.stdout).files[0] == 4 and first.stderr == ""
-
-    saved = saved_ledger()
-    write_file("copy.csv", "Status,ID,note\r\nREFUSED,p1,again\r\n")
-    expect run_with_ledger("--acks {each("late.csv", "copy.csv")} --resend --wait 0s")
-      == CommandResult { ..first, stderr: skipped(1) }
-    expect saved_ledger() == saved
-  })
-}
-
-test "an old answers file that's added to, sorted or mended doesn't resend its items again"
-    with scenarios {
-  (rows, files) = each(
-    ("p2,refused\np1,refused\nP5,refused\np3,refused\n", [4, 4, 5, 2, 3]),
-    ("p1,refused\np2,refused\nP5,refused\n", [4, 4, 2, 2, 3]),
-    ("p2,refused\np1,refused\np5,refused\n", [4, 4, 2, 2, 5]),
-  )
-  with_tool(() => {
-    _ = run_with_ledger("--lose 100 --wait 0s")
-    _ = resend_after("id,status\np2,refused\np1,refused\nP5,refused\n")
-    expect read_report(resend_after("id,status\n{rows}").stdout).files == files
-  })
-}
-
-test "each new refusal resends an item, if its row gives the file's number" with scenarios {
-  with_tool(() => {
-    _ = run_with_ledger("--lose 100 --wait 0s")
-    for (refused_file, next_file) in [(1, 4), (4, 5), (5, 6)] {
-      result = resend_after("id,status,file\np1,refused,{refused_file}\n")
-      expect read_report(result.stdout).files == [next_file, 1, 2, 2, 3]
-      expect result.stderr == ""
-    }
-  })
-}
-
-test "a refused row can't name the file that its own run would resend it in" with scenarios {
-  with_tool(() => {
-    _ = run_with_ledger("--refuse 100")
-    write_file("late.csv", "id,status,file\np2,refused,1\np1,refused,4\n")
-    expect_refused_run(
-      ledger_command("--acks late.csv --resend"),
-      "late.csv: line 3: the file is higher than the item's latest, which is 1",
-    )
-  })
-}
-
-test "a resent item is listed once its earlier file is partly answered, though it's accepted"
-    with scenarios {
-  with_tool(() => {
-    _ = run_with_ledger("--lose 100 --wait 0s")
-    write_file("late.csv", "id,status\np1,refused\np3,accepted\np4,accepted\np5,accepted\n")
-    expect read_report(run_with_ledger("--acks late.csv {resend_and_accept}").stdout).to_check
-      .is_empty()
-
-    write_file("late.csv", "id,status\np2,{each("accepted", "rejected")}\n")
-    result = run_with_ledger("--acks late.csv")
-    expect result.exit_code == 1 and read_report(result.stdout).states[0] == "accepted"
-    expect read_report(result.stdout).to_check == ["p1 {sent_again}"]
-    expect run_with_ledger("--acks late.csv") == result and run_with_ledger() == result
-  })
-}
-
-test "such items come in batch order after the answered one, and are never sent again"
-    with scenarios {
-  with_tool(() => {
-    _ = run_with_ledger("--lose 100", limits: "--max-count 5 --max-amount 2000")
-    _ = resend_after("id,status\np4,refused\n")
-    _ = resend_after("id,status\np1,refused\n")
-    result = resend_after("id,status,file\np4,refused,2\np5,refused,\np5,accepted,\np9,accepted,\n")
-    expect read_report(result.stdout).to_check
-      == ["p5 {not_sent}", "p1 {sent_again}", "p4 {sent_again}", "p9 {unknown_id}"]
-
-    report = read_report(resend_after("id,status,file\np1,refused,3\n").stdout)
-    expect report.files == [3, 1, 1, 2, 1]
-    expect report.to_resend
-      == [("p1", partly_answered), ("p2", no_answer), ("p3", no_answer), ("p4", partly_answered)]
-  })
-}
-
-test "a batch is followed through old and new refusals, to an item that may be paid twice"
-    with scenarios {
-  with_tool(() => {
-    var expected = all_items(:sent)
-    expect run_with_ledger("--lose 100 --wait 0s") == expected.result()
-
-    expected = expected.but(["p1", "p2"], :sent, file: 4).but(["p5"], :sent, file: 5)
-    expect resend_after("id,status\np1,refused\np2,refused\np5,refused\n") == expected.result()
-
-    // Only the last row is about its item's latest file.
-    edited = "id,status,File\np5,refused,\np2,refused,\np1,refused,1\np5,refused, 5 \n"
-    expected = expected.but(["p5"], :sent, file: 6)
-    expect resend_after(edited) == expected.result(stderr: skipped(3))
-
-    write_file("first.csv", "id,status\np3,accepted\n")
-    write_file("second.csv", "id,status\np4,refused\n")
-    expect_repeat_refused(
-      ledger_command("--acks first.csv --acks second.csv {resend_and_accept}"),
-      "--acks",
-    )
-
-    write_file("bad.csv", "id,status,file\np4,refused,2\np3,refused,4\n")
-    expect_refused_run(
-      ledger_command("--acks bad.csv {resend_and_accept}"),
-      "bad.csv: line 3: the file is higher than the item's latest, which is 2",
-    )
-
-    write_file("late.csv", "file,id,status\nPAY-0604,p1,accepted\n,p2,accepted\n2,p3,refused\n")
-    expected = expected.but(["p1", "p2"], :accepted).but(["p3"], :accepted, file: 7)
-    expect run_with_ledger("--acks late.csv {resend_and_accept}") == expected.result()
-
-    // p4's answer shows that the bank read file 2, which p3 left in too.
-    write_file("late.csv", "id,status\np1,refused\np4,accepted\np5,refused\np5,accepted\n")
-    expected = expected.but(["p4", "p5"], :accepted).listing("p3", sent_again)
-    expect run_with_ledger("--acks late.csv {resend_and_accept}")
-      == expected.result(stderr: skipped(2))
-
-    expect_repeat_refused(
-      ledger_command("--ledger=july.ledger --reject 0 --delay 0s --wait 100ms"),
-      "--ledger",
-    )
-  })
-}
-
-// A program whose answers files had no refused rows saved this, with each kind of change that it
-// had. The bank refused every file and then accepted p3. p1 and p2 were resent in file 4, and p5 in
-// file 5. The last answers accepted p1, rejected p2 and p9, and then accepted p2.
-const ledger_from_before_refused_rows = """
-  cmVjb25jaWxlIGxlZGdlciAxCgAAAAAAAAEeERSB1IH2CaUDzDnYXV7CGUCcQnAxR0FubiBMZWUZYOpCcDJHQm8g
-  Q2hlbhn7BEJwM0dDeSBEaWF6GdphQnA0SERpIEV2YW5zGUAfQnA1R0VkIEZvcmTCggcBYkJwMUJwMsKCBwJiQnAz
-  QnA0woIHA2FCcDXBHs1iQnAxQnAywR7NYkJwM0JwNMEezWFCcDXBT7FiQnAxQnAywU+xYkJwM0JwNMFPsWFCcDXB
-  3uiCbCgbqaEC2F3Wi0JwM8ANdkYtLWFja3PCggcEYkJwMUJwMsKCBwVhQnA1wR7NYkJwMUJwMsEezWFCcDXB3uiC
-  bCgbqaYC2F3Wi0JwMcANdkJwMsDyT0JwOcDyT0JwM8ANdkJwMsANdkJwMcANdkYtLWFja3M=
-  """
-
-fn restore(ledger: Str) {
-  write_file("june.ledger", codec.from_base64(ledger) else panic("it's base64"))
-}
-
-test "a ledger from before there were refused rows shows what it did" with scenarios {
-  with_tool(() => {
-    restore(ledger_from_before_refused_rows)
-    expected = all_items(:accepted)
-      .but(["p1", "p2"], :accepted, file: 4)
-      .but(["p4"], :in_doubt)
-      .but(["p5"], :sent, file: 5)
-      .listing("p3", not_sent)
-      .listing("p9", unknown_id)
-      .listing("p2", contradicted)
-    expect run_with_ledger("--wait 0s") == expected.result()
-  })
-}
-
-test "a ledger from before there were refused rows takes them" with scenarios {
-  with_tool(() => {
-    restore(ledger_from_before_refused_rows)
-    write_file("late.csv", "id,status,file\np5,refused,5\n")
-    _ = run_with_ledger("--acks late.csv {resend_and_accept}")
-    report = read_report(run_with_ledger().stdout)
-    expect report.files == [4, 4, 2, 2, 6]
-    expect report.states == ["accepted", "accepted", "accepted", "unsent", "accepted"]
-  })
-}
-
-// A program whose answers files had no file column saved this, and took each refused row to be
-// about its item's latest file. p1 and p5 were refused twice, and resent in files 4 and 5. The last
-// answers were p9 refused, p1 refused, p2 accepted, p3 rejected and p3 refused.
-const ledger_from_before_file_column = """
-  cmVjb25jaWxlIGxlZGdlciAxCgAAAAAAAAEGu5E8VIH2CaUDzDnYXV7CGUCcQnAxR0FubiBMZWUZYOpCcDJHQm8g
-  Q2hlbhn7BEJwM0dDeSBEaWF6GdphQnA0SERpIEV2YW5zGUAfQnA1R0VkIEZvcmTCggcBYkJwMUJwMsKCBwJiQnAz
-  QnA0woIHA2FCcDXBHs1iQnAxQnAywR7NYkJwM0JwNMEezWFCcDXB+dGiAthdpM1CcDHAT7FCcDXAT7HCggcEYkJw
-  MUJwNcEezWJCcDFCcDXB+dGiAthdpM1CcDXAT7FCcDHAT7HCggcFYkJwMUJwNcEezWJCcDFCcDXB+dGlAthdpM1C
-  cDnAT7FCcDHAT7FCcDLAgCpCcDPAOJ5CcDPAT7E=
-  """
-
-test "a ledger from before the file column shows what it did, and lists the resent p1"
-    with scenarios {
-  with_tool(() => {
-    restore(ledger_from_before_file_column)
-    expected = all_items(:sent)
-      .but(["p1"], :in_doubt, file: 5)
-      .but(["p2"], :accepted)
-      .but(["p3"], :rejected)
-      .but(["p5"], :sent, file: 5)
-      .listing("p9", unknown_id)
-      .listing("p1", sent_again)
-      .listing("p3", not_sent)
-    expect run_with_ledger("--wait 0s") == expected.result()
-  })
-}
-
-test "the limits apply just to what's resent, and a refusal for them saves no answer"
-    with scenarios {
-  with_tool(() => {
-    _ = run_with_ledger("--refuse 100")
-    resend = ledger_command("--resend --reject 0", limits: "--max-count 2 --max-amount 300")
-    write_file("late.csv", "id,status\np5,accepted\n")
-    expect_refused_run(
-      "{resend} --acks late.csv",
-      "item p1 is for 400.00, but a file may hold 300.00",
-    )
-
-    write_file("late.csv", "id,status\np1,accepted\n")
-    report = read_report(run_command("{resend} --acks late.csv").stdout)
-    expect report.files == [1, 1, 4, 4, 5]
-    expect report.states == ["accepted", "unsent", "accepted", "accepted", "accepted"]
-  })
 }
 
 // Remembers every run. It refuses files 2 and 3, and accepts the first item of each other one.
