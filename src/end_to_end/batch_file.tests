@@ -1,6 +1,7 @@
 // Which batches are sent, and which are refused.
 import server/scenarios { CommandResult, run_command, write_file }
 import ../main { refused_run, run_batch, sample_batch, with_tool }
+import ./expected { all_items }
 
 test "a batch has to match the control totals that the clerk gives" with scenarios {
   with_tool(() => {
@@ -12,6 +13,14 @@ test "a batch has to match the control totals that the clerk gives" with scenari
   })
 }
 
+test "the control total catches a batch that's cut short in its last amount" with scenarios {
+  with_tool(() => {
+    write_file("batch.csv", sample_batch.trim_suffix("0.00\n"))
+    expect run_batch("--control-count 5 --control-total 1343.25")
+      == refused_run("the batch has 5 items totaling 1271.25, but --control-total is 1343.25")
+  })
+}
+
 test "a batch that can't be read is refused" with scenarios {
   with_tool(() => {
     expect run_command("other.csv --max-count 1 --max-amount 1")
@@ -20,6 +29,8 @@ test "a batch that can't be read is refused" with scenarios {
     expect run_batch() == refused_run("line 7: an earlier item has the same id")
     write_file("batch.csv", "id,amount\n")
     expect run_batch() == refused_run("the first line names no payee column")
+    write_file("batch.csv", "id,payee,sum\np1,Ann Lee,400.00\n")
+    expect run_batch() == refused_run("the first line names no amount column")
   })
 }
 
@@ -29,6 +40,38 @@ test "a batch that can't be split is refused" with scenarios {
       == refused_run("item p2 is for 600.00, but a file may hold 599.99")
     expect run_batch(limits: "--max-count 0 --max-amount 1000").exit_code == 2
     expect run_batch(limits: "--max-count 2 --max-amount 0").exit_code == 2
+  })
+}
+
+test "a file may hold exactly the amount limit, and a rejected batch is reconciled" with scenarios {
+  with_tool(() => {
+    result = run_batch(
+      "--control-count 5 --control-total 1343.25 --reject 100 --repeat 100 --delay 0s",
+      limits: "--max-count 5 --max-amount 600",
+    )
+    expected =
+      all_items(:rejected).but(["p2"], :rejected, file: 2).but(["p3", "p4"], :rejected, file: 3)
+    expect result == expected.result()
+  })
+}
+
+test "a batch of blank rows and a header has no items" with scenarios {
+  with_tool(() => {
+    write_file("batch.csv", ",,\nAmount,ID,Payee\n,,\n")
+    expect run_batch() == CommandResult {
+      stdout: """
+        file  item  state  amount  payee
+
+        state     count  amount
+        unsent        0    0.00
+        sent          0    0.00
+        accepted      0    0.00
+        rejected      0    0.00
+        all           0    0.00
+        control       0    0.00
+
+        """,
+    }
   })
 }
 

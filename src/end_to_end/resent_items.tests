@@ -1,6 +1,6 @@
 // An item that was sent again is listed to check with the bank, if an earlier file that it left in
 // is partly answered.
-import server/scenarios { write_file }
+import server/scenarios { run_command, write_file }
 import ../main {
   expect_refused_run, expect_repeat_refused, ledger_command, resend_after, resend_and_accept,
   run_with_ledger, skipped, with_tool,
@@ -82,5 +82,28 @@ test "a batch is followed through old and new refusals, to an item that may be p
       ledger_command("--ledger=july.ledger --reject 0 --delay 0s --wait 100ms"),
       "--ledger",
     )
+  })
+}
+
+test "items that were resent together are both listed, and the one that's refused again is held"
+    with scenarios {
+  with_tool(() => {
+    limits = "--max-count 3 --max-amount 2000"
+    resend = ledger_command("--acks late.csv --resend", limits)
+    var expected = all_items(:sent).but(["p3"], :sent, file: 1).but(["p5"], :sent, file: 2)
+    expect run_with_ledger("--lose 100 --wait 0s", limits) == expected.result()
+
+    write_file("late.csv", ",\nid,state\np1,refused\n")
+    expect_refused_run(resend, "late.csv: line 2: the header names no status column")
+
+    write_file("late.csv", "id,status\np3,refused\np1,refused\n")
+    expected = expected.but(["p1", "p3"], :sent, file: 3)
+    expect run_command("{resend} --lose 100 --wait 0s") == expected.result()
+
+    write_file("late.csv", "id,status,file\np3,refused,003\np2,rejected,\np4,refused,\n")
+    expected = expected.but(["p2"], :rejected).but(["p3"], :in_doubt)
+    expected = expected.but(["p4"], :accepted, file: 4)
+    expected = expected.listing("p1", sent_again).listing("p3", sent_again)
+    expect run_command("{resend} --reject 0 --delay 0s --wait 100ms") == expected.result()
   })
 }
