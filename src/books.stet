@@ -29,7 +29,7 @@ fn make_change(edit ledger: Ledger, change: Change) {
     :filed(number, ids) => ledger.put_in_file(number, ids)
     :sent(ids) => ledger.mark_sent(ids)
     :refused(ids) => ledger.mark_refused(ids)
-    :answered(ack) => ledger.apply(ack)
+    :answered(ack) => ledger.apply_ack(ack)
     :notified(notices) => ledger.apply_notices(about_latest_files(notices, ledger))
     :told(notices) => ledger.apply_notices(notices)
   }

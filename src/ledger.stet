@@ -10,7 +10,7 @@ pub data Entry {
   state: State,
   first_file: Int? = none,  // the first file that it was put in
   file: Int? = none,        // the latest one
-  offered_in: Int? = none,  // the latest one that it was sent in, whatever the bank then said
+  left_in: Int? = none,     // the last one that it left in, even if the bank then refused it
 }
 
 // Ways in which the bank's answers can disagree with what was sent, or with each other.
@@ -41,7 +41,7 @@ pub type Ledger {
     if entry.file is some(file) { file <= @highest_file }
   }
   claim every _, entry in @entries {
-    if entry.state == :sent { entry.offered_in == entry.file }
+    if entry.state == :sent { entry.left_in == entry.file }
   }
   claim every _, entry in @entries { (entry.first_file is none) == (entry.file is none) }
   // Nobody may have been paid twice without the clerk being told. The other claims about the list
@@ -57,8 +57,7 @@ pub type Ledger {
       every file: Int {
         was_resent(@resent_from, id, file)
           == (was_resent(old @resent_from, id, file)
-            or ((old @entries).get(id)?.offered_in == file
-              and @entries.get(id)?.offered_in != file))
+            or ((old @entries).get(id)?.left_in == file and @entries.get(id)?.left_in != file))
       }
     }
   }
@@ -67,7 +66,7 @@ pub type Ledger {
     @control == old @control
       and every id: Id { @entries.get(id)?.amount == (old @entries).get(id)?.amount }
   }
-  // Only an unsent item changes its file, and it's offered in that file just when it's sent.
+  // Only an unsent item changes its file, and it leaves in that file just when it's sent.
   claim every method {
     every id: Id { follows((old @entries).get(id), @entries.get(id)) }
   }
@@ -105,14 +104,14 @@ spec fn follows(before: Entry?, after: Entry?) -> Bool {
   now = after else return false
   (now.file == was.file or now.state == :unsent)
     and now.first_file == if was.file is none { now.file } else { was.first_file }
-    and now.offered_in
-      == if was.state == :unsent and now.state == :sent { was.file } else { was.offered_in }
+    and now.left_in
+      == if was.state == :unsent and now.state == :sent { was.file } else { was.left_in }
 }
 
 // How many of a file's items are accepted or rejected.
 spec fn answers_in(entries: Map<Id, Entry>, file: Int) -> Int {
   maps.count(entries, entry => {
-    entry.state is :accepted | :rejected and (entry.file == file or entry.offered_in == file)
+    entry.state is :accepted | :rejected and (entry.file == file or entry.left_in == file)
   })
 }
 
@@ -122,7 +121,7 @@ spec fn was_resent(resent_from: Map<Int, List<Id>>, id: Id, file: Int) -> Bool {
 
 spec fn is_in_answered_file(entry: Entry, entries: Map<Id, Entry>) -> Bool {
   (entry.file is some(file) and answers_in(entries, file) > 0)
-    or (entry.offered_in is some(offered) and answers_in(entries, offered) > 0)
+    or (entry.left_in is some(left) and answers_in(entries, left) > 0)
 }
 
 // Whether the four states' counts and amounts add up to the control totals.
@@ -180,7 +179,7 @@ pub fn Ledger.is_in_doubt(self, id: Id) -> Bool {
   entry = @entries.get(id) else return false
   entry.state == :unsent
     and ((entry.file is some(file) and @answered_files.has(file))
-      or (entry.offered_in is some(offered) and @answered_files.has(offered))
+      or (entry.left_in is some(left) and @answered_files.has(left))
       or @discrepancies.has(Discrepancy { id, oddity: :sent_again }))
 }
 
@@ -195,10 +194,10 @@ spec fn Ledger.may_be_paid(self, id: Id) -> Bool {
 pub fn Ledger.is_safe_to_send(self, id: Id) -> Bool {
   claim result == (@state_of(id) == :unsent and not @may_be_paid(id))
 
-  // The bank has answered nothing in the last file that it was offered with this item.
-  claim if result and @entries[id].offered_in is some(file) {
+  // The bank has answered nothing in the last file that this item left in.
+  claim if result and @entries[id].left_in is some(file) {
     every _, other in @entries {
-      if other.offered_in == file { other.state is :unsent | :sent }
+      if other.left_in == file { other.state is :unsent | :sent }
     }
   }
 
@@ -360,7 +359,7 @@ spec fn Ledger.reflects(self, ack: Ack) -> Bool {
   }
 }
 
-pub fn Ledger.apply(edit self, ack: Ack) {
+pub fn Ledger.apply_ack(edit self, ack: Ack) {
   claim every id: Id {
     @state_of(id) == after_answers((old self).state_of(id), id, ack.answers)
   }
@@ -493,7 +492,7 @@ pub fn Ledger.apply_notices(edit self, notices: [Notice]) {
   claim every id, was in old @entries {
     if @state_of(id) == :unsent and was.state != :unsent {
       was.state == :sent
-        and notices.any(notice => notice.id == id and refuses_file(notice, was, was.offered_in))
+        and notices.any(notice => notice.id == id and refuses_file(notice, was, was.left_in))
     }
   }
 
@@ -535,9 +534,7 @@ pub fn Ledger.apply_notices(edit self, notices: [Notice]) {
 }
 
 spec fn has_same_files(was: Entry?, now: Entry?) -> Bool {
-  now?.first_file == was?.first_file
-    and now?.file == was?.file
-    and now?.offered_in == was?.offered_in
+  now?.first_file == was?.first_file and now?.file == was?.file and now?.left_in == was?.left_in
 }
 
 // Two acknowledgments leave every item in the same state, whichever comes first.
@@ -545,10 +542,10 @@ pub fn order_is_ignored(ledger: Ledger, first: Ack, second: Ack, id: Id) -> Bool
   claim result
 
   var in_order = copy ledger, swapped = copy ledger
-  in_order.apply(first)
-  in_order.apply(second)
-  swapped.apply(second)
-  swapped.apply(first)
+  in_order.apply_ack(first)
+  in_order.apply_ack(second)
+  swapped.apply_ack(second)
+  swapped.apply_ack(first)
   in_order.state_of(id) == swapped.state_of(id)
 }
 
@@ -558,8 +555,8 @@ pub fn race_is_ignored(ledger: Ledger, refused: [Id], ack: Ack, found: Discrepan
 
   var in_order = copy ledger, swapped = copy ledger
   in_order.mark_refused(refused)
-  in_order.apply(ack)
-  swapped.apply(ack)
+  in_order.apply_ack(ack)
+  swapped.apply_ack(ack)
   swapped.mark_refused(refused)
 
   // The same files end up partly answered, so the same resent items are listed.
@@ -598,24 +595,24 @@ fn Ledger.move(edit self, id: Id, state: State) {
   if entry.state == :sent { @waiting -= 1 }
   if state == :sent {
     @waiting += 1
-    if entry.offered_in is some(earlier) and entry.file != earlier {
+    if entry.left_in is some(earlier) and entry.file != earlier {
       @resent_from.get_or_insert(earlier, []).push(id)
       if @answered_files.has(earlier) {
         @discrepancies.add(Discrepancy { id, oddity: :sent_again })
       }
     }
 
-    entry.offered_in = entry.file
+    entry.left_in = entry.file
   }
 
   entry.state = state
   if state is :accepted | :rejected {
-    (latest, offered) = (entry.file, entry.offered_in)
+    (latest, left) = (entry.file, entry.left_in)
     if latest is some(file) and @answered_files.add(file) {
       list_resent(edit @discrepancies, @resent_from, file, @entries)
     }
 
-    if offered is some(file) and @answered_files.add(file) {
+    if left is some(file) and @answered_files.add(file) {
       list_resent(edit @discrepancies, @resent_from, file, @entries)
     }
   }

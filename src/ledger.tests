@@ -38,7 +38,7 @@ fn three_sent() -> Ledger {
 
 test "an acknowledgment moves just the items that it names" {
   var ledger = three_sent()
-  ledger.apply(ack_of(accepts: ["p3"], rejects: ["p1"]))
+  ledger.apply_ack(ack_of(accepts: ["p3"], rejects: ["p1"]))
   expect ledger.states() == [:rejected, :sent, :accepted] and ledger.waiting == 1
   expect ledger.totals(:accepted) == Totals { count: 1, amount: 4 }
   expect ledger.totals(:rejected) == Totals { count: 1, amount: 1 }
@@ -47,8 +47,8 @@ test "an acknowledgment moves just the items that it names" {
 
 test "an item that's accepted and rejected counts as accepted, and is noted" {
   var ledger = three_sent()
-  ledger.apply(ack_of(accepts: ["p1"], rejects: ["p2"]))
-  ledger.apply(ack_of(accepts: ["p2"], rejects: ["p1"]))
+  ledger.apply_ack(ack_of(accepts: ["p1"], rejects: ["p2"]))
+  ledger.apply_ack(ack_of(accepts: ["p2"], rejects: ["p1"]))
   expect ledger.states() == [:accepted, :accepted, :sent]
   expect ledger.discrepancies == Set.of([
     Discrepancy { id: "p1", oddity: :contradicted },
@@ -58,16 +58,16 @@ test "an item that's accepted and rejected counts as accepted, and is noted" {
 
 test "an unknown id is noted, and the rest of its acknowledgment is applied" {
   var ledger = three_sent()
-  ledger.apply(ack_of(accepts: ["p9", "p2"]))
+  ledger.apply_ack(ack_of(accepts: ["p9", "p2"]))
   expect ledger.states() == [:sent, :accepted, :sent]
   expect ledger.discrepancies.keys() == [Discrepancy { id: "p9", oddity: :unknown_id }]
 }
 
 test "an answer stands even if the bank said that it refused the file" {
   var ledger = three_sent()
-  ledger.apply(ack_of(accepts: ["p1"]))
+  ledger.apply_ack(ack_of(accepts: ["p1"]))
   ledger.mark_refused(["p1", "p2", "p3"])
-  ledger.apply(ack_of(accepts: ["p2"]))
+  ledger.apply_ack(ack_of(accepts: ["p2"]))
   expect ledger.states() == [:accepted, :accepted, :unsent]
   expect ledger.discrepancies.keys()
     == [Discrepancy { id: "p1", oddity: :not_sent }, Discrepancy { id: "p2", oddity: :not_sent }]
@@ -75,11 +75,11 @@ test "an answer stands even if the bank said that it refused the file" {
 
 test "a batch is reconciled only when every item is answered, with no discrepancy" {
   var ledger = three_sent()
-  ledger.apply(ack_of(accepts: ["p1"], rejects: ["p2"]))
+  ledger.apply_ack(ack_of(accepts: ["p1"], rejects: ["p2"]))
   expect not ledger.is_reconciled()
-  ledger.apply(ack_of(accepts: ["p3"]))
+  ledger.apply_ack(ack_of(accepts: ["p3"]))
   expect ledger.is_reconciled()
-  ledger.apply(ack_of(rejects: ["p3"]))
+  ledger.apply_ack(ack_of(rejects: ["p3"]))
   expect not ledger.is_reconciled()
 }
 
@@ -97,13 +97,13 @@ fn refiled() -> Ledger {
 test "an answer to a later file puts no doubt on the rest of the earlier one" {
   var ledger = refiled()
   ledger.mark_sent(["p1"])
-  ledger.apply(ack_of(accepts: ["p1"]))
+  ledger.apply_ack(ack_of(accepts: ["p1"]))
   expect not ledger.is_in_doubt("p2")
 }
 
-test "a file that was never offered doesn't hide an answer to the one that was" {
+test "a file that never left doesn't hide an answer to the one that did" {
   var ledger = refiled()
-  ledger.apply(ack_of(accepts: ["p1"]))
+  ledger.apply_ack(ack_of(accepts: ["p1"]))
   expect ledger.is_in_doubt("p2")
 }
 
@@ -111,7 +111,7 @@ fn Ledger.tell(edit self, rows: [(Str, Status)]) {
   @apply_notices(rows.map(((id, status)) => Notice { id, status }))
 }
 
-// File 1 holds p1 and p2, and is sent. File 2 holds p3, and was never offered.
+// File 1 holds p1 and p2, and is sent. File 2 holds p3, and never left.
 fn one_file_sent() -> Ledger {
   var ledger = Ledger(batch_of([1, 2, 4]))
   ledger.put_in_file(1, ["p1", "p2"])
@@ -124,7 +124,7 @@ test "a refused row makes just its own item unsent, in the same file" {
   var ledger = one_file_sent()
   ledger.tell([("p1", :refused), ("p1", :refused)])
   expect ledger.entries["p1"]
-    == Entry { amount: 1, state: :unsent, first_file: 1, file: 1, offered_in: 1 }
+    == Entry { amount: 1, state: :unsent, first_file: 1, file: 1, left_in: 1 }
   expect ledger.states() == [:unsent, :sent, :unsent] and ledger.waiting == 1
   expect ledger.is_safe_to_send("p1") and ledger.discrepancies.is_empty()
 }
@@ -177,7 +177,7 @@ test "a refused row takes back a resent item only if it names the new file" {
 test "a refused row about an earlier file changes and lists nothing, whatever its item's state" {
   var ledger = refiled()
   if each(false, true) { ledger.mark_sent(["p1"]) }
-  ledger.apply(each(ack_of(), ack_of(accepts: ["p1"]), ack_of(rejects: ["p1"])))
+  ledger.apply_ack(each(ack_of(), ack_of(accepts: ["p1"]), ack_of(rejects: ["p1"])))
   before = copy ledger
   ledger.apply_notices([Notice { id: "p1", status: :refused, file: each(none, some(1)) }])
   expect ledger == before
@@ -201,7 +201,7 @@ test "after any history, its acknowledgments and answers files change nothing wh
       :refuse(name) => ledger.mark_refused([name.name])
       :answer(drawn) => {
         acks.push(ack_from(drawn))
-        ledger.apply(acks[acks.size - 1])
+        ledger.apply_ack(acks[acks.size - 1])
       }
       :tell(rows) => {
         files.push(rows.map(((name, status, is_numbered)) => {
@@ -216,7 +216,7 @@ test "after any history, its acknowledgments and answers files change nothing wh
 
   before = copy ledger
   for _, ack in reverse acks {
-    ledger.apply(ack)
+    ledger.apply_ack(ack)
     expect ledger == before
   }
 
@@ -255,7 +255,7 @@ test "an item that may have been paid twice is listed, and never looks safe to s
       }
       :answer(name, verdict, is_ack) => {
         if is_ack {
-          ledger.apply(ack_from([(name, verdict)]))
+          ledger.apply_ack(ack_from([(name, verdict)]))
         } else {
           ledger.tell([(name.name, if verdict == :accept { :accepted } else { :rejected })])
         }

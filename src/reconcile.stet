@@ -43,7 +43,7 @@ pub fn run(edit books: Books, files: [File], wait: Duration) -> Ending {
   claim never uses Ledger.put_in_file except [handle]
   claim never uses Ledger.mark_sent except [handle]
   claim never uses Ledger.mark_refused except [handle]
-  claim never uses Ledger.apply except [handle]
+  claim never uses Ledger.apply_ack except [handle]
   claim never uses Ledger.apply_notices except [handle]
 
   // All that the report will show is saved, unless the ending says otherwise.

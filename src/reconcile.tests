@@ -51,12 +51,12 @@ test "the run ends as soon as every item is answered"
 }
 
 // Rejects every item once it has all six files, and accepts p1 a second later.
-shared type FickleBank { offered: Int = 0, done_at: MonotonicTime? = none }
+shared type FickleBank { submitted: Int = 0, done_at: MonotonicTime? = none }
 
 FickleBank is Bank {
   fn submit(edit self, _file: File) -> Bank.submit {
-    @offered += 1
-    if @offered == 6 { @done_at = Clock.monotonic() }
+    @submitted += 1
+    if @submitted == 6 { @done_at = Clock.monotonic() }
     :received
   }
 

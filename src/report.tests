@@ -8,8 +8,8 @@ fn report_of(ending: Ending, also_accepted: [Text] = []) -> Text {
   ledger.put_in_file(2, ["p4"])
   ledger.mark_sent(["p1", "p2", "p3", "p4"])
   ledger.mark_refused(["p4"])
-  ledger.apply(ack_of(accepts: ["p1"], rejects: ["p2"]))
-  ledger.apply(ack_of(accepts: also_accepted))
+  ledger.apply_ack(ack_of(accepts: ["p1"], rejects: ["p2"]))
+  ledger.apply_ack(ack_of(accepts: also_accepted))
   text(batch, ledger, ending)
 }
 
@@ -73,12 +73,12 @@ test "the report names what the bank got wrong, with no control characters" {
     """)
 }
 
-test "the items of a file that was never offered say so, unless it's partly answered" {
+test "the items of a file that never left say so, unless it's partly answered" {
   batch = batch_of([1, 2, 4])
   var ledger = Ledger(batch)
   ledger.put_in_file(1, ["p1", "p2"])
   ledger.put_in_file(2, ["p3"])
-  ledger.apply(ack_of(accepts: ["p1"]))
+  ledger.apply_ack(ack_of(accepts: ["p1"]))
   expect text(batch, ledger, :nothing_waiting).contains("""
     p2      2.00  Payee 2  its file was refused but partly answered, so it may have been paid
     p3      4.00  Payee 3  its file was never sent

@@ -27,7 +27,7 @@ data ModelRow { id: Text, status: Text, file: Int? }
 
 data Model {
   items: List<ModelItem>,
-  offered: List<(Int, List<Text>)> = [],
+  submitted: List<(Int, List<Text>)> = [],
   to_check: List<Text> = [],
 }
 
@@ -40,7 +40,7 @@ fn Model.is_in_doubt(self, item: ModelItem) -> Bool {
 }
 
 fn Model.files_of(self, id: Str) -> List<Int> {
-  @offered.filter(((_, ids)) => ids.has(id)).map(((file, _)) => file)
+  @submitted.filter(((_, ids)) => ids.has(id)).map(((file, _)) => file)
 }
 
 fn Model.is_about_earlier_file(self, row: ModelRow) -> Bool {
@@ -82,9 +82,9 @@ fn Model.answer(edit self, id: Str, status: Str) {
 fn Model.send(edit self, max_count: Size, takes: [u8]) {
   to_send = @items.filter(item => item.state == "unsent" and not @is_in_doubt(item))
   for piece in to_send.chunks(max_count) {
-    file = @offered.size + 1
+    file = @submitted.size + 1
     ids = piece.map(item => item.id)
-    @offered.push((file, ids))
+    @submitted.push((file, ids))
     state = if takes.any(number => number == file) { "sent" } else { "unsent" }
     for edit item in @items {
       if ids.has(item.id) { item = ModelItem { id: item.id, file, state } }
@@ -154,7 +154,7 @@ test "over any series of runs, the files and the reports agree with a plain mode
       write_file("late.csv", answers)
       acks = "--acks late.csv"
       result = run_with_max_count(run.max_count, if run.resend { "{acks} --resend" } else { acks })
-      expect Bank.offered.sorted() == model.offered
+      expect Bank.submitted.sorted() == model.submitted
       report = read_report(result.stdout)
       expect report.files == model.items.map(item => item.file)
       expect report.states == model.items.map(item => item.state)
@@ -185,7 +185,7 @@ data ClerksDay {
 type ClerksDays = List<ClerksDay> where it.size <= 6
 
 fn SilentBank.files_that_carried(self, id: Str) -> List<Int> {
-  @offered.filter(((_, ids)) => ids.has(id)).map(((file, _)) => file)
+  @submitted.filter(((_, ids)) => ids.has(id)).map(((file, _)) => file)
 }
 
 // This knows only what the bank got and what it refused, and nothing of the ledger's rules.
@@ -197,7 +197,7 @@ test "whatever old rows the clerk gives, an item is sent again just if its last 
     var true_rows = List<TrueRow>()
     for day in days {
       for pick in day.refusals {
-        (file, ids) = Bank.offered[Int(pick) % Bank.offered.size]
+        (file, ids) = Bank.submitted[Int(pick) % Bank.submitted.size]
         for id in ids { true_rows.push_unique(TrueRow { id, file }) }
       }
 
@@ -212,9 +212,9 @@ test "whatever old rows the clerk gives, an item is sent again just if its last 
       }
 
       write_file("late.csv", answers)
-      offered_before = Bank.offered.size
+      submitted_before = Bank.submitted.size
       expect run_with_max_count(day.max_count, "--acks late.csv --resend").exit_code == 1
-      expect Bank.offered[offered_before..].flat_map(((_, ids)) => ids).sorted()
+      expect Bank.submitted[submitted_before..].flat_map(((_, ids)) => ids).sorted()
         == to_resend.keys().sorted()
     }
   })

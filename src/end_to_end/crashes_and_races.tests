@@ -15,15 +15,15 @@ import ./silent_bank { SilentBank }
 shared type WatchfulBank {
   never_gets: Int? = none,  // a file that it seems to take, and doesn't
   holds: Set<Text> = Set(),
-  offered: Set<Int> = Set(),
+  submitted: Set<Int> = Set(),
   acks: List<Ack> = [],
 }
 
 WatchfulBank is Bank {
   fn submit(edit self, file: File) -> Bank.submit {
-    expect not @offered.has(file.number)
+    expect not @submitted.has(file.number)
     expect not file.items.any(item => @holds.has(item.id))  // Nobody is paid twice.
-    @offered.add(file.number)
+    @submitted.add(file.number)
     if file.number is 2 | 3 { return :refused }
     if @never_gets == file.number { return :received }
     @holds.extend(file.ids())
@@ -41,7 +41,7 @@ with Bank = WatchfulBank {}
 fn expect_recovery(earlier: CommandResult) {
   if each(false, true) { power_loss() }
   had_ledger = saved_ledger() is not none
-  expect had_ledger or Bank.offered.is_empty()
+  expect had_ledger or Bank.submitted.is_empty()
 
   // This bank would repeat its answers, and hide any that the ledger had lost.
   Bank.acks.clear()
@@ -78,7 +78,7 @@ test "however a resend ends, nothing saved is lost, and nobody is paid twice" wi
 
       // This is checked at once, since a later power cut may bring back bytes that don't count.
       if ended.exit_code == 2 {
-        expect ended.stdout == "" and Bank.offered.size == 3
+        expect ended.stdout == "" and Bank.submitted.size == 3
         expect saved_ledger() == before
       }
 
@@ -120,7 +120,7 @@ test "several runs with the same refused rows resend them once, whether or not t
     lose_first_file()
     _ = simulate(only: [], () => tasks.map_index(3, _ => run_with_ledger(resend_lost_file)))
     expect run_with_ledger(resend_lost_file).stderr == skipped(2)
-    expect Bank.offered[3..] == [(4, ["p1", "p2"])]
+    expect Bank.submitted[3..] == [(4, ["p1", "p2"])]
   })
 }
 
@@ -135,7 +135,7 @@ test "of several runs that start at once, one gets the ledger and the others are
     results = simulate(only: [], () => tasks.map_index(3, _ => run_with_ledger(options)))
     expect results.count(result => result == refused_run("another run is using the ledger")) == 2
     expect results.count(result => result.exit_code == 1) == 1
-    expect Bank.offered.size == if is_resend { 5 } else { 3 }
+    expect Bank.submitted.size == if is_resend { 5 } else { 3 }
   })
 }
 

@@ -11,25 +11,25 @@ import ./reports {
 }
 
 // The program's own fake bank never contradicts itself, so this one says whatever a test wants. It
-// gives out all its acknowledgments once it has been offered the batch's three files.
+// gives out all its acknowledgments once it has got the batch's three files.
 shared type ScriptedBank {
   acks: List<Ack> = [],
   refuses: List<Int> = [],  // file numbers
   is_down: Bool = false,    // whether every fetch fails
   is_slow: Bool = false,    // whether its answers are fetched before `submit` has returned
-  offered: Int = 0,
+  submitted: Int = 0,
 }
 
 ScriptedBank is Bank {
   fn submit(edit self, file: File) -> Bank.submit {
-    @offered += 1
+    @submitted += 1
     if @is_slow { Sim.delay(1000) }
     if @refuses.has(file.number) { :refused } else { :received }
   }
 
   fn fetch_acks(self, skip: Size) -> Bank.fetch_acks {
     if @is_down { return :malformed }
-    :ok(if @offered == 3 { copy @acks[skip..] } else { [] })
+    :ok(if @submitted == 3 { copy @acks[skip..] } else { [] })
   }
 }
 

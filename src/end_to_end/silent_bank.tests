@@ -2,11 +2,11 @@
 import ../bank { Bank }
 import ../split { File }
 
-pub shared type SilentBank { pub takes: List<u8>, pub offered: List<(Int, List<Text>)> = [] }
+pub shared type SilentBank { pub takes: List<u8>, pub submitted: List<(Int, List<Text>)> = [] }
 
 pub SilentBank is Bank {
   fn submit(edit self, file: File) -> Bank.submit {
-    @offered.push((file.number, file.ids()))
+    @submitted.push((file.number, file.ids()))
     if @takes.any(number => number == file.number) { :received } else { :refused }
   }
 
