@@ -1,4 +1,6 @@
 // Where every item of a batch stands. Nothing here waits or uses a port.
+part ledger_proofs
+
 import maps
 import ./bank { Ack, Answer, Notice, Status, Verdict }
 import ./batch { Amount, Batch, Id, Money, Totals }
@@ -535,55 +537,6 @@ pub fn Ledger.apply_notices(edit self, notices: [Notice]) {
 
 spec fn has_same_files(was: Entry?, now: Entry?) -> Bool {
   now?.first_file == was?.first_file and now?.file == was?.file and now?.left_in == was?.left_in
-}
-
-// Two acknowledgments leave every item in the same state, whichever comes first.
-pub fn order_is_ignored(ledger: Ledger, first: Ack, second: Ack, id: Id) -> Bool {
-  claim result
-
-  var in_order = copy ledger, swapped = copy ledger
-  in_order.apply_ack(first)
-  in_order.apply_ack(second)
-  swapped.apply_ack(second)
-  swapped.apply_ack(first)
-  in_order.state_of(id) == swapped.state_of(id)
-}
-
-// A refusal and an acknowledgment race each other, and the clerk is told the same whichever wins.
-pub fn race_is_ignored(ledger: Ledger, refused: [Id], ack: Ack, found: Discrepancy) -> Bool {
-  claim result
-
-  var in_order = copy ledger, swapped = copy ledger
-  in_order.mark_refused(refused)
-  in_order.apply_ack(ack)
-  swapped.apply_ack(ack)
-  swapped.mark_refused(refused)
-
-  // The same files end up partly answered, so the same resent items are listed.
-  prove every id: Id { in_order.entries.get(id) == swapped.entries.get(id) }
-  prove every file: Int {
-    answers_in(in_order.entries, file) == answers_in(swapped.entries, file)
-  } by {
-    permutation_of_equal_maps(in_order.entries, swapped.entries)
-  }
-
-  prove every file: Int {
-    was_resent(in_order.resent_from, found.id, file)
-      == was_resent(swapped.resent_from, found.id, file)
-  }
-
-  prove every file: Int {
-    in_order.answered_files.has(file) == swapped.answered_files.has(file)
-  }
-
-  spec entry = Discrepancy { id: found.id, oddity: :sent_again }
-  prove in_order.discrepancies.has(entry) == swapped.discrepancies.has(entry)
-  prove if found.oddity != :sent_again {
-    in_order.discrepancies.has(found) == swapped.discrepancies.has(found)
-  }
-
-  in_order.state_of(found.id) == swapped.state_of(found.id)
-    and in_order.discrepancies.has(found) == swapped.discrepancies.has(found)
 }
 
 fn Ledger.move(edit self, id: Id, state: State) {

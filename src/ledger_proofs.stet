@@ -1,0 +1,52 @@
+// Nothing calls these functions, which exist only to be proved. A claim can't edit a ledger, so
+// each of them makes the calls that a rule compares, and claims that the rule held.
+part of ledger
+
+// Two acknowledgments leave every item in the same state, whichever comes first.
+pub fn order_is_ignored(ledger: Ledger, first: Ack, second: Ack, id: Id) -> Bool {
+  claim result
+
+  var in_order = copy ledger, swapped = copy ledger
+  in_order.apply_ack(first)
+  in_order.apply_ack(second)
+  swapped.apply_ack(second)
+  swapped.apply_ack(first)
+  in_order.state_of(id) == swapped.state_of(id)
+}
+
+// A refusal and an acknowledgment race each other, and the clerk is told the same whichever wins.
+pub fn race_is_ignored(ledger: Ledger, refused: [Id], ack: Ack, found: Discrepancy) -> Bool {
+  claim result
+
+  var in_order = copy ledger, swapped = copy ledger
+  in_order.mark_refused(refused)
+  in_order.apply_ack(ack)
+  swapped.apply_ack(ack)
+  swapped.mark_refused(refused)
+
+  // The same files end up partly answered, so the same resent items are listed.
+  prove every id: Id { in_order.entries.get(id) == swapped.entries.get(id) }
+  prove every file: Int {
+    answers_in(in_order.entries, file) == answers_in(swapped.entries, file)
+  } by {
+    permutation_of_equal_maps(in_order.entries, swapped.entries)
+  }
+
+  prove every file: Int {
+    was_resent(in_order.resent_from, found.id, file)
+      == was_resent(swapped.resent_from, found.id, file)
+  }
+
+  prove every file: Int {
+    in_order.answered_files.has(file) == swapped.answered_files.has(file)
+  }
+
+  spec entry = Discrepancy { id: found.id, oddity: :sent_again }
+  prove in_order.discrepancies.has(entry) == swapped.discrepancies.has(entry)
+  prove if found.oddity != :sent_again {
+    in_order.discrepancies.has(found) == swapped.discrepancies.has(found)
+  }
+
+  in_order.state_of(found.id) == swapped.state_of(found.id)
+    and in_order.discrepancies.has(found) == swapped.discrepancies.has(found)
+}
