@@ -42,7 +42,7 @@ test "a ledger that's saved and read between runs ends like one that never left 
   for steps in runs + [[]] {
     var books = resume(payouts(), "ledger")
     expect books.ledger == in_memory.ledger
-    expect books.ledger.discrepancies.keys() == in_memory.ledger.discrepancies.keys()
+    expect books.ledger.to_check.keys() == in_memory.ledger.to_check.keys()
     for step in steps {
       take_step(edit books, step)
       take_step(edit in_memory, step)

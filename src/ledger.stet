@@ -20,16 +20,20 @@ pub table Oddity | message: Str {
   unknown_id     | "was answered, but isn't in the batch"
   not_sent       | "was answered while it was unsent"
   contradicted   | "was both accepted and rejected, and counts as accepted"
-  sent_again     | "was sent again, but an earlier file was partly answered"
 }
 
 pub data Discrepancy { id: Id, oddity: Oddity }
+
+// An entry on the list to check with the bank. A discrepancy comes from what the bank says of its
+// own id, so each method claims which ones it adds. Whether a resent item is listed depends on the
+// other items' answers, so one claim on the ledger covers that.
+pub type Concern = discrepancy(Discrepancy) | sent_again(Id)
 
 pub type Ledger {
   pub readonly entries: Map<Id, Entry>,
   pub readonly control: Totals,
   pub readonly waiting: Int,  // how many items are sent, and have no answer yet
-  pub readonly discrepancies: Set<Discrepancy> = Set(),
+  pub readonly to_check: Set<Concern> = Set(),
   pub readonly highest_file: Int = 0,
   answered_files: Set<Int> = Set(),
   resent_from: Map<Int, List<Id>> = Map(),  // the items that left in a file, and then in another
@@ -46,10 +50,9 @@ pub type Ledger {
     if entry.state == :sent { entry.left_in == entry.file }
   }
   claim every _, entry in @entries { (entry.first_file is none) == (entry.file is none) }
-  // Nobody may have been paid twice without the clerk being told. The other claims about the list
-  // leave these entries to this one.
+  // Nobody may have been paid twice without the clerk being told.
   claim every id: Id {
-    @discrepancies.has(Discrepancy { id, oddity: :sent_again }) == any file: Int {
+    @to_check.has(:sent_again(id)) == any file: Int {
       was_resent(@resent_from, id, file) and @answered_files.has(file)
     }
   }
@@ -90,7 +93,7 @@ pub type Ledger {
   }
   // Nothing that the clerk should check with the bank is ever taken off the list.
   claim every method {
-    every found in old @discrepancies { @discrepancies.has(found) }
+    every concern in old @to_check { @to_check.has(concern) }
   }
 
 fn count_in(entries: Map<Id, Entry>, state: State) -> i128 {
@@ -126,6 +129,8 @@ spec fn is_in_answered_file(entry: Entry, entries: Map<Id, Entry>) -> Bool {
     or (entry.left_in is some(left) and answers_in(entries, left) > 0)
 }
 
+pub spec fn Ledger.lists(self, found: Discrepancy) -> Bool { @to_check.has(:discrepancy(found)) }
+
 // Whether the four states' counts and amounts add up to the control totals.
 pub fn adds_up(entries: Map<Id, Entry>, control: Totals) -> Bool {
   count = count_in(entries, :unsent)
@@ -141,7 +146,7 @@ pub fn adds_up(entries: Map<Id, Entry>, control: Totals) -> Bool {
 
 pub fn Ledger.new(batch: Batch) -> Ledger {
   claim result.control == batch.control and result.entries.size == batch.items.size
-  claim result.discrepancies.is_empty()
+  claim result.to_check.is_empty()
   claim every item in batch.items {
     result.entries.get(item.id) == Entry { amount: item.amount, state: :unsent }
   }
@@ -182,7 +187,7 @@ pub fn Ledger.is_in_doubt(self, id: Id) -> Bool {
   entry.state == :unsent
     and ((entry.file is some(file) and @answered_files.has(file))
       or (entry.left_in is some(left) and @answered_files.has(left))
-      or @discrepancies.has(Discrepancy { id, oddity: :sent_again }))
+      or @to_check.has(:sent_again(id)))
 }
 
 // Whether an item's latest file is partly answered, or any that it has left in.
@@ -218,14 +223,14 @@ pub fn Ledger.totals(self, state: State) -> Totals {
 
 // Whether every item has an answer, and there's nothing to check with the bank.
 pub fn Ledger.is_reconciled(self) -> Bool {
-  claim result == (@discrepancies.is_empty() and count_in(@entries, :unsent) == 0 and @waiting == 0)
+  claim result == (@to_check.is_empty() and count_in(@entries, :unsent) == 0 and @waiting == 0)
 
   // Not a cent of a reconciled batch is unaccounted for.
   claim if result {
     cents_in(@entries, :accepted) + cents_in(@entries, :rejected) == @control.amount.units
   }
 
-  @discrepancies.is_empty() and @entries.all((_, entry) => entry.state is :accepted | :rejected)
+  @to_check.is_empty() and @entries.all((_, entry) => entry.state is :accepted | :rejected)
 }
 
 // Only an unsent item can be put in a file.
@@ -244,7 +249,7 @@ pub fn Ledger.put_in_file(edit self, number: Int, ids: [Id]) {
       }
   }
 
-  claim identical(@discrepancies, old @discrepancies)
+  claim identical(@to_check, old @to_check)
   claim @highest_file == max(old @highest_file, number)
 
   @highest_file = max(@highest_file, number)
@@ -263,9 +268,7 @@ pub fn Ledger.mark_sent(edit self, ids: [Id]) {
     @state_of(id) == if ids.has(id) and was == :unsent { :sent } else { was }
   }
 
-  claim every found: Discrepancy {
-    found.oddity == :sent_again or @discrepancies.has(found) == (old @discrepancies).has(found)
-  }
+  claim every found: Discrepancy { @lists(found) == (old self).lists(found) }
 
   for done, id in ids {
     invariant every other: Id {
@@ -289,9 +292,13 @@ pub fn Ledger.mark_refused(edit self, ids: [Id]) {
   }
 
   claim every found: Discrepancy {
-    @discrepancies.has(found)
-      == ((old @discrepancies).has(found)
+    @lists(found)
+      == ((old self).lists(found)
         or (ids.has(found.id) and refusal_reveals(found, (old self).state_of(found.id))))
+  }
+
+  claim every id: Id {
+    @to_check.has(:sent_again(id)) == (old @to_check).has(:sent_again(id))
   }
 
   claim every id: Id { has_same_files((old @entries).get(id), @entries.get(id)) }
@@ -304,7 +311,8 @@ pub fn Ledger.mark_refused(edit self, ids: [Id]) {
 
     match @state_of(id) {
       some(:sent) => @move(id, :unsent)
-      some(:accepted | :rejected) => @discrepancies.add(Discrepancy { id, oddity: :not_sent })
+      some(:accepted | :rejected) =>
+        @to_check.add(:discrepancy(Discrepancy { id, oddity: :not_sent }))
       some(:unsent) | none => {}
     }
   }
@@ -349,7 +357,6 @@ pub spec fn reveals(answers: [Answer], found: Discrepancy, was: State?) -> Bool 
     :not_sent => was == :unsent and (accepts or rejects)
     :contradicted =>
       was is not none and (accepts or was == :accepted) and (rejects or was == :rejected)
-    :sent_again => false
   }
 }
 
@@ -367,17 +374,15 @@ pub fn Ledger.apply_ack(edit self, ack: Ack) {
   }
 
   claim every found: Discrepancy {
-    found.oddity == :sent_again
-      or @discrepancies.has(found)
-        == ((old @discrepancies).has(found)
-          or reveals(ack.answers, found, (old self).state_of(found.id)))
+    @lists(found)
+      == ((old self).lists(found) or reveals(ack.answers, found, (old self).state_of(found.id)))
   }
 
   // No answer is dropped in silence: its item shows it, or is listed to check with the bank.
   claim every answer in ack.answers {
     @state_of(answer.id) == if answer.verdict == :accept { :accepted } else { :rejected }
-      or @discrepancies.has(Discrepancy { id: answer.id, oddity: :unknown_id })
-      or @discrepancies.has(Discrepancy { id: answer.id, oddity: :contradicted })
+      or @lists(Discrepancy { id: answer.id, oddity: :unknown_id })
+      or @lists(Discrepancy { id: answer.id, oddity: :contradicted })
   }
 
   claim every id: Id { has_same_files((old @entries).get(id), @entries.get(id)) }
@@ -392,10 +397,9 @@ pub fn Ledger.apply_ack(edit self, ack: Ack) {
     }
 
     invariant every found: Discrepancy {
-      found.oddity == :sent_again
-        or @discrepancies.has(found)
-          == ((old @discrepancies).has(found)
-            or reveals(ack.answers[..done], found, (old self).state_of(found.id)))
+      @lists(found)
+        == ((old self).lists(found)
+          or reveals(ack.answers[..done], found, (old self).state_of(found.id)))
     }
 
     @apply_verdict(answer.id, answer.verdict)
@@ -404,10 +408,13 @@ pub fn Ledger.apply_ack(edit self, ack: Ack) {
 
 fn Ledger.apply_verdict(edit self, id: Id, verdict: Verdict) {
   if @state_of(id) is some(state) {
-    if oddity_of(state, verdict) is some(oddity) { @discrepancies.add(Discrepancy { id, oddity }) }
+    if oddity_of(state, verdict) is some(oddity) {
+      @to_check.add(:discrepancy(Discrepancy { id, oddity }))
+    }
+
     @move(id, after_verdict(state, verdict))
   } else {
-    @discrepancies.add(Discrepancy { id, oddity: :unknown_id })
+    @to_check.add(:discrepancy(Discrepancy { id, oddity: :unknown_id }))
   }
 }
 
@@ -444,7 +451,7 @@ spec fn notices_reveal(notices: [Notice], found: Discrepancy, before: Entry?) ->
   is_accepted = accepts or was.state == :accepted
   is_rejected = rejects or was.state == :rejected
   match found.oddity {
-    :unknown_id | :sent_again => false
+    :unknown_id => false
     :not_sent => (was.state == :unsent or refuses_latest_file(notices, found.id, was))
       and (is_accepted or is_rejected)
     :contradicted => is_accepted and is_rejected
@@ -481,10 +488,8 @@ pub fn Ledger.apply_notices(edit self, notices: [Notice]) {
   }
 
   claim every found: Discrepancy {
-    found.oddity == :sent_again
-      or @discrepancies.has(found)
-        == ((old @discrepancies).has(found)
-          or notices_reveal(notices, found, (old @entries).get(found.id)))
+    @lists(found)
+      == ((old self).lists(found) or notices_reveal(notices, found, (old @entries).get(found.id)))
   }
 
   claim every id: Id { has_same_files((old @entries).get(id), @entries.get(id)) }
@@ -509,10 +514,9 @@ pub fn Ledger.apply_notices(edit self, notices: [Notice]) {
     }
 
     invariant every found: Discrepancy {
-      found.oddity == :sent_again
-        or @discrepancies.has(found)
-          == ((old @discrepancies).has(found)
-            or notices_reveal(notices[..done], found, (old @entries).get(found.id)))
+      @lists(found)
+        == ((old self).lists(found)
+          or notices_reveal(notices[..done], found, (old @entries).get(found.id)))
     }
 
     invariant every id: Id { has_same_files((old @entries).get(id), @entries.get(id)) }
@@ -530,7 +534,7 @@ pub fn Ledger.apply_notices(edit self, notices: [Notice]) {
       :rejected => @apply_verdict(id, :reject)
       :refused if @is_outdated(notice) => {}
       :refused if @entries.has(id) => @mark_refused([id])
-      :refused => @discrepancies.add(Discrepancy { id, oddity: :unknown_id })
+      :refused => @to_check.add(:discrepancy(Discrepancy { id, oddity: :unknown_id }))
     }
   }
 }
@@ -550,9 +554,7 @@ fn Ledger.move(edit self, id: Id, state: State) {
     @waiting += 1
     if entry.left_in is some(earlier) and entry.file != earlier {
       @resent_from.get_or_insert(earlier, []).push(id)
-      if @answered_files.has(earlier) {
-        @discrepancies.add(Discrepancy { id, oddity: :sent_again })
-      }
+      if @answered_files.has(earlier) { @to_check.add(:sent_again(id)) }
     }
 
     entry.left_in = entry.file
@@ -562,37 +564,37 @@ fn Ledger.move(edit self, id: Id, state: State) {
   if state is :accepted | :rejected {
     (latest, left) = (entry.file, entry.left_in)
     if latest is some(file) and @answered_files.add(file) {
-      list_resent(edit @discrepancies, @resent_from, file, @entries)
+      list_resent(edit @to_check, @resent_from, file, @entries)
     }
 
     if left is some(file) and @answered_files.add(file) {
-      list_resent(edit @discrepancies, @resent_from, file, @entries)
+      list_resent(edit @to_check, @resent_from, file, @entries)
     }
   }
 }
 
 // Lists the items that were sent again after they left in `file`, in the batch's order.
 fn list_resent(
-  edit discrepancies: Set<Discrepancy>,
+  edit to_check: Set<Concern>,
   resent_from: Map<Int, List<Id>>,
   file: Int,
   entries: Map<Id, Entry>,
 ) {
-  claim every found: Discrepancy {
-    discrepancies.has(found)
-      == ((old discrepancies).has(found)
-        or (found.oddity == :sent_again and was_resent(resent_from, found.id, file)))
+  claim every concern: Concern {
+    to_check.has(concern)
+      == ((old to_check).has(concern)
+        or (concern is :sent_again(listed) and was_resent(resent_from, listed, file)))
   }
 
   var ids = copy (resent_from.get(file) else return)
   ids.sort_by_int(id => entries.position(id) else panic("only the batch's items are sent"))
   for done, id in ids {
-    invariant every found: Discrepancy {
-      discrepancies.has(found)
-        == ((old discrepancies).has(found)
-          or (found.oddity == :sent_again and ids[..done].has(found.id)))
+    invariant every concern: Concern {
+      to_check.has(concern)
+        == ((old to_check).has(concern)
+          or (concern is :sent_again(listed) and ids[..done].has(listed)))
     }
 
-    discrepancies.add(Discrepancy { id, oddity: :sent_again })
+    to_check.add(:sent_again(id))
   }
 }

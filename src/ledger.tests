@@ -2,6 +2,8 @@ import ./samples { DrawnAck, Name, ack_from, ack_of, batch_of, ids_of }
 
 fn Ledger.states(self) -> List<State> { @entries.map((_, entry) => entry.state) }
 
+fn noted(id: Str, oddity: Oddity) -> Concern { :discrepancy(Discrepancy { id, oddity }) }
+
 test "every item starts unsent" {
   ledger = Ledger(batch_of([1, 2.50]))
   expect ledger.totals(:unsent) == Totals { count: 2, amount: 3.50 }
@@ -42,7 +44,7 @@ test "an acknowledgment moves just the items that it names" {
   expect ledger.states() == [:rejected, :sent, :accepted] and ledger.waiting == 1
   expect ledger.totals(:accepted) == Totals { count: 1, amount: 4 }
   expect ledger.totals(:rejected) == Totals { count: 1, amount: 1 }
-  expect ledger.discrepancies.is_empty()
+  expect ledger.to_check.is_empty()
 }
 
 test "an item that's accepted and rejected counts as accepted, and is noted" {
@@ -50,17 +52,14 @@ test "an item that's accepted and rejected counts as accepted, and is noted" {
   ledger.apply_ack(ack_of(accepts: ["p1"], rejects: ["p2"]))
   ledger.apply_ack(ack_of(accepts: ["p2"], rejects: ["p1"]))
   expect ledger.states() == [:accepted, :accepted, :sent]
-  expect ledger.discrepancies == Set.of([
-    Discrepancy { id: "p1", oddity: :contradicted },
-    Discrepancy { id: "p2", oddity: :contradicted },
-  ])
+  expect ledger.to_check == Set.of([noted("p1", :contradicted), noted("p2", :contradicted)])
 }
 
 test "an unknown id is noted, and the rest of its acknowledgment is applied" {
   var ledger = three_sent()
   ledger.apply_ack(ack_of(accepts: ["p9", "p2"]))
   expect ledger.states() == [:sent, :accepted, :sent]
-  expect ledger.discrepancies.keys() == [Discrepancy { id: "p9", oddity: :unknown_id }]
+  expect ledger.to_check.keys() == [noted("p9", :unknown_id)]
 }
 
 test "an answer stands even if the bank said that it refused the file" {
@@ -69,8 +68,7 @@ test "an answer stands even if the bank said that it refused the file" {
   ledger.mark_refused(["p1", "p2", "p3"])
   ledger.apply_ack(ack_of(accepts: ["p2"]))
   expect ledger.states() == [:accepted, :accepted, :unsent]
-  expect ledger.discrepancies.keys()
-    == [Discrepancy { id: "p1", oddity: :not_sent }, Discrepancy { id: "p2", oddity: :not_sent }]
+  expect ledger.to_check.keys() == [noted("p1", :not_sent), noted("p2", :not_sent)]
 }
 
 test "a batch is reconciled only when every item is answered, with no discrepancy" {
@@ -126,13 +124,13 @@ test "a refused row makes just its own item unsent, in the same file" {
   expect ledger.entries["p1"]
     == Entry { amount: 1, state: :unsent, first_file: 1, file: 1, left_in: 1 }
   expect ledger.states() == [:unsent, :sent, :unsent] and ledger.waiting == 1
-  expect ledger.is_safe_to_send("p1") and ledger.discrepancies.is_empty()
+  expect ledger.is_safe_to_send("p1") and ledger.to_check.is_empty()
 }
 
 test "a refused row leaves an unsent item as it is, with nothing to check" {
   var ledger = one_file_sent()
   ledger.tell([("p3", :refused)])
-  expect ledger.entries == one_file_sent().entries and ledger.discrepancies.is_empty()
+  expect ledger.entries == one_file_sent().entries and ledger.to_check.is_empty()
 }
 
 test "only an acceptance or a rejection puts a refused row's item in doubt" {
@@ -149,17 +147,14 @@ test "an item that's answered and refused keeps its answer and is noted, in eith
   rows: List<(Str, Status)> = [("p1", status), ("p1", :refused)]
   ledger.tell(each(rows, rows.reversed()))
   expect ledger.states() == [state, :sent, :unsent]
-  expect ledger.discrepancies.keys() == [Discrepancy { id: "p1", oddity: :not_sent }]
+  expect ledger.to_check.keys() == [noted("p1", :not_sent)]
 }
 
 test "rows of every status are noted in their order, unknown ids among them" {
   var ledger = one_file_sent()
   ledger.tell([("p9", :refused), ("p3", :accepted), ("p8", :refused), ("p9", :rejected)])
-  expect ledger.discrepancies.keys() == [
-    Discrepancy { id: "p9", oddity: :unknown_id },
-    Discrepancy { id: "p3", oddity: :not_sent },
-    Discrepancy { id: "p8", oddity: :unknown_id },
-  ]
+  expect ledger.to_check.keys()
+    == [noted("p9", :unknown_id), noted("p3", :not_sent), noted("p8", :unknown_id)]
 }
 
 test "a refused row takes back a resent item only if it names the new file" {
@@ -266,11 +261,7 @@ test "an item that may have been paid twice is listed, and never looks safe to s
 
     for id, files in left_in {
       may_be_paid_twice = files[..files.size - 1].any(file => read_by_bank.has(file))
-      is_listed = ledger.discrepancies.any(found => {
-        found.id == id and found.oddity.message.starts_with("was sent again")
-      })
-
-      expect is_listed == may_be_paid_twice
+      expect ledger.to_check.has(:sent_again(id)) == may_be_paid_twice
       if files.any(file => read_by_bank.has(file)) { expect not ledger.is_safe_to_send(id) }
     }
   }

@@ -15,7 +15,7 @@ pub fn order_is_ignored(ledger: Ledger, first: Ack, second: Ack, id: Id) -> Bool
 }
 
 // A refusal and an acknowledgment race each other, and the clerk is told the same whichever wins.
-pub fn race_is_ignored(ledger: Ledger, refused: [Id], ack: Ack, found: Discrepancy) -> Bool {
+pub fn race_is_ignored(ledger: Ledger, refused: [Id], ack: Ack, id: Id, concern: Concern) -> Bool {
   claim result
 
   var in_order = copy ledger, swapped = copy ledger
@@ -25,28 +25,29 @@ pub fn race_is_ignored(ledger: Ledger, refused: [Id], ack: Ack, found: Discrepan
   swapped.mark_refused(refused)
 
   // The same files end up partly answered, so the same resent items are listed.
-  prove every id: Id { in_order.entries.get(id) == swapped.entries.get(id) }
+  prove every other: Id { in_order.entries.get(other) == swapped.entries.get(other) }
   prove every file: Int {
     answers_in(in_order.entries, file) == answers_in(swapped.entries, file)
   } by {
     permutation_of_equal_maps(in_order.entries, swapped.entries)
   }
 
-  prove every file: Int {
-    was_resent(in_order.resent_from, found.id, file)
-      == was_resent(swapped.resent_from, found.id, file)
+  prove every other: Id {
+    every file: Int {
+      was_resent(in_order.resent_from, other, file) == was_resent(swapped.resent_from, other, file)
+    }
   }
 
   prove every file: Int {
     in_order.answered_files.has(file) == swapped.answered_files.has(file)
   }
 
-  spec entry = Discrepancy { id: found.id, oddity: :sent_again }
-  prove in_order.discrepancies.has(entry) == swapped.discrepancies.has(entry)
-  prove if found.oddity != :sent_again {
-    in_order.discrepancies.has(found) == swapped.discrepancies.has(found)
+  prove every other: Id {
+    in_order.to_check.has(:sent_again(other)) == swapped.to_check.has(:sent_again(other))
   }
 
-  in_order.state_of(found.id) == swapped.state_of(found.id)
-    and in_order.discrepancies.has(found) == swapped.discrepancies.has(found)
+  prove every found: Discrepancy { in_order.lists(found) == swapped.lists(found) }
+
+  in_order.state_of(id) == swapped.state_of(id)
+    and in_order.to_check.has(concern) == swapped.to_check.has(concern)
 }

@@ -117,10 +117,9 @@ fn handle(edit books: Books, request: Request) -> Int? {
   }
 
   claim every found: Discrepancy {
-    found.oddity == :sent_again
-      or books.ledger.discrepancies.has(found)
-        == ((old books).ledger.discrepancies.has(found)
-          or request_reveals(request, found, (old books).ledger.state_of(found.id)))
+    books.ledger.lists(found)
+      == ((old books).ledger.lists(found)
+        or request_reveals(request, found, (old books).ledger.state_of(found.id)))
   }
 
   claim result is none or result == books.ledger.waiting

@@ -158,7 +158,7 @@ test "whatever fails, the totals match and the states are true at every step" {
     () => totals_match(Progress.ledger) and is_truthful(Progress.ledger),
     () => simulate(() => run_payouts(100ms)),
   )
-  expect outcome.ledger == Progress.ledger and outcome.ledger.discrepancies.is_empty()
+  expect outcome.ledger == Progress.ledger and outcome.ledger.to_check.is_empty()
   expect (outcome.ending is :wait_expired | :bank_unreachable) == (outcome.ledger.waiting > 0)
   expect (outcome.ending == :bank_unreachable)
     == (outcome.ledger.waiting > 0 and not (last Bank.fetch_acks returned :ok(_)))

@@ -17,7 +17,7 @@ pub fn text(batch: Batch, ledger: Ledger, ending: Ending) -> Text {
   if ending == :interrupted { sections.push(interruption_notice) }
   if ending == :save_failed { sections.push(failed_save_notice) }
   if ending == :bank_unreachable { sections.push(unreachable_notice(ledger)) }
-  if not ledger.discrepancies.is_empty() { sections.push(discrepancy_list(ledger)) }
+  if not ledger.to_check.is_empty() { sections.push(list_to_check(ledger)) }
   sections.join("\n")
 }
 
@@ -115,10 +115,15 @@ fn unreachable_notice(ledger: Ledger) -> Text {
     """
 }
 
-fn discrepancy_list(ledger: Ledger) -> Text {
+fn list_to_check(ledger: Ledger) -> Text {
   var list = "Check with the bank:\n"
-  for found in ledger.discrepancies {
-    list.add("{printf.replace_control_chars(found.id)} {found.oddity.message}\n")
+  for concern in ledger.to_check {
+    (id, why) = match concern {
+      :discrepancy(found) => (found.id[..], found.oddity.message)
+      :sent_again(id) => (id[..], "was sent again, but an earlier file was partly answered")
+    }
+
+    list.add("{printf.replace_control_chars(id)} {why}\n")
   }
 
   list
