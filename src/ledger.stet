@@ -4,15 +4,31 @@ part ledger_proofs
 import maps
 import ./bank { Ack, Answer, Notice, Status, Verdict }
 import ./batch { Amount, Batch, Id, Money, Totals }
+import ./file_history { FileHistory }
 
 pub type State = unsent | sent | accepted | rejected
 
+// An item is put in a file, and leaves in it when that file is sent. It has left even if the bank
+// then refuses the file.
 pub data Entry {
   amount: Amount,
   state: State,
-  first_file: Int? = none,  // the first file that it was put in
-  file: Int? = none,        // the latest one
-  left_in: Int? = none,     // the last one that it left in, even if the bank then refused it
+  first_file: Int? = none,        // the first file that it was put in
+  file: Int? = none,              // the latest one
+  has_left: Bool = false,         // whether it has left in that one
+  earlier_files: List<Int> = [],  // the ones that it left in before, in order
+}
+
+// The last file that the item left in.
+fn Entry.left_in(self) -> Int? {
+  if @has_left { @file } else { @earlier_files.last() }
+}
+
+fn Entry.put_in_file(edit self, number: Int) {
+  if @file is none { @first_file = number }
+  if @has_left and @file is some(earlier) { @earlier_files.push(earlier) }
+  @file = number
+  @has_left = false
 }
 
 // Ways in which the bank's answers can disagree with what was sent, or with each other.
@@ -29,40 +45,50 @@ pub data Discrepancy { id: Id, oddity: Oddity }
 // other items' answers, so one claim on the ledger covers that.
 pub type Concern = discrepancy(Discrepancy) | sent_again(Id)
 
+fn discrepancy(id: Id, oddity: Oddity) -> Concern { :discrepancy(Discrepancy { id, oddity }) }
+
 pub type Ledger {
   pub readonly entries: Map<Id, Entry>,
   pub readonly control: Totals,
   pub readonly waiting: Int,  // how many items are sent, and have no answer yet
   pub readonly to_check: Set<Concern> = Set(),
   pub readonly highest_file: Int = 0,
-  answered_files: Set<Int> = Set(),
-  resent_from: Map<Int, List<Id>> = Map(),  // the items that left in a file, and then in another
+  history: FileHistory = FileHistory(),
 }
   claim adds_up(@entries, @control)
   claim @waiting == count_in(@entries, :sent)
   claim every number: Int {
-    @answered_files.has(number) == (answers_in(@entries, number) > 0)
+    @history.is_answered(number) == (answers_in(@entries, number) > 0)
   }
   claim every _, entry in @entries {
     if entry.file is some(file) { file <= @highest_file }
   }
   claim every _, entry in @entries {
-    if entry.state == :sent { entry.left_in == entry.file }
+    if entry.state == :sent { entry.left_in() == entry.file }
   }
   claim every _, entry in @entries { (entry.first_file is none) == (entry.file is none) }
+  claim every _, entry in @entries {
+    if entry.file is none { entry.earlier_files.is_empty() }
+  }
+  // An entry has just the files that its item has left in, apart from its latest.
+  claim every id, entry in @entries {
+    every file: Int {
+      (entry.earlier_files.has(file) or (entry.has_left and entry.file == file))
+        == (entry.left_in() == file or @history.was_resent(id, file))
+    }
+  }
   // Nobody may have been paid twice without the clerk being told.
   claim every id: Id {
-    @to_check.has(:sent_again(id)) == any file: Int {
-      was_resent(@resent_from, id, file) and @answered_files.has(file)
-    }
+    @to_check.has(:sent_again(id))
+      == any file: Int { @history.was_resent(id, file) and @history.is_answered(file) }
   }
   // No file that an item has left in is forgotten, and none is made up.
   claim every method {
     every id: Id {
       every file: Int {
-        was_resent(@resent_from, id, file)
-          == (was_resent(old @resent_from, id, file)
-            or ((old @entries).get(id)?.left_in == file and @entries.get(id)?.left_in != file))
+        @history.was_resent(id, file)
+          == ((old @history).was_resent(id, file)
+            or ((old @entries).get(id)?.left_in() == file and @entries.get(id)?.left_in() != file))
       }
     }
   }
@@ -109,24 +135,20 @@ spec fn follows(before: Entry?, after: Entry?) -> Bool {
   now = after else return false
   (now.file == was.file or now.state == :unsent)
     and now.first_file == if was.file is none { now.file } else { was.first_file }
-    and now.left_in
-      == if was.state == :unsent and now.state == :sent { was.file } else { was.left_in }
+    and now.left_in()
+      == if was.state == :unsent and now.state == :sent { was.file } else { was.left_in() }
 }
 
 // How many of a file's items are accepted or rejected.
 spec fn answers_in(entries: Map<Id, Entry>, file: Int) -> Int {
   maps.count(entries, entry => {
-    entry.state is :accepted | :rejected and (entry.file == file or entry.left_in == file)
+    entry.state is :accepted | :rejected and (entry.file == file or entry.left_in() == file)
   })
-}
-
-spec fn was_resent(resent_from: Map<Int, List<Id>>, id: Id, file: Int) -> Bool {
-  resent_from.get(file) is some(ids) and ids.has(id)
 }
 
 spec fn is_in_answered_file(entry: Entry, entries: Map<Id, Entry>) -> Bool {
   (entry.file is some(file) and answers_in(entries, file) > 0)
-    or (entry.left_in is some(left) and answers_in(entries, left) > 0)
+    or (entry.left_in() is some(left) and answers_in(entries, left) > 0)
 }
 
 pub spec fn Ledger.lists(self, found: Discrepancy) -> Bool { @to_check.has(:discrepancy(found)) }
@@ -184,16 +206,13 @@ pub fn Ledger.is_in_doubt(self, id: Id) -> Bool {
   claim result == (@state_of(id) == :unsent and @may_be_paid(id))
 
   entry = @entries.get(id) else return false
-  entry.state == :unsent
-    and ((entry.file is some(file) and @answered_files.has(file))
-      or (entry.left_in is some(left) and @answered_files.has(left))
-      or @to_check.has(:sent_again(id)))
+  entry.state == :unsent and @history.is_any_answered(entry.file, entry.earlier_files)
 }
 
 // Whether an item's latest file is partly answered, or any that it has left in.
 spec fn Ledger.may_be_paid(self, id: Id) -> Bool {
   (@entries.get(id) is some(entry) and is_in_answered_file(entry, @entries)) or any file: Int {
-    was_resent(@resent_from, id, file) and answers_in(@entries, file) > 0
+    @history.was_resent(id, file) and answers_in(@entries, file) > 0
   }
 }
 
@@ -202,9 +221,9 @@ pub fn Ledger.is_safe_to_send(self, id: Id) -> Bool {
   claim result == (@state_of(id) == :unsent and not @may_be_paid(id))
 
   // The bank has answered nothing in the last file that this item left in.
-  claim if result and @entries[id].left_in is some(file) {
+  claim if result and @entries[id].left_in() is some(file) {
     every _, other in @entries {
-      if other.left_in == file { other.state is :unsent | :sent }
+      if other.left_in() == file { other.state is :unsent | :sent }
     }
   }
 
@@ -236,17 +255,12 @@ pub fn Ledger.is_reconciled(self) -> Bool {
 // Only an unsent item can be put in a file.
 pub fn Ledger.put_in_file(edit self, number: Int, ids: [Id]) {
   claim every id: Id {
-    was = (old @entries).get(id)
-    @entries.get(id)
-      == if was is some(entry) and entry.state == :unsent and ids.has(id) {
-        Entry {
-          ..entry,
-          first_file: if entry.file is none { number } else { entry.first_file },
-          file: number,
-        }
-      } else {
-        was
-      }
+    (was, now) = ((old @entries).get(id), @entries.get(id))
+    if was is some(entry) and entry.state == :unsent and ids.has(id) {
+      now?.file == number and now?.state == :unsent and follows(was, now)
+    } else {
+      now == was
+    }
   }
 
   claim identical(@to_check, old @to_check)
@@ -254,10 +268,7 @@ pub fn Ledger.put_in_file(edit self, number: Int, ids: [Id]) {
 
   @highest_file = max(@highest_file, number)
   for id in ids {
-    if edit @entries.get(id) is some(entry) and entry.state == :unsent {
-      if entry.file is none { entry.first_file = number }
-      entry.file = number
-    }
+    if edit @entries.get(id) is some(entry) and entry.state == :unsent { entry.put_in_file(number) }
   }
 }
 
@@ -279,8 +290,22 @@ pub fn Ledger.mark_sent(edit self, ids: [Id]) {
     invariant every other: Id { follows((old @entries).get(other), @entries.get(other)) }
     invariant every other: Id { @entries.get(other)?.file == (old @entries).get(other)?.file }
 
-    if @state_of(id) == :unsent { @move(id, :sent) }
+    @send_item(id)
   }
+}
+
+fn Ledger.send_item(edit self, id: Id) {
+  edit entry = @entries.get(id) else return
+  if entry.state != :unsent { return }
+  entry.state = :sent
+  @waiting += 1
+
+  if entry.left_in() is some(earlier) and entry.file != earlier {
+    @history.note_resend(id, earlier)
+    if @history.is_answered(earlier) { @to_check.add(:sent_again(id)) }
+  }
+
+  entry.has_left = true
 }
 
 // Takes back `mark_sent`, for a file that the bank has said it didn't take. An answer that
@@ -309,12 +334,19 @@ pub fn Ledger.mark_refused(edit self, ids: [Id]) {
       @state_of(other) == if ids[..done].has(other) and was == :sent { :unsent } else { was }
     }
 
-    match @state_of(id) {
-      some(:sent) => @move(id, :unsent)
-      some(:accepted | :rejected) =>
-        @to_check.add(:discrepancy(Discrepancy { id, oddity: :not_sent }))
-      some(:unsent) | none => {}
+    @refuse_item(id)
+  }
+}
+
+fn Ledger.refuse_item(edit self, id: Id) {
+  edit entry = @entries.get(id) else return
+  match entry.state {
+    :sent => {
+      entry.state = :unsent
+      @waiting -= 1
     }
+    :accepted | :rejected => @to_check.add(discrepancy(id, :not_sent))
+    :unsent => {}
   }
 }
 
@@ -407,14 +439,36 @@ pub fn Ledger.apply_ack(edit self, ack: Ack) {
 }
 
 fn Ledger.apply_verdict(edit self, id: Id, verdict: Verdict) {
-  if @state_of(id) is some(state) {
-    if oddity_of(state, verdict) is some(oddity) {
-      @to_check.add(:discrepancy(Discrepancy { id, oddity }))
+  edit entry = @entries.get(id) else {
+    @to_check.add(discrepancy(id, :unknown_id))
+    return
+  }
+
+  if oddity_of(entry.state, verdict) is some(oddity) { @to_check.add(discrepancy(id, oddity)) }
+  if entry.state == :sent { @waiting -= 1 }
+  entry.state = after_verdict(entry.state, verdict)
+
+  // The answer counts for both files, which differ if the item's latest one never left.
+  at_risk = @history.note_answer(entry.file) + @history.note_answer(entry.left_in())
+  list_as_sent_again(edit @to_check, at_risk, @entries)
+}
+
+// Lists the items in the batch's order.
+fn list_as_sent_again(edit to_check: Set<Concern>, take ids: List<Id>, entries: Map<Id, Entry>) {
+  claim every concern: Concern {
+    to_check.has(concern)
+      == ((old to_check).has(concern) or (concern is :sent_again(id) and (old ids).has(id)))
+  }
+
+  ids.sort_by_int(id => entries.position(id) else panic("only the batch's items are sent"))
+  for done, id in ids {
+    invariant every concern: Concern {
+      to_check.has(concern)
+        == ((old to_check).has(concern)
+          or (concern is :sent_again(listed) and ids[..done].has(listed)))
     }
 
-    @move(id, after_verdict(state, verdict))
-  } else {
-    @to_check.add(:discrepancy(Discrepancy { id, oddity: :unknown_id }))
+    to_check.add(:sent_again(id))
   }
 }
 
@@ -499,7 +553,7 @@ pub fn Ledger.apply_notices(edit self, notices: [Notice]) {
   claim every id, was in old @entries {
     if @state_of(id) == :unsent and was.state != :unsent {
       was.state == :sent
-        and notices.any(notice => notice.id == id and refuses_file(notice, was, was.left_in))
+        and notices.any(notice => notice.id == id and refuses_file(notice, was, was.left_in()))
     }
   }
 
@@ -533,68 +587,12 @@ pub fn Ledger.apply_notices(edit self, notices: [Notice]) {
       :accepted => @apply_verdict(id, :accept)
       :rejected => @apply_verdict(id, :reject)
       :refused if @is_outdated(notice) => {}
-      :refused if @entries.has(id) => @mark_refused([id])
-      :refused => @to_check.add(:discrepancy(Discrepancy { id, oddity: :unknown_id }))
+      :refused if @entries.has(id) => @refuse_item(id)
+      :refused => @to_check.add(discrepancy(id, :unknown_id))
     }
   }
 }
 
 spec fn has_same_files(was: Entry?, now: Entry?) -> Bool {
-  now?.first_file == was?.first_file and now?.file == was?.file and now?.left_in == was?.left_in
-}
-
-fn Ledger.move(edit self, id: Id, state: State) {
-  proved require if @state_of(id) == :accepted { state == :accepted }
-  proved require if state == :sent { @state_of(id) == :unsent }
-  proved require if @state_of(id) == :rejected { state is :accepted | :rejected }
-
-  edit entry = @entries.get(id) else panic("the caller has looked the item up")
-  if entry.state == :sent { @waiting -= 1 }
-  if state == :sent {
-    @waiting += 1
-    if entry.left_in is some(earlier) and entry.file != earlier {
-      @resent_from.get_or_insert(earlier, []).push(id)
-      if @answered_files.has(earlier) { @to_check.add(:sent_again(id)) }
-    }
-
-    entry.left_in = entry.file
-  }
-
-  entry.state = state
-  if state is :accepted | :rejected {
-    (latest, left) = (entry.file, entry.left_in)
-    if latest is some(file) and @answered_files.add(file) {
-      list_resent(edit @to_check, @resent_from, file, @entries)
-    }
-
-    if left is some(file) and @answered_files.add(file) {
-      list_resent(edit @to_check, @resent_from, file, @entries)
-    }
-  }
-}
-
-// Lists the items that were sent again after they left in `file`, in the batch's order.
-fn list_resent(
-  edit to_check: Set<Concern>,
-  resent_from: Map<Int, List<Id>>,
-  file: Int,
-  entries: Map<Id, Entry>,
-) {
-  claim every concern: Concern {
-    to_check.has(concern)
-      == ((old to_check).has(concern)
-        or (concern is :sent_again(listed) and was_resent(resent_from, listed, file)))
-  }
-
-  var ids = copy (resent_from.get(file) else return)
-  ids.sort_by_int(id => entries.position(id) else panic("only the batch's items are sent"))
-  for done, id in ids {
-    invariant every concern: Concern {
-      to_check.has(concern)
-        == ((old to_check).has(concern)
-          or (concern is :sent_again(listed) and ids[..done].has(listed)))
-    }
-
-    to_check.add(:sent_again(id))
-  }
+  now?.first_file == was?.first_file and now?.file == was?.file and now?.left_in() == was?.left_in()
 }

@@ -2,8 +2,6 @@ import ./samples { DrawnAck, Name, ack_from, ack_of, batch_of, ids_of }
 
 fn Ledger.states(self) -> List<State> { @entries.map((_, entry) => entry.state) }
 
-fn noted(id: Str, oddity: Oddity) -> Concern { :discrepancy(Discrepancy { id, oddity }) }
-
 test "every item starts unsent" {
   ledger = Ledger(batch_of([1, 2.50]))
   expect ledger.totals(:unsent) == Totals { count: 2, amount: 3.50 }
@@ -52,14 +50,15 @@ test "an item that's accepted and rejected counts as accepted, and is noted" {
   ledger.apply_ack(ack_of(accepts: ["p1"], rejects: ["p2"]))
   ledger.apply_ack(ack_of(accepts: ["p2"], rejects: ["p1"]))
   expect ledger.states() == [:accepted, :accepted, :sent]
-  expect ledger.to_check == Set.of([noted("p1", :contradicted), noted("p2", :contradicted)])
+  expect ledger.to_check
+    == Set.of([discrepancy("p1", :contradicted), discrepancy("p2", :contradicted)])
 }
 
 test "an unknown id is noted, and the rest of its acknowledgment is applied" {
   var ledger = three_sent()
   ledger.apply_ack(ack_of(accepts: ["p9", "p2"]))
   expect ledger.states() == [:sent, :accepted, :sent]
-  expect ledger.to_check.keys() == [noted("p9", :unknown_id)]
+  expect ledger.to_check.keys() == [discrepancy("p9", :unknown_id)]
 }
 
 test "an answer stands even if the bank said that it refused the file" {
@@ -68,7 +67,7 @@ test "an answer stands even if the bank said that it refused the file" {
   ledger.mark_refused(["p1", "p2", "p3"])
   ledger.apply_ack(ack_of(accepts: ["p2"]))
   expect ledger.states() == [:accepted, :accepted, :unsent]
-  expect ledger.to_check.keys() == [noted("p1", :not_sent), noted("p2", :not_sent)]
+  expect ledger.to_check.keys() == [discrepancy("p1", :not_sent), discrepancy("p2", :not_sent)]
 }
 
 test "a batch is reconciled only when every item is answered, with no discrepancy" {
@@ -122,7 +121,7 @@ test "a refused row makes just its own item unsent, in the same file" {
   var ledger = one_file_sent()
   ledger.tell([("p1", :refused), ("p1", :refused)])
   expect ledger.entries["p1"]
-    == Entry { amount: 1, state: :unsent, first_file: 1, file: 1, left_in: 1 }
+    == Entry { amount: 1, state: :unsent, first_file: 1, file: 1, has_left: true }
   expect ledger.states() == [:unsent, :sent, :unsent] and ledger.waiting == 1
   expect ledger.is_safe_to_send("p1") and ledger.to_check.is_empty()
 }
@@ -147,14 +146,17 @@ test "an item that's answered and refused keeps its answer and is noted, in eith
   rows: List<(Str, Status)> = [("p1", status), ("p1", :refused)]
   ledger.tell(each(rows, rows.reversed()))
   expect ledger.states() == [state, :sent, :unsent]
-  expect ledger.to_check.keys() == [noted("p1", :not_sent)]
+  expect ledger.to_check.keys() == [discrepancy("p1", :not_sent)]
 }
 
 test "rows of every status are noted in their order, unknown ids among them" {
   var ledger = one_file_sent()
   ledger.tell([("p9", :refused), ("p3", :accepted), ("p8", :refused), ("p9", :rejected)])
-  expect ledger.to_check.keys()
-    == [noted("p9", :unknown_id), noted("p3", :not_sent), noted("p8", :unknown_id)]
+  expect ledger.to_check.keys() == [
+    discrepancy("p9", :unknown_id),
+    discrepancy("p3", :not_sent),
+    discrepancy("p8", :unknown_id),
+  ]
 }
 
 test "a refused row takes back a resent item only if it names the new file" {

@@ -34,12 +34,12 @@ pub fn race_is_ignored(ledger: Ledger, refused: [Id], ack: Ack, id: Id, concern:
 
   prove every other: Id {
     every file: Int {
-      was_resent(in_order.resent_from, other, file) == was_resent(swapped.resent_from, other, file)
+      in_order.history.was_resent(other, file) == swapped.history.was_resent(other, file)
     }
   }
 
   prove every file: Int {
-    in_order.answered_files.has(file) == swapped.answered_files.has(file)
+    in_order.history.is_answered(file) == swapped.history.is_answered(file)
   }
 
   prove every other: Id {

@@ -89,7 +89,7 @@ fn reason_to_resend(item: Item, ledger: Ledger) -> Str {
     "its file was refused but partly answered, so it may have been paid"
   } else if entry.state != :unsent {
     "no answer, so it may have been paid"
-  } else if entry.left_in == entry.file {
+  } else if entry.has_left {
     "the bank refused its file"
   } else {
     "its file was never sent"
