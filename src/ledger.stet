@@ -104,13 +104,13 @@ pub type Ledger {
   // Nothing undoes an acknowledgment, so its repeat moves nothing however late it comes.
   claim every method {
     every ack: Ack {
-      if (old self).reflects(ack) { @reflects(ack) }
+      if (old self).has_taken_ack(ack) { @has_taken_ack(ack) }
     }
   }
   // The same goes for an answers file's row, unless its item then leaves in the file that it names.
   claim every method {
     every notice: Notice {
-      if (old self).has_taken(notice) and not @has_taken(notice) {
+      if (old self).has_taken_notice(notice) and not @has_taken_notice(notice) {
         (old self).state_of(notice.id) == :unsent
           and @state_of(notice.id) == :sent
           and refuses_file(notice, @entries[notice.id], @entries[notice.id].file)
@@ -336,12 +336,13 @@ table oddity_of(state: State, verdict: Verdict) -> Oddity? {
 
 pub fn Ledger.apply_ack(edit self, ack: Ack) {
   claim every id: Id {
-    @state_of(id) == after_answers((old self).state_of(id), id, ack.answers)
+    @state_of(id) == state_after((old self).state_of(id), news_in_ack(ack.answers, id))
   }
 
   claim every found: Discrepancy {
+    news = news_in_ack(ack.answers, found.id)
     @lists(found)
-      == ((old self).lists(found) or reveals(ack.answers, found, (old self).state_of(found.id)))
+      == ((old self).lists(found) or reveals(news, found.oddity, (old self).state_of(found.id)))
   }
 
   // No answer is dropped in silence: its item shows it, or is listed to check with the bank.
@@ -352,20 +353,20 @@ pub fn Ledger.apply_ack(edit self, ack: Ack) {
   }
 
   claim every id: Id { has_same_files((old @entries).get(id), @entries.get(id)) }
-  claim @reflects(ack)
-  claim if (old self).reflects(ack) {
+  claim @has_taken_ack(ack)
+  claim if (old self).has_taken_ack(ack) {
     every id: Id { @state_of(id) == (old self).state_of(id) }
   }
 
   for done, answer in ack.answers {
     invariant every id: Id {
-      @state_of(id) == after_answers((old self).state_of(id), id, ack.answers[..done])
+      @state_of(id) == state_after((old self).state_of(id), news_in_ack(ack.answers[..done], id))
     }
 
     invariant every found: Discrepancy {
+      news = news_in_ack(ack.answers[..done], found.id)
       @lists(found)
-        == ((old self).lists(found)
-          or reveals(ack.answers[..done], found, (old self).state_of(found.id)))
+        == ((old self).lists(found) or reveals(news, found.oddity, (old self).state_of(found.id)))
     }
 
     @apply_verdict(answer.id, answer.verdict)
@@ -422,12 +423,14 @@ pub fn Ledger.is_outdated(self, notice: Notice) -> Bool {
 // Applies an answers file's rows in order. A refusal counts only for the item that it names.
 pub fn Ledger.apply_notices(edit self, notices: [Notice]) {
   claim every id: Id {
-    @state_of(id) == after_notices((old @entries).get(id), id, notices)
+    news = news_in_notices(notices, id, (old @entries).get(id))
+    @state_of(id) == state_after((old self).state_of(id), news)
   }
 
   claim every found: Discrepancy {
+    news = news_in_notices(notices, found.id, (old @entries).get(found.id))
     @lists(found)
-      == ((old self).lists(found) or notices_reveal(notices, found, (old @entries).get(found.id)))
+      == ((old self).lists(found) or reveals(news, found.oddity, (old self).state_of(found.id)))
   }
 
   claim every id: Id { has_same_files((old @entries).get(id), @entries.get(id)) }
@@ -441,20 +444,21 @@ pub fn Ledger.apply_notices(edit self, notices: [Notice]) {
     }
   }
 
-  claim every notice in notices { @has_taken(notice) }
-  claim if every notice in notices { (old self).has_taken(notice) } {
+  claim every notice in notices { @has_taken_notice(notice) }
+  claim if every notice in notices { (old self).has_taken_notice(notice) } {
     every id: Id { @state_of(id) == (old self).state_of(id) }
   }
 
   for done, notice in notices {
     invariant every id: Id {
-      @state_of(id) == after_notices((old @entries).get(id), id, notices[..done])
+      news = news_in_notices(notices[..done], id, (old @entries).get(id))
+      @state_of(id) == state_after((old self).state_of(id), news)
     }
 
     invariant every found: Discrepancy {
+      news = news_in_notices(notices[..done], found.id, (old @entries).get(found.id))
       @lists(found)
-        == ((old self).lists(found)
-          or notices_reveal(notices[..done], found, (old @entries).get(found.id)))
+        == ((old self).lists(found) or reveals(news, found.oddity, (old self).state_of(found.id)))
     }
 
     invariant every id: Id { has_same_files((old @entries).get(id), @entries.get(id)) }

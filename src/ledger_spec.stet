@@ -42,83 +42,70 @@ pub spec fn refusal_reveals(found: Discrepancy, was: State?) -> Bool {
   found.oddity == :not_sent and was is some(:accepted | :rejected)
 }
 
-spec fn says(answers: [Answer], id: Id, verdict: Verdict) -> Bool {
-  answers.any(answer => answer.id == id and answer.verdict == verdict)
-}
+// What the bank has said of one item. An acknowledgment and an answers file both come down to this,
+// so one set of rules covers them.
+pub spec data News { accepts: Bool, rejects: Bool, refuses: Bool }
 
-// Where an item should stand after these answers. It's none if the batch has no such item.
-pub spec fn after_answers(was: State?, id: Id, answers: [Answer]) -> State? {
-  if was is none or was == :accepted { return was }
-  if says(answers, id, :accept) { return :accepted }
-  if says(answers, id, :reject) { :rejected } else { was }
-}
-
-// Whether these answers give cause to check with the bank, about an item whose state was `was`.
-pub spec fn reveals(answers: [Answer], found: Discrepancy, was: State?) -> Bool {
-  accepts = says(answers, found.id, :accept)
-  rejects = says(answers, found.id, :reject)
-  match found.oddity {
-    :unknown_id => was is none and (accepts or rejects)
-    :not_sent => was == :unsent and (accepts or rejects)
-    :contradicted =>
-      was is not none and (accepts or was == :accepted) and (rejects or was == :rejected)
+pub spec fn news_in_ack(answers: [Answer], id: Id) -> News {
+  News {
+    accepts: answers.any(answer => answer.id == id and answer.verdict == :accept),
+    rejects: answers.any(answer => answer.id == id and answer.verdict == :reject),
+    refuses: false,
   }
 }
 
-// Whether the states already show all that the acknowledgment says.
-spec fn Ledger.reflects(self, ack: Ack) -> Bool {
-  every answer in ack.answers {
-    state = @state_of(answer.id)
-    state is none or state == :accepted or (state == :rejected and answer.verdict == :reject)
+// A refusal counts if it's about the item's latest file, or if the batch has no such item.
+spec fn news_in_notices(notices: [Notice], id: Id, entry: Entry?) -> News {
+  News {
+    accepts: notices.any(notice => notice.id == id and notice.status == :accepted),
+    rejects: notices.any(notice => notice.id == id and notice.status == :rejected),
+    refuses: notices.any(notice => notice.id == id and refuses_latest_file(notice, entry)),
   }
 }
 
-spec fn tells(notices: [Notice], id: Id, status: Status) -> Bool {
-  notices.any(notice => notice.id == id and notice.status == status)
-}
-
-// Whether a row says that the bank refused this file of an item's.
+// Whether a notice says that the bank refused this file of an item's.
 spec fn refuses_file(notice: Notice, entry: Entry, file: Int?) -> Bool {
   notice.status == :refused
     and file == if notice.file is none { entry.first_file } else { notice.file }
 }
 
-spec fn refuses_latest_file(notices: [Notice], id: Id, entry: Entry) -> Bool {
-  notices.any(notice => notice.id == id and refuses_file(notice, entry, entry.file))
+spec fn refuses_latest_file(notice: Notice, entry: Entry?) -> Bool {
+  known = entry else return notice.status == :refused
+  refuses_file(notice, known, known.file)
 }
 
-// Where an item should stand after an answers file. It's none if the batch has no such item.
-spec fn after_notices(before: Entry?, id: Id, notices: [Notice]) -> State? {
-  was = try before
-  if was.state == :accepted or tells(notices, id, :accepted) { return :accepted }
-  if tells(notices, id, :rejected) { return :rejected }
-  if refuses_latest_file(notices, id, was) and was.state == :sent { :unsent } else { was.state }
+// Where an item should stand after the news. It's none if the batch has no such item.
+pub spec fn state_after(was: State?, news: News) -> State? {
+  if was is none { return none }
+  if was == :accepted or news.accepts { return :accepted }
+  if news.rejects { return :rejected }
+  if news.refuses and was == :sent { :unsent } else { was }
 }
 
-// Whether an answers file gives cause to check with the bank, about an item that stood at `before`.
-spec fn notices_reveal(notices: [Notice], found: Discrepancy, before: Entry?) -> Bool {
-  accepts = tells(notices, found.id, :accepted)
-  rejects = tells(notices, found.id, :rejected)
-  was = before
-    else return found.oddity == :unknown_id
-      and (accepts or rejects or tells(notices, found.id, :refused))
+// Whether the news gives this cause to check with the bank, about an item whose state was `was`.
+pub spec fn reveals(news: News, oddity: Oddity, was: State?) -> Bool {
+  if was is none {
+    return oddity == :unknown_id and (news.accepts or news.rejects or news.refuses)
+  }
 
-  is_accepted = accepts or was.state == :accepted
-  is_rejected = rejects or was.state == :rejected
-  match found.oddity {
+  is_accepted = news.accepts or was == :accepted
+  is_rejected = news.rejects or was == :rejected
+  match oddity {
     :unknown_id => false
-    :not_sent => (was.state == :unsent or refuses_latest_file(notices, found.id, was))
-      and (is_accepted or is_rejected)
+    :not_sent => (was == :unsent or news.refuses) and (is_accepted or is_rejected)
     :contradicted => is_accepted and is_rejected
   }
 }
 
-// Whether an answers file's row would move nothing.
-spec fn Ledger.has_taken(self, notice: Notice) -> Bool {
-  entry = @entries.get(notice.id) else return true
-  match notice.status {
-    :accepted => entry.state == :accepted
-    :rejected => entry.state is :accepted | :rejected
-    :refused => entry.state != :sent or not refuses_file(notice, entry, entry.file)
-  }
+// Whether the news would leave its item where it is.
+spec fn Ledger.has_taken(self, id: Id, news: News) -> Bool {
+  state_after(@state_of(id), news) == @state_of(id)
+}
+
+spec fn Ledger.has_taken_ack(self, ack: Ack) -> Bool {
+  every id: Id { @has_taken(id, news_in_ack(ack.answers, id)) }
+}
+
+spec fn Ledger.has_taken_notice(self, notice: Notice) -> Bool {
+  @has_taken(notice.id, news_in_notices([notice], notice.id, @entries.get(notice.id)))
 }

@@ -5,7 +5,7 @@ import server/mailbox
 import ./bank { Ack, Bank }
 import ./batch { Id }
 import ./books { Books }
-import ./ledger { Discrepancy, Ledger, State, after_answers, refusal_reveals, reveals }
+import ./ledger { Discrepancy, Ledger, State, news_in_ack, refusal_reveals, reveals, state_after }
 import ./split { File }
 
 const max_senders = 4
@@ -89,7 +89,7 @@ spec fn after_request(was: State?, id: Id, request: Request) -> State? {
   match request {
     :record(:sending(file)) => if holds(file, id) and was == :unsent { :sent } else { was }
     :record(:refused(file)) => if holds(file, id) and was == :sent { :unsent } else { was }
-    :record(:acknowledged(ack)) => after_answers(was, id, ack.answers)
+    :record(:acknowledged(ack)) => state_after(was, news_in_ack(ack.answers, id))
     :count_waiting => was
   }
 }
@@ -98,7 +98,7 @@ spec fn after_request(was: State?, id: Id, request: Request) -> State? {
 spec fn request_reveals(request: Request, found: Discrepancy, was: State?) -> Bool {
   match request {
     :record(:refused(file)) => holds(file, found.id) and refusal_reveals(found, was)
-    :record(:acknowledged(ack)) => reveals(ack.answers, found, was)
+    :record(:acknowledged(ack)) => reveals(news_in_ack(ack.answers, found.id), found.oddity, was)
     :record(:sending(_)) | :count_waiting => false
   }
 }
