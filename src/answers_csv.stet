@@ -1,5 +1,5 @@
-// Reads the answers that the bank gave the clerk from CSV, which has the columns id and status,
-// and may have a column file.
+// Reads an answers file: a Notice for each row. It has the columns id and status, and may have a
+// column file.
 import csv
 import unicode
 import ./bank { Notice, Status }
@@ -10,28 +10,28 @@ import ./ledger { Ledger }
 
 data Header { width: Size, id_at: Size, status_at: Size, file_at: Size? }
 
-spec fn is_read_from(answer: Notice, cells: [Text], header: [Text]) -> Bool {
+spec fn is_read_from(notice: Notice, cells: [Text], header: [Text]) -> Bool {
   id_at = column_at(header, "id") else return false
   status_at = column_at(header, "status") else return false
   cells.size == header.size
-    and answer.file
-      == if answer.status == :refused and column_at(header, "file") is some(file_at) {
+    and notice.file
+      == if notice.status == :refused and column_at(header, "file") is some(file_at) {
         unicode.trim(cells[file_at]).parse_digits(10)
       } else {
         none
       }
-    and answer.id == unicode.trim(cells[id_at])
-    and unicode.trim(cells[status_at]).lower_ascii() == match answer.status {
+    and notice.id == unicode.trim(cells[id_at])
+    and unicode.trim(cells[status_at]).lower_ascii() == match notice.status {
       :accepted => "accepted"
       :rejected => "rejected"
       :refused => "refused"
     }
 }
 
-// Whether each row below the header, which is the first, is exactly one of the answers, in order.
-spec fn are_read_from(answers: [Notice], rows: [List<Text>]) -> Bool {
-  rows.size == answers.size + 1
-    and every at, answer in answers { is_read_from(answer, rows[at + 1], rows[0]) }
+// Whether each row below the header, which is the first, is exactly one of the notices, in order.
+spec fn are_read_from(notices: [Notice], rows: [List<Text>]) -> Bool {
+  rows.size == notices.size + 1
+    and every at, notice in notices { is_read_from(notice, rows[at + 1], rows[0]) }
 }
 
 // Fails at the first bad row, so that a file is applied whole or not at all.
@@ -40,25 +40,25 @@ pub fn parse(text: Str, ledger: Ledger) -> List<Notice> {
 
   // No row can lie in wait for a file that its item is yet to be put in.
   claim if succeeds {
-    every answer in result {
-      if answer.file is some(number) and ledger.entries.get(answer.id)?.file is some(latest) {
+    every notice in result {
+      if notice.file is some(number) and ledger.entries.get(notice.id)?.file is some(latest) {
         1 <= number <= latest
       }
     }
   }
 
-  var header: Header? = none, answers = List<Notice>()
+  var header: Header? = none, notices = List<Notice>()
   lines = text.lines()
   for index, written in lines {
     invariant if header is some(found) {
       rows = filled_rows(lines[..index])
-      are_read_from(answers, rows)
+      are_read_from(notices, rows)
         and found.width == rows[0].size
         and found.id_at == column_at(rows[0], "id")
         and found.status_at == column_at(rows[0], "status")
         and found.file_at == column_at(rows[0], "file")
     } else {
-      filled_rows(lines[..index]).is_empty() and answers.is_empty()
+      filled_rows(lines[..index]).is_empty() and notices.is_empty()
     }
 
     line = index + 1
@@ -73,13 +73,13 @@ pub fn parse(text: Str, ledger: Ledger) -> List<Notice> {
     }
 
     if cells.size != columns.width { fail csv.ParseError { line, kind: :wrong_cell_count } }
-    answer = read_answer(cells, columns, ledger) catch problem { fail BadRow { line, problem } }
+    notice = read_notice(cells, columns, ledger) catch problem { fail BadRow { line, problem } }
 
-    answers.push(answer)
+    notices.push(notice)
   }
 
   if header is none { fail BadRow { line: 1, problem: :no_column("id") } }
-  answers
+  notices
 }
 
 fn read_header(cells: [Text], line: Size) -> Header {
@@ -92,7 +92,7 @@ fn read_header(cells: [Text], line: Size) -> Header {
   }
 }
 
-fn read_answer(cells: [Text], columns: Header, ledger: Ledger) -> Notice {
+fn read_notice(cells: [Text], columns: Header, ledger: Ledger) -> Notice {
   id = read_id(cells[columns.id_at])
   status: Status = match unicode.trim(cells[columns.status_at]).lower_ascii() {
     "accepted" => :accepted

@@ -2,6 +2,9 @@
 import ./batch { Id }
 import ./split { File }
 
+// The bank speaks in two ways. Its endpoint gives the program acknowledgments, made of Answers.
+// What it tells the clerk comes in an answers file, made of Notices, and only those can say that a
+// file was refused. Ledgers keep both as they came, so their field names are saved data.
 pub type Verdict = accept | reject
 pub data Answer { id: Id, verdict: Verdict }
 
@@ -10,7 +13,7 @@ pub data Ack { reference: Text, answers: List<Answer> }
 
 pub type Status = accepted | rejected | refused
 
-// What the bank has told the clerk about an item, or about its file. It's a row of an answers file.
+// One row of an answers file.
 pub data Notice {
   id: Id,
   status: Status,

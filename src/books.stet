@@ -15,11 +15,17 @@ pub type Change =
   | filed(number: Int, ids: List<Id>)
   | sent(List<Id>)
   | refused(List<Id>)
-  | answered(Ack)
-  | notified(List<Notice>)  // an answers file, as versions before the file column saved it
-  | told(List<Notice>)      // a whole answers file
+  | acknowledged(Ack)
+  | answers_file(List<Notice>)
+  | old_answers_file(List<Notice>)  // only in a ledger from before the file column
 
-Change is Bytes { is_saved = true }
+// Saved ledgers have these names for the last three.
+Change is Bytes {
+  is_saved = true
+  acknowledged as "answered"
+  answers_file as "told"
+  old_answers_file as "notified"
+}
 
 claim every saved: SavedBatch { bytes.try_decode<SavedBatch>(bytes.encode(saved)) == saved }
 claim every change: Change { bytes.try_decode<Change>(bytes.encode(change)) == change }
@@ -29,13 +35,13 @@ fn make_change(edit ledger: Ledger, change: Change) {
     :filed(number, ids) => ledger.put_in_file(number, ids)
     :sent(ids) => ledger.mark_sent(ids)
     :refused(ids) => ledger.mark_refused(ids)
-    :answered(ack) => ledger.apply_ack(ack)
-    :notified(notices) => ledger.apply_notices(about_latest_files(notices, ledger))
-    :told(notices) => ledger.apply_notices(notices)
+    :acknowledged(ack) => ledger.apply_ack(ack)
+    :old_answers_file(notices) => ledger.apply_notices(about_latest_files(notices, ledger))
+    :answers_file(notices) => ledger.apply_notices(notices)
   }
 }
 
-// The earlier versions took a refused row to be about its item's latest file, and saved no repeat.
+// Before the file column, a refused row was about its item's latest file, and no repeat was saved.
 fn about_latest_files(notices: [Notice], ledger: Ledger) -> List<Notice> {
   notices.map(notice => Notice { ..notice, file: ledger.entries.get(notice.id)?.file })
 }

@@ -15,21 +15,21 @@ type Step =
   | file(u8, List<Name>)
   | send(List<Name>)
   | refuse(List<Name>)
-  | answer(DrawnAck)
-  | tell(List<(Name, Status, u8?)>)
+  | acknowledge(DrawnAck)
+  | answers_file(List<(Name, Status, u8?)>)
 
 fn take_step(edit books: Books, step: Step) {
   match step {
     :file(number, names) => books.record(:filed(number, ids_of(names)))
     :send(names) => expect books.record_ahead(:sent(ids_of(names)))
     :refuse(names) => books.record(:refused(ids_of(names)))
-    :answer(drawn) => books.record(:answered(ack_from(drawn)))
-    :tell(rows) => {
+    :acknowledge(drawn) => books.record(:acknowledged(ack_from(drawn)))
+    :answers_file(rows) => {
       notices = rows.map(((name, status, file)) => {
         Notice { id: name.name, status, file: file.map(number => Int(number)) }
       })
 
-      books.record_if_new(:told(notices))
+      books.record_if_new(:answers_file(notices))
     }
   }
 }
@@ -79,6 +79,6 @@ test "a change that can't be saved ahead isn't made, and no later save is tried"
   before = copy Fs.files["ledger"]
   Fs.failing_changes = [each(0..4)]
   expect not books.record_ahead(:sent(["p1"])) and books.ledger.state_of("p1") == :unsent
-  books.record(:answered(ack_of(accepts: ["p2"])))
+  books.record(:acknowledged(ack_of(accepts: ["p2"])))
   expect not books.save() and Fs.files["ledger"] == before
 }

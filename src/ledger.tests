@@ -104,7 +104,7 @@ test "a file that never left doesn't hide an answer to the one that did" {
   expect ledger.is_in_doubt("p2")
 }
 
-fn Ledger.tell(edit self, rows: [(Str, Status)]) {
+fn Ledger.apply_rows(edit self, rows: [(Str, Status)]) {
   @apply_notices(rows.map(((id, status)) => Notice { id, status }))
 }
 
@@ -119,7 +119,7 @@ fn one_file_sent() -> Ledger {
 
 test "a refused row makes just its own item unsent, in the same file" {
   var ledger = one_file_sent()
-  ledger.tell([("p1", :refused), ("p1", :refused)])
+  ledger.apply_rows([("p1", :refused), ("p1", :refused)])
   expect ledger.entries["p1"]
     == Entry { amount: 1, state: :unsent, first_file: 1, file: 1, has_left: true }
   expect ledger.states() == [:unsent, :sent, :unsent] and ledger.waiting == 1
@@ -128,7 +128,7 @@ test "a refused row makes just its own item unsent, in the same file" {
 
 test "a refused row leaves an unsent item as it is, with nothing to check" {
   var ledger = one_file_sent()
-  ledger.tell([("p3", :refused)])
+  ledger.apply_rows([("p3", :refused)])
   expect ledger.entries == one_file_sent().entries and ledger.to_check.is_empty()
 }
 
@@ -136,7 +136,7 @@ test "only an acceptance or a rejection puts a refused row's item in doubt" {
   var ledger = one_file_sent()
   other = each(Status.all)
   rows: List<(Str, Status)> = [("p1", :refused), ("p2", other)]
-  ledger.tell(each(rows, rows.reversed()))
+  ledger.apply_rows(each(rows, rows.reversed()))
   expect ledger.state_of("p1") == :unsent and ledger.is_in_doubt("p1") == (other != :refused)
 }
 
@@ -144,14 +144,14 @@ test "an item that's answered and refused keeps its answer and is noted, in eith
   var ledger = one_file_sent()
   (status, state) = each((Status.accepted, State.accepted), (:rejected, :rejected))
   rows: List<(Str, Status)> = [("p1", status), ("p1", :refused)]
-  ledger.tell(each(rows, rows.reversed()))
+  ledger.apply_rows(each(rows, rows.reversed()))
   expect ledger.states() == [state, :sent, :unsent]
   expect ledger.to_check.keys() == [discrepancy("p1", :not_sent)]
 }
 
 test "rows of every status are noted in their order, unknown ids among them" {
   var ledger = one_file_sent()
-  ledger.tell([("p9", :refused), ("p3", :accepted), ("p8", :refused), ("p9", :rejected)])
+  ledger.apply_rows([("p9", :refused), ("p3", :accepted), ("p8", :refused), ("p9", :rejected)])
   expect ledger.to_check.keys() == [
     discrepancy("p9", :unknown_id),
     discrepancy("p3", :not_sent),
@@ -162,7 +162,7 @@ test "rows of every status are noted in their order, unknown ids among them" {
 test "a refused row takes back a resent item only if it names the new file" {
   var ledger = one_file_sent()
   id = each("p1", "p3")
-  ledger.tell([(id, :refused)])
+  ledger.apply_rows([(id, :refused)])
   ledger.put_in_file(3, [id])
   ledger.mark_sent([id])
   ledger.apply_notices([Notice { id, status: :refused, file: each(none, some(1), some(2)) }])
@@ -181,7 +181,11 @@ test "a refused row about an earlier file changes and lists nothing, whatever it
 }
 
 // A row says whether it gives the number of its item's latest file.
-type Step = send(Name) | refuse(Name) | answer(DrawnAck) | tell(List<(Name, Status, Bool)>)
+type Step =
+  | send(Name)
+  | refuse(Name)
+  | acknowledge(DrawnAck)
+  | answers_file(List<(Name, Status, Bool)>)
 
 test "after any history, its acknowledgments and answers files change nothing when they come again" (
   steps: List<Step>,
@@ -196,11 +200,11 @@ test "after any history, its acknowledgments and answers files change nothing wh
         ledger.mark_sent([name.name])
       }
       :refuse(name) => ledger.mark_refused([name.name])
-      :answer(drawn) => {
+      :acknowledge(drawn) => {
         acks.push(ack_from(drawn))
         ledger.apply_ack(acks[acks.size - 1])
       }
-      :tell(rows) => {
+      :answers_file(rows) => {
         files.push(rows.map(((name, status, is_numbered)) => {
           latest = ledger.entries.get(name.name)?.file
           Notice { id: name.name, status, file: if is_numbered { latest } else { none } }
@@ -254,7 +258,7 @@ test "an item that may have been paid twice is listed, and never looks safe to s
         if is_ack {
           ledger.apply_ack(ack_from([(name, verdict)]))
         } else {
-          ledger.tell([(name.name, if verdict == :accept { :accepted } else { :rejected })])
+          ledger.apply_rows([(name.name, if verdict == :accept { :accepted } else { :rejected })])
         }
 
         read_by_bank.add(left_in[name.name].last() else panic("every item has left"))

@@ -168,7 +168,7 @@ fn plan_later_run(batch: Batch, path: Path, options: Options) -> Plan {
     notices = read_answers(file.path(), resumed.ledger)
     outdated = notices.count(notice => resumed.ledger.is_outdated(notice))
     if outdated > 0 { io.print_error(outdated_warning(outdated)) }
-    resumed.record_if_new(:told(notices))
+    resumed.record_if_new(:answers_file(notices))
   }
 
   files = if options.resend { file_again(batch, edit resumed, options) } else { [] }

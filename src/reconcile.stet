@@ -148,7 +148,7 @@ fn handle(edit books: Books, request: Request) -> Int? {
           if is_held_back(file, books) or not books.record_ahead(:sent(file.ids())) { return none }
         }
         :refused(file) => books.record(:refused(file.ids()))
-        :acknowledged(ack) => books.record(:answered(ack))
+        :acknowledged(ack) => books.record(:acknowledged(ack))
       }
 
       Progress.recorded(event, books.ledger)

@@ -71,3 +71,25 @@ test "a ledger from before the file column shows what it did, and lists the rese
     expect run_with_ledger("--wait 0s") == expected.result()
   })
 }
+
+// A program with the file column saved this, before books.stet renamed its changes. p1 and p5 were
+// refused, and resent in file 4. The last rows were p1 refused in file 4, p5 refused with no number
+// and p3 rejected. p1 was then resent in file 5, and acknowledged.
+const ledger_with_file_column = """
+  cmVjb25jaWxlIGxlZGdlciAxCgAAAAAAAAEAmrxwzYH2CaUDzDnYXV7CGUCcQnAxR0FubiBMZWUZYOpCcDJHQm8g
+  Q2hlbhn7BEJwM0dDeSBEaWF6GdphQnA0SERpIEV2YW5zGUAfQnA1R0VkIEZvcmTCggcBYkJwMUJwMsKCBwJiQnAz
+  QnA0woIHA2FCcDXBHs1iQnAxQnAywR7NYkJwM0JwNMEezWFCcDXBGJ6iA9hdpM2p/UJwMcBPseBCcDXAT7HgwoIH
+  BGJCcDFCcDXBHs1iQnAxQnA1wRieowPYXaTNqf1CcDHAT7EEQnA1wE+x4EJwM8A4nuDCggcFYUJwMcEezWFCcDHB
+  3uiCbCgbqaEC2F3Wi0JwMcANdkM1LTE=
+  """
+
+test "a ledger whose refused rows have file numbers shows what it did" with scenarios {
+  with_tool(() => {
+    restore(ledger_with_file_column)
+    expected = all_items(:sent)
+      .but(["p1"], :accepted, file: 5)
+      .but(["p3"], :rejected)
+      .but(["p5"], :sent, file: 4)
+    expect run_with_ledger("--wait 0s") == expected.result()
+  })
+}
