@@ -8,10 +8,6 @@ pub fn FileHistory.new() -> FileHistory { FileHistory {} }
 
 pub fn FileHistory.is_answered(self, file: Int) -> Bool { @answered.has(file) }
 
-pub fn FileHistory.is_any_answered(self, latest: Int?, earlier: [Int]) -> Bool {
-  (latest is some(file) and @is_answered(file)) or earlier.any(other => @is_answered(other))
-}
-
 // Whether an item left in this file, and then in another.
 pub spec fn FileHistory.was_resent(self, id: Id, file: Int) -> Bool {
   @resent_from.get(file) is some(ids) and ids.has(id)

@@ -24,6 +24,11 @@ fn Entry.left_in(self) -> Int? {
   if @has_left { @file } else { @earlier_files.last() }
 }
 
+// Whether the item's latest file passes the test, or any that it left in before.
+fn Entry.has_file(self, passes: fn(Int) -> Bool) -> Bool {
+  (@file is some(latest) and passes(latest)) or @earlier_files.any(passes)
+}
+
 fn Entry.put_in_file(edit self, number: Int) {
   if @file is none { @first_file = number }
   if @has_left and @file is some(earlier) { @earlier_files.push(earlier) }
@@ -70,7 +75,7 @@ pub type Ledger {
   claim every _, entry in @entries {
     if entry.file is none { entry.earlier_files.is_empty() }
   }
-  // An entry has just the files that its item has left in, apart from its latest.
+  // The entries and the history agree on the files that each item has left in.
   claim every id, entry in @entries {
     every file: Int {
       (entry.earlier_files.has(file) or (entry.has_left and entry.file == file))
@@ -177,13 +182,13 @@ pub fn Ledger.state_of(self, id: Id) -> State? {
   @entries.get(id)?.state
 }
 
-// Whether an item is unsent, though its file is partly answered. The bank evidently read that file,
-// even if it refused it. Moving the item to another file doesn't clear the doubt.
+// Whether an item is unsent, though one of its files is partly answered. The bank evidently read
+// that file, even if it refused it. Moving the item to another file doesn't clear the doubt.
 pub fn Ledger.is_in_doubt(self, id: Id) -> Bool {
   claim result == (@state_of(id) == :unsent and @may_be_paid(id))
 
   entry = @entries.get(id) else return false
-  entry.state == :unsent and @history.is_any_answered(entry.file, entry.earlier_files)
+  entry.state == :unsent and entry.has_file(file => @history.is_answered(file))
 }
 
 // Whether sending an item now can't pay it twice.
@@ -302,6 +307,12 @@ pub fn Ledger.mark_refused(edit self, ids: [Id]) {
     invariant every other: Id {
       was = (old self).state_of(other)
       @state_of(other) == if ids[..done].has(other) and was == :sent { :unsent } else { was }
+    }
+
+    invariant every found: Discrepancy {
+      @lists(found)
+        == ((old self).lists(found)
+          or (ids[..done].has(found.id) and refusal_reveals(found, (old self).state_of(found.id))))
     }
 
     @refuse_item(id)

@@ -15,7 +15,10 @@ spec fn follows(before: Entry?, after: Entry?) -> Bool {
 }
 
 spec fn has_same_files(was: Entry?, now: Entry?) -> Bool {
-  now?.first_file == was?.first_file and now?.file == was?.file and now?.left_in() == was?.left_in()
+  now?.first_file == was?.first_file
+    and now?.file == was?.file
+    and now?.has_left == was?.has_left
+    and now?.earlier_files == was?.earlier_files
 }
 
 // How many of a file's items are accepted or rejected.
