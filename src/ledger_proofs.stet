@@ -24,30 +24,49 @@ pub fn race_is_ignored(ledger: Ledger, refused: [Id], ack: Ack, id: Id, concern:
   swapped.apply_ack(ack)
   swapped.mark_refused(refused)
 
-  // The same files end up partly answered, so the same resent items are listed.
-  prove every other: Id { in_order.entries.get(other) == swapped.entries.get(other) }
-  prove every file: Int {
-    answers_in(in_order.entries, file) == answers_in(swapped.entries, file)
-  } by {
-    permutation_of_equal_maps(in_order.entries, swapped.entries)
-  }
-
-  prove every other: Id {
-    every file: Int {
-      in_order.history.was_resent(other, file) == swapped.history.was_resent(other, file)
-    }
-  }
-
-  prove every file: Int {
-    in_order.history.is_answered(file) == swapped.history.is_answered(file)
-  }
-
-  prove every other: Id {
-    in_order.to_check.has(:sent_again(other)) == swapped.to_check.has(:sent_again(other))
-  }
-
+  proof same_entries_list_the_same_resends(in_order, swapped)
   prove every found: Discrepancy { in_order.lists(found) == swapped.lists(found) }
 
   in_order.state_of(id) == swapped.state_of(id)
     and in_order.to_check.has(concern) == swapped.to_check.has(concern)
+}
+
+// An answers file that's applied twice in a row adds nothing to the list the second time, whatever
+// its rows say.
+pub fn repeat_lists_nothing(ledger: Ledger, notices: [Notice], concern: Concern) -> Bool {
+  claim result
+
+  var once = copy ledger
+  once.apply_notices(notices)
+  var twice = copy once
+  twice.apply_notices(notices)
+
+  proof same_entries_list_the_same_resends(once, twice)
+  prove every found: Discrepancy { once.lists(found) == twice.lists(found) }
+
+  once.to_check.has(concern) == twice.to_check.has(concern)
+}
+
+// If the entries are the same, so are the files that are partly answered.
+proof fn same_entries_list_the_same_resends(one: Ledger, other: Ledger) {
+  require every id: Id { one.entries.get(id) == other.entries.get(id) }
+  require every id: Id {
+    every file: Int {
+      one.history.was_resent(id, file) == other.history.was_resent(id, file)
+    }
+  }
+
+  claim every id: Id {
+    one.to_check.has(:sent_again(id)) == other.to_check.has(:sent_again(id))
+  }
+
+  prove every file: Int {
+    answers_in(one.entries, file) == answers_in(other.entries, file)
+  } by {
+    permutation_of_equal_maps(one.entries, other.entries)
+  }
+
+  prove every file: Int {
+    one.history.is_answered(file) == other.history.is_answered(file)
+  }
 }
