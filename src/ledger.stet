@@ -122,6 +122,12 @@ pub type Ledger {
       }
     }
   }
+  // Nor does a row's repeat add anything to the list, so long as it moves nothing.
+  claim every method {
+    every notice: Notice {
+      if (old self).is_done_with(notice) { @is_done_with(notice) or not @has_taken_notice(notice) }
+    }
+  }
   // Nothing that the clerk should check with the bank is ever taken off the list.
   claim every method {
     every concern in old @to_check { @to_check.has(concern) }
@@ -458,6 +464,13 @@ pub fn Ledger.apply_notices(edit self, notices: [Notice]) {
   claim every notice in notices { @has_taken_notice(notice) }
   claim if every notice in notices { (old self).has_taken_notice(notice) } {
     every id: Id { @state_of(id) == (old self).state_of(id) }
+  }
+
+  claim every notice in notices { @is_done_with(notice) }
+  claim if every notice in notices { (old self).is_done_with(notice) } {
+    every concern: Concern { @to_check.has(concern) == (old @to_check).has(concern) }
+  } by {
+    same_entries_list_the_same_resends(old self, self)
   }
 
   for done, notice in notices {

@@ -112,3 +112,11 @@ spec fn Ledger.has_taken_ack(self, ack: Ack) -> Bool {
 spec fn Ledger.has_taken_notice(self, notice: Notice) -> Bool {
   @has_taken(notice.id, news_in_notices([notice], notice.id, @entries.get(notice.id)))
 }
+
+// Whether a notice would neither move its item nor add to the list.
+spec fn Ledger.is_done_with(self, notice: Notice) -> Bool {
+  news = news_in_notices([notice], notice.id, @entries.get(notice.id))
+  @has_taken_notice(notice) and every oddity: Oddity {
+    if reveals(news, oddity, @state_of(notice.id)) { @lists(Discrepancy { id: notice.id, oddity }) }
+  }
+}
