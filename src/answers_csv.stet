@@ -1,14 +1,11 @@
 // Reads an answers file: a Notice for each row. It has the columns id and status, and may have a
 // column file.
-import csv
 import unicode
 import ./bank { Notice, Status }
-import ./csv_rows {
-  BadRow, MissingColumn, Problem, cells_on, column_at, filled_rows, find_column, read_id,
-}
+import ./csv_rows { BadRow, Rows, column_at, filled_rows }
 import ./ledger { Ledger }
 
-data Header { width: Size, id_at: Size, status_at: Size, file_at: Size? }
+data Columns { id_at: Size, status_at: Size, file_at: Size? }
 
 spec fn is_read_from(notice: Notice, cells: [Text], header: [Text]) -> Bool {
   id_at = column_at(header, "id") else return false
@@ -47,75 +44,54 @@ pub fn parse(text: Str, ledger: Ledger) -> List<Notice> {
     }
   }
 
-  var header: Header? = none, notices = List<Notice>()
-  lines = text.lines()
-  for index, written in lines {
-    invariant if header is some(found) {
-      rows = filled_rows(lines[..index])
-      are_read_from(notices, rows)
-        and found.width == rows[0].size
-        and found.id_at == column_at(rows[0], "id")
-        and found.status_at == column_at(rows[0], "status")
-        and found.file_at == column_at(rows[0], "file")
-    } else {
-      filled_rows(lines[..index]).is_empty() and notices.is_empty()
-    }
-
-    line = index + 1
-    cells = cells_on(written, line)
-    if cells.all(cell => cell.is_blank()) { continue }
-    columns = header else {
-      header = read_header(cells, line) catch MissingColumn(missing) {
-        fail BadRow { line, problem: :no_column(missing.column) }
-      }
-
-      continue
-    }
-
-    if cells.size != columns.width { fail csv.ParseError { line, kind: :wrong_cell_count } }
-    notice = read_notice(cells, columns, ledger) catch problem { fail BadRow { line, problem } }
-
-    notices.push(notice)
+  var rows = Rows(text), notices = List<Notice>()
+  columns = Columns {
+    id_at: required_column(rows, "id"),
+    status_at: required_column(rows, "status"),
+    file_at: rows.find_column("file"),
   }
 
-  if header is none { fail BadRow { line: 1, problem: :no_column("id") } }
-  notices
-}
+  loop {
+    invariant are_read_from(notices, rows.so_far()) and rows.so_far()[0] == rows.header
 
-fn read_header(cells: [Text], line: Size) -> Header {
-  names = cells.map(name => name.trim().lower_ascii())
-  Header {
-    width: names.size,
-    id_at: find_column(names, "id", line),
-    status_at: find_column(names, "status", line),
-    file_at: if names.has("file") { find_column(names, "file", line) } else { none },
+    cells = rows.next() else return notices
+    notices.push(read_notice(rows, cells, columns, ledger))
   }
 }
 
-fn read_notice(cells: [Text], columns: Header, ledger: Ledger) -> Notice {
-  id = read_id(cells[columns.id_at])
+fn required_column(rows: Rows, column: Str) -> Size {
+  rows.find_column(column)
+    else fail BadRow { line: rows.header_line, problem: "the header names no {column} column" }
+}
+
+fn read_notice(rows: Rows, cells: [Text], columns: Columns, ledger: Ledger) -> Notice {
+  id = rows.read_id(cells[columns.id_at])
   status: Status = match unicode.trim(cells[columns.status_at]).lower_ascii() {
     "accepted" => :accepted
     "rejected" => :rejected
     "refused" => :refused
-    else => fail Problem.bad_status
+    else => fail rows.bad_row("the status must be accepted, rejected or refused")
   }
 
   if status == :refused and columns.file_at is some(at) {
-    Notice { id, status, file: read_file_number(cells[at], ledger.entries.get(id)?.file) }
+    file = read_file_number(rows, cells[at], ledger.entries.get(id)?.file)
+    Notice { id, status, file }
   } else {
     Notice { id, status }
   }
 }
 
 // An unknown id has no latest file, so any number will do for it, even one too large for an Int.
-fn read_file_number(cell: Str, latest_file: Int?) -> Int? {
+fn read_file_number(rows: Rows, cell: Str, latest_file: Int?) -> Int? {
   digits = unicode.trim(cell)
   if digits.is_empty() { return none }
   number = digits.parse_digits(10)
-  if number == 0 or not digits.bytes.all(byte => byte.is_digit()) { fail Problem.bad_file }
+  if number == 0 or not digits.bytes.all(byte => byte.is_digit()) {
+    fail rows.bad_row("the file must be blank or a number above zero, in plain digits")
+  }
+
   if latest_file is some(latest) and not (number is some(given) and given <= latest) {
-    fail Problem.file_too_high(latest)
+    fail rows.bad_row("the file is higher than the item's latest, which is {latest}")
   }
 
   number

@@ -22,7 +22,11 @@ pub fn first_hidden_char(id: Str) -> Char? {
   id.chars.first_where(char => unicode.is_default_ignorable(char) or not unicode.is_printable(char))
 }
 
-pub type Refusal = repeated_id | total_too_large
+// Why an item can't be added to a batch.
+pub table AddError | message: Str {
+  repeated_id      | "an earlier item has the same id"
+  total_too_large  | "the batch's total is too large to add up"
+}
 
 pub type Batch {
   pub readonly items: List<Item> = [],
@@ -52,8 +56,8 @@ pub fn Batch.add(edit self, item: Item) {
     == ((old @items).any(other => other.id == item.id)
       or (old @control).amount.units + item.amount.units > Int.max_value())
 
-  if @ids.has(item.id) { fail Refusal.repeated_id }
-  amount = @control.amount.checked_add(item.amount) else fail Refusal.total_too_large
+  if @ids.has(item.id) { fail AddError.repeated_id }
+  amount = @control.amount.checked_add(item.amount) else fail AddError.total_too_large
   @ids.add(item.id)
   @items.push(item)
   @control = Totals { count: @items.size, amount }

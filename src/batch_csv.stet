@@ -1,13 +1,15 @@
 // Reads a batch from CSV, which has the columns id, payee and amount.
-import csv
 import unicode
 import ./batch { Amount, Batch, Item, Money }
-import ./csv_rows {
-  BadRow, MissingColumn, Problem, cells_on, column_at, filled_rows, find_column, read_id,
-}
+import ./csv_rows { Rows, column_at, filled_rows }
 
-data Header { width: Size, id_at: Size, payee_at: Size, amount_at: Size }
-data Row { id: Str, payee: Str, amount: Str }
+data Columns { id_at: Size, payee_at: Size, amount_at: Size }
+
+pub data MissingColumn { column: Text }
+
+pub MissingColumn is Shown {
+  fn text(self) -> Text { "the first line names no {@column} column" }
+}
 
 spec fn is_read_from(item: Item, cells: [Text], header: [Text]) -> Bool {
   id_at = column_at(header, "id") else return false
@@ -29,66 +31,35 @@ spec fn are_read_from(items: [Item], rows: [List<Text>]) -> Bool {
 pub fn parse(text: Str) -> Batch {
   claim if succeeds { are_read_from(result.items, filled_rows(text.lines())) }
 
-  var header: Header? = none, batch = Batch()
-  lines = text.lines()
-  for index, written in lines {
-    invariant if header is some(found) {
-      rows = filled_rows(lines[..index])
-      are_read_from(batch.items, rows)
-        and found.width == rows[0].size
-        and found.id_at == column_at(rows[0], "id")
-        and found.payee_at == column_at(rows[0], "payee")
-        and found.amount_at == column_at(rows[0], "amount")
-    } else {
-      filled_rows(lines[..index]).is_empty() and batch.items.is_empty()
-    }
-
-    line = index + 1
-    cells = cells_on(written, line)
-
-    // A spreadsheet saves a blank row as a line of commas.
-    if cells.all(cell => cell.is_blank()) { continue }
-    columns = header else {
-      header = read_header(cells, line)
-      continue
-    }
-
-    if cells.size != columns.width { fail csv.ParseError { line, kind: :wrong_cell_count } }
-    row = Row {
-      id: cells[columns.id_at],
-      payee: cells[columns.payee_at],
-      amount: cells[columns.amount_at],
-    }
-
-    add_row(edit batch, row) catch problem { fail BadRow { line, problem } }
+  var rows = Rows(text), batch = Batch()
+  columns = Columns {
+    id_at: required_column(rows, "id"),
+    payee_at: required_column(rows, "payee"),
+    amount_at: required_column(rows, "amount"),
   }
 
-  if header is none { fail MissingColumn { column: "id" } }
-  batch
-}
+  loop {
+    invariant are_read_from(batch.items, rows.so_far()) and rows.so_far()[0] == rows.header
 
-fn read_header(cells: [Text], line: Size) -> Header {
-  names = cells.map(name => name.trim().lower_ascii())
-  Header {
-    width: names.size,
-    id_at: find_column(names, "id", line),
-    payee_at: find_column(names, "payee", line),
-    amount_at: find_column(names, "amount", line),
+    cells = rows.next() else return batch
+    item = read_item(rows, cells, columns)
+    batch.add(item) catch error { fail rows.bad_row(error.message) }
   }
 }
 
-fn add_row(edit batch: Batch, row: Row) {
-  id = read_id(row.id)
-  payee = unicode.trim(row.payee)
-  if payee.is_empty() { fail Problem.no_payee }
-  amount = parse_amount(row.amount.trim()) else fail Problem.bad_amount
-  batch.add(Item { id, payee, amount }) catch refusal {
-    match refusal {
-      :repeated_id => fail Problem.repeated_id
-      :total_too_large => fail Problem.total_too_large
-    }
-  }
+fn required_column(rows: Rows, column: Str) -> Size {
+  rows.find_column(column) else fail MissingColumn { column }
 }
+
+fn read_item(rows: Rows, cells: [Text], columns: Columns) -> Item {
+  id = rows.read_id(cells[columns.id_at])
+  payee = unicode.trim(cells[columns.payee_at])
+  if payee.is_empty() { fail rows.bad_row("the payee is blank") }
+  amount = parse_amount(cells[columns.amount_at].trim()) else fail rows.bad_row(bad_amount)
+  Item { id, payee, amount }
+}
+
+const bad_amount = "the amount must be above zero, with at most two decimals, such as 1250.50"
 
 // Stricter than `Money.read`: 1.23E+11 is what a spreadsheet leaves of a longer number, and 1.500
 // may mean fifteen hundred.

@@ -1,4 +1,12 @@
+import csv
 import ./batch { Totals, first_hidden_char }
+import ./csv_rows { told_of_lone_cr, told_of_open_quote }
+
+// The message that the clerk gets, or "" if the batch is read.
+fn message_for(text: Str) -> Text {
+  _ = parse(text) catch e { return "{e}" }
+  ""
+}
 
 test parse_amount {
   "12"                   => 12.00
@@ -27,11 +35,14 @@ test "a spreadsheet's export is read, with its control totals" {
 
 test "a bad row fails the batch, and is named by its line" {
   start = "id,payee,amount\na,Ann,1\n"
-  expect parse("{start} ,Bo,1") fails BadRow { line: 3, problem: :no_id }
-  expect parse("{start}b,,1") fails BadRow { line: 3, problem: :no_payee }
-  expect parse("{start}b,Bo,0") fails BadRow { line: 3, problem: :bad_amount }
-  expect parse("{start}a ,Bo,1") fails BadRow { line: 3, problem: :repeated_id }
-  expect parse("{start}b,Bo,92233720368547758") fails BadRow { line: 3, problem: :total_too_large }
+  (row, problem) = each(
+    (" ,Bo,1", "the id is blank"),
+    ("b,,1", "the payee is blank"),
+    ("b,Bo,0", "the amount must be above zero, with at most two decimals, such as 1250.50"),
+    ("a ,Bo,1", "an earlier item has the same id"),
+    ("b,Bo,92233720368547758", "the batch's total is too large to add up"),
+  )
+  expect message_for("{start}{row}") == "line 3: {problem}"
   expect parse("{start}b,Bo,1,250.00") fails csv.ParseError { line: 3, kind: :wrong_cell_count }
 }
 
@@ -93,19 +104,16 @@ test "a file that leaves any doubt about which cell is meant is refused" {
 
 test "a row that spans lines is named by its first, whatever else is wrong with it" {
   rest = each("Ann,1\np2,\"Bo\",2\n", "A\nnn\",1\"\n", "A\nnn\"\n", "A\nnn\",0\n", "Ann,1")
-  expect parse("id,payee,amount\n\np1,\"{rest}") fails BadRow { line: 3, problem: :open_quote }
+  expect message_for("id,payee,amount\n\np1,\"{rest}") == "line 3: {told_of_open_quote}"
 }
 
 test "a bad row above one that spans lines is still the one named" {
-  expect parse("id,payee,amount\np1,Ann,0\np2,\"B\no\",1\n") fails BadRow {
-    line: 2,
-    problem: :bad_amount,
-  }
+  expect message_for("id,payee,amount\np1,Ann,0\np2,\"B\no\",1\n") == "line 2: {bad_amount}"
 }
 
 test "a CR is refused unless it's part of a line's ending" {
   row = each("p1,Ann,1\r", "p1,Ann,1\r\r\n", "p1,Ann,1\rp2,Bo,2\n", "\r")
-  expect parse("id,payee,amount\r\n{row}") fails BadRow { line: 2, problem: :lone_cr }
+  expect message_for("id,payee,amount\r\n{row}") == "line 2: {told_of_lone_cr}"
 }
 
 // How a row is written. Its columns are id, payee, amount and note.
@@ -180,12 +188,6 @@ test "every line that isn't blank is one payout, with that line's id, payee and 
   expect items.map(item => List<Text>() + [item.id, item.payee, item.amount.text()]) == expected
 }
 
-// The message that the clerk gets, or "" if the batch is read.
-fn refusal_of(text: Str) -> Text {
-  _ = parse(text) catch e { return "{e}" }
-  ""
-}
-
 test "the first row with a stray quote or a line break is named, wherever they are" (
   header: Style,
   rows: List<Style>,
@@ -196,7 +198,7 @@ test "the first row with a stray quote or a line break is named, wherever they a
   flaws =
     Map.of(others + [first], ((place, column, flaw)) => (place % styles.size + 1, (column, flaw)))
   line = flaws.keys().min() else panic("there's a first flaw")
-  message = refusal_of(file_of(styles, flaws))
+  message = message_for(file_of(styles, flaws))
   if flaws[line].1 is :closing_quote {
     expect message.starts_with("an unquoted cell contains a quote, on line {line} ")
   } else {

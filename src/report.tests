@@ -89,7 +89,7 @@ test "the items of a file that never left say so, unless it's partly answered" {
 fn report_on_refused(items: [Item]) -> Text {
   var batch = Batch()
   for item in items {
-    batch.add(item) catch refusal { panic("that isn't a batch: {refusal}") }
+    batch.add(item) catch error { panic("that isn't a batch: {error}") }
   }
 
   ids = items.map(item => item.id)

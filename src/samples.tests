@@ -6,8 +6,8 @@ import ./batch { Amount, Batch, Id, Item }
 pub fn batch_of(amounts: [Amount]) -> Batch {
   var batch = Batch()
   for index, amount in amounts {
-    batch.add(Item { id: "p{index + 1}", payee: "Payee {index + 1}", amount }) catch refusal {
-      panic("the sample isn't a batch: {refusal}")
+    batch.add(Item { id: "p{index + 1}", payee: "Payee {index + 1}", amount }) catch error {
+      panic("the sample isn't a batch: {error}")
     }
   }
 
