@@ -5,7 +5,7 @@ import ./batch { Batch, Id, Totals }
 import ./books
 import ./fake_bank { FakeBank, Habits }
 import ./ledger { State, adds_up }
-import ./resend { items_to_resend }
+import ./resend_list { items_to_resend }
 import ./samples { ack_of, batch_of }
 import ./split
 

@@ -4,7 +4,7 @@ import unicode
 import ./batch { Batch, Item, Totals }
 import ./ledger { Entry, Ledger, State }
 import ./reconcile { Ending, Event }
-import ./resend
+import ./resend_list
 
 const interruption_notice = "Stopped before the wait expired, so nothing is listed to resend.\n"
 const failed_save_notice = "The ledger couldn't be saved, so nothing is listed to resend.\n"
@@ -12,7 +12,7 @@ const max_lined_up_bytes = 200  // A longer cell is still printed whole.
 
 pub fn text(batch: Batch, ledger: Ledger, ending: Ending) -> Text {
   var sections: List<Text> = [items_table(batch, ledger), totals_table(ledger)]
-  to_resend = resend.items_to_resend(batch, ledger, ending)
+  to_resend = resend_list.items_to_resend(batch, ledger, ending)
   if not to_resend.is_empty() { sections.push(resend_table(to_resend, ledger)) }
   if ending == :interrupted { sections.push(interruption_notice) }
   if ending == :save_failed { sections.push(failed_save_notice) }

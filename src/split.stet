@@ -1,4 +1,4 @@
-// Splits a batch's items into files that the bank will take.
+// Splits items into files that the bank will take.
 import ./batch { Amount, Id, Item, Money }
 
 pub type Count = Int where it >= 1, "must be at least 1"
@@ -20,7 +20,7 @@ pub data Oversized { item: Item }
 
 spec fn cents(items: [Item]) -> Int { items.sum(item => item.amount.units) }
 
-spec fn is_within(items: [Item], limits: Limits) -> Bool {
+pub spec fn is_within(items: [Item], limits: Limits) -> Bool {
   items.size <= limits.max_count and cents(items) <= limits.max_amount.units
 }
 
@@ -29,7 +29,7 @@ spec fn is_within(items: [Item], limits: Limits) -> Bool {
 pub fn into_files(items: [Item], limits: Limits, highest: Int = 0) -> List<File> {
   claim fails == items.any(item => item.amount > limits.max_amount)
 
-  // Put end to end, the files are the batch, so each item is in exactly one.
+  // Put end to end, the files are the items that were given, so each is in exactly one.
   claim if succeeds { result.flat_map(file => file.items) == items }
   claim if succeeds {
     every file in result { file.items.size > 0 and is_within(file.items, limits) }

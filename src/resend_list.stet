@@ -1,4 +1,5 @@
-// Decides which items the clerk should send again.
+// Picks the items for the report's list to resend. That's advice to the clerk, and may include sent
+// ones. What --resend really sends is picked in plan.stet.
 import ./batch { Batch, Item }
 import ./ledger { Ledger, State }
 import ./reconcile { Ending }
