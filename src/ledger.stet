@@ -470,6 +470,8 @@ pub fn Ledger.apply_notices(edit self, notices: [Notice]) {
   claim if every notice in notices { (old self).is_done_with(notice) } {
     every concern: Concern { @to_check.has(concern) == (old @to_check).has(concern) }
   } by {
+    done_notices_reveal_nothing(old self, notices)
+    prove every found: Discrepancy { @lists(found) == (old self).lists(found) }
     same_entries_list_the_same_resends(old self, self)
   }
 
@@ -487,20 +489,35 @@ pub fn Ledger.apply_notices(edit self, notices: [Notice]) {
 
     invariant every id: Id { has_same_files((old @entries).get(id), @entries.get(id)) }
 
-    id = notice.id
-
     // The earlier rows moved no item to another file, so this one is about the same file as before.
-    prove if (old @entries).get(id) is some(was) {
-      @is_outdated(notice)
-        == (notice.status == :refused and not refuses_file(notice, was, was.file))
-    }
+    prove refuses_latest_file(notice, @entries.get(notice.id))
+      == refuses_latest_file(notice, (old @entries).get(notice.id))
 
-    match notice.status {
-      :accepted => @apply_verdict(id, :accept)
-      :rejected => @apply_verdict(id, :reject)
-      :refused if @is_outdated(notice) => {}
-      :refused if @entries.has(id) => @refuse_item(id)
-      :refused => @to_check.add(discrepancy(id, :unknown_id))
-    }
+    @apply_notice(notice)
+  }
+}
+
+fn Ledger.apply_notice(edit self, notice: Notice) {
+  spec news = news_in_notices([notice], notice.id, (old @entries).get(notice.id))
+  claim every id: Id {
+    was = (old self).state_of(id)
+    @state_of(id) == if id == notice.id { state_after(was, news) } else { was }
+  }
+
+  claim every found: Discrepancy {
+    @lists(found)
+      == ((old self).lists(found)
+        or (found.id == notice.id and reveals(news, found.oddity, (old self).state_of(found.id))))
+  }
+
+  claim every id: Id { has_same_files((old @entries).get(id), @entries.get(id)) }
+
+  id = notice.id
+  match notice.status {
+    :accepted => @apply_verdict(id, :accept)
+    :rejected => @apply_verdict(id, :reject)
+    :refused if @is_outdated(notice) => {}
+    :refused if @entries.has(id) => @refuse_item(id)
+    :refused => @to_check.add(discrepancy(id, :unknown_id))
   }
 }

@@ -187,7 +187,7 @@ type Step =
   | acknowledge(DrawnAck)
   | answers_file(List<(Name, Status, Bool)>)
 
-test "after any history, its acknowledgments and answers files change nothing when they come again" (
+test "after any history, a repeated acknowledgment or answers file changes nothing" (
   steps: List<Step>,
 ) {
   var ledger = Ledger(batch_of([1, 2, 4, 8, 16]))

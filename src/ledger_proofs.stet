@@ -70,3 +70,13 @@ proof fn same_entries_list_the_same_resends(one: Ledger, other: Ledger) {
     one.history.is_answered(file) == other.history.is_answered(file)
   }
 }
+
+// Notices that each reveal nothing new don't do so together.
+proof fn done_notices_reveal_nothing(ledger: Ledger, notices: [Notice]) {
+  require every notice in notices { ledger.is_done_with(notice) }
+
+  claim every found: Discrepancy {
+    news = news_in_notices(notices, found.id, ledger.entries.get(found.id))
+    if reveals(news, found.oddity, ledger.state_of(found.id)) { ledger.lists(found) }
+  }
+}

@@ -70,7 +70,7 @@ test "a refused batch is sent again, but for a file that was partly answered" wi
   })
 }
 
-test "the limits apply just to what's resent, and a refusal for them saves no answer"
+test "the limits apply just to what's resent, and a run that they stop saves no answer"
     with scenarios {
   with_tool(() => {
     _ = run_with_ledger("--refuse 100")
