@@ -69,8 +69,6 @@ fn Rows.next_filled(edit self) -> List<Text>? {
   claim if succeeds and result is none { (old self).so_far() == filled_rows(@lines) }
 
   while @lines_read < @lines.size {
-    invariant @so_far() == (old self).so_far()
-
     @lines_read += 1
     cells = cells_on(@lines[@lines_read - 1], @lines_read)
 

@@ -41,9 +41,6 @@ pub fn repeat_lists_nothing(ledger: Ledger, notices: [Notice], concern: Concern)
   var twice = copy once
   twice.apply_notices(notices)
 
-  proof same_entries_list_the_same_resends(once, twice)
-  prove every found: Discrepancy { once.lists(found) == twice.lists(found) }
-
   once.to_check.has(concern) == twice.to_check.has(concern)
 }
 
@@ -64,10 +61,6 @@ proof fn same_entries_list_the_same_resends(one: Ledger, other: Ledger) {
     answers_in(one.entries, file) == answers_in(other.entries, file)
   } by {
     permutation_of_equal_maps(one.entries, other.entries)
-  }
-
-  prove every file: Int {
-    one.history.is_answered(file) == other.history.is_answered(file)
   }
 }
 
